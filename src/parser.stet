@@ -1,0 +1,145 @@
+// Reads a model file, whose format is in README.md.
+import unicode
+import ./distribution { Distribution }
+import ./linking { NamedGroup, NamedPart, system_name }
+import ./model { Crews, Mistake, Model, Part }
+
+// A `part` line, with the settings that have followed it so far.
+type PartBlock {
+  line: Int,
+  names: List<Text>,
+  life: Distribution? = none,
+  repair: Distribution? = none,
+}
+
+type Draft {
+  crews: Crews? = none,
+  blocks: List<PartBlock> = [],
+  groups: List<NamedGroup> = [],
+  is_in_block: Bool = false,
+}
+
+fn checked_name(line: Int, word: Str) -> Text {
+  if word == system_name {
+    fail Mistake { line, message: "'{word}' can't be used as a name" }
+  }
+
+  if not word.chars.all(c => unicode.is_letter(c) or c is '0'..='9' | '_' | '-' | '.') {
+    fail Mistake { line, message: "'{word}' isn't a name, which has letters, digits, _, - and ." }
+  }
+
+  word
+}
+
+fn parse_group(line: Int, take name: Text, words: [Str]) -> NamedGroup {
+  ["needs", how_many, "of", _, ..] = words else fail Mistake {
+    line,
+    message: "expected 'needs all of', 'needs any of' or 'needs 2 of', and members",
+  }
+
+  members = words[3..].map(word => checked_name(line, word))
+  need = match how_many {
+    "all" => members.size
+    "any" => 1
+    else => {
+      if how_many.to_int() is some(number) and 1 <= number <= members.size {
+        number
+      } else {
+        fail Mistake { line, message: "this group can need all, any or from 1 to {members.size}" }
+      }
+    }
+  }
+
+  NamedGroup { line, name, need, members }
+}
+
+fn parse_distribution(line: Int, words: [Str]) -> Distribution {
+  distribution.parse(words) else fail Mistake { line, message: "expected {distribution.forms}" }
+}
+
+fn parse_crews(line: Int, words: [Str]) -> Crews {
+  if words is [word] and word.to_int() is some(number) and number >= 1 { return number }
+  fail Mistake { line, message: "expected a number of crews, which is 1 or more" }
+}
+
+fn set_once<T>(line: Int, keyword: Str, edit setting: T?, take value: T) {
+  if setting is not none { fail Mistake { line, message: "'{keyword}' is given twice" } }
+  setting = value
+}
+
+// The block that a part's setting belongs to.
+fn Draft.open_block(self, line: Int, keyword: Str) -> edit PartBlock fails Mistake {
+  if not @is_in_block {
+    fail Mistake { line, message: "'{keyword}' has to follow a 'part' line" }
+  }
+
+  @blocks[@blocks.size - 1]
+}
+
+fn Draft.add_line(edit self, line: Int, keyword: Str, words: [Str]) {
+  match keyword {
+    "crews" => {
+      set_once(line, keyword, edit @crews, parse_crews(line, words))
+      @is_in_block = false
+    }
+    "part" => {
+      if words.is_empty() { fail Mistake { line, message: "expected the part's name" } }
+      @blocks.push(PartBlock { line, names: words.map(word => checked_name(line, word)) })
+      @is_in_block = true
+    }
+    "group" => {
+      name = words.first() else fail Mistake { line, message: "expected the group's name" }
+      @groups.push(parse_group(line, checked_name(line, name), words[1..]))
+      @is_in_block = false
+    }
+    "system" => {
+      @groups.push(parse_group(line, system_name, words))
+      @is_in_block = false
+    }
+    "life" => {
+      edit block = @open_block(line, keyword)
+      set_once(line, keyword, edit block.life, parse_distribution(line, words))
+    }
+    "repair" => {
+      edit block = @open_block(line, keyword)
+      set_once(line, keyword, edit block.repair, parse_distribution(line, words))
+    }
+    else => fail Mistake {
+      line,
+      message: "expected crews, part, life, repair, group or system, and not '{keyword}'",
+    }
+  }
+}
+
+fn PartBlock.part_named(self, name: Str) -> Part {
+  Part {
+    name,
+    life: @life else fail Mistake { line: @line, message: "'{name}' has no 'life' line" },
+    repair: @repair else fail Mistake { line: @line, message: "'{name}' has no 'repair' line" },
+  }
+}
+
+fn Draft.finish(self) -> Model {
+  var parts = List<Part>(), names = List<NamedPart>()
+  for block in @blocks {
+    for name in block.names {
+      parts.push(block.part_named(name))
+      names.push(NamedPart { line: block.line, name })
+    }
+  }
+
+  structure = linking.link(names, @groups)
+  crews = @crews else fail Mistake { message: "there's no line such as 'crews 1'" }
+  Model { crews, parts, structure }
+}
+
+pub fn parse(text: Str) -> Model {
+  var draft = Draft {}
+  for index, line in text.trim_prefix("\u{FEFF}").lines() {
+    (statement, _comment) = line.cut('#')
+    words = statement.words().list()
+    if words.first() is some(keyword) { draft.add_line(index + 1, keyword, words[1..]) }
+  }
+
+  draft.finish()
+}

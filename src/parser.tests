@@ -1,0 +1,83 @@
+import ./spans { hour }
+import ./structure { Group }
+
+const sample = """
+  # Two pumps behind one valve
+  crews 2
+  system needs all of valve pumps
+
+  part left right  # They're alike.
+    life weibull shape 2 scale 9000h
+    repair 8h
+
+  part valve
+    repair uniform 1h to 2h
+    life exponential mean 50000h
+
+  group pumps needs any of left right
+  """
+
+fn mistake(text: Str) -> Text {
+  _ = parse(text) catch e { return "{e.line else 0}: {e.message}" }
+  "none"
+}
+
+// The mistake in the sample, once one piece of it has been replaced.
+fn mistake_with(piece: Str, replacement: Str) -> Text {
+  mistake(sample.replace(piece, replacement))
+}
+
+test "a model is read" {
+  model = parse(sample)
+  expect model.crews == 2
+  expect model.parts.map(part => part.name) == ["left", "right", "valve"]
+  expect model.parts[1].life == :weibull(2.0, 9000 * hour)
+  expect model.parts[1].repair == :fixed(8 * hour)
+  expect model.parts[2].life == :exponential(50000 * hour)
+  expect model.structure.groups
+    == [Group { need: 1, members: [0, 1] }, Group { need: 2, members: [2, 3] }]
+}
+
+test "a file from Windows is read the same" {
+  expect parse("\u{FEFF}" + sample.replace("\n", "\r\n")) == parse(sample)
+}
+
+test "a group needs a number of members that it has" {
+  expect parse(sample.replace("any", "2")).structure.groups[0].need == 2
+  expect mistake_with("any", each("0", "3", "-1", "most"))
+    == "13: this group can need all, any or from 1 to 2"
+  expect mistake_with(each("needs any", "of left right"), "of")
+    == "13: expected 'needs all of', 'needs any of' or 'needs 2 of', and members"
+}
+
+test "names are words in any language" {
+  expect mistake_with("valve", "Rückschlag-2.1") == "none"
+  expect mistake_with("part left", "part left,")
+    == "5: 'left,' isn't a name, which has letters, digits, _, - and ."
+  expect mistake_with("part valve", "part system") == "9: 'system' can't be used as a name"
+  expect mistake_with("part valve", "part") == "9: expected the part's name"
+  expect mistake("group") == "1: expected the group's name"
+}
+
+test "a setting is given once, below its part" {
+  expect mistake_with("repair 8h", "") == "5: 'left' has no 'repair' line"
+  expect mistake_with("life exp", "# life exp") == "9: 'valve' has no 'life' line"
+  expect mistake_with("repair 8h", "life 8h") == "7: 'life' is given twice"
+  expect mistake(sample + "\nrepair 1h") == "14: 'repair' has to follow a 'part' line"
+  expect mistake_with("repair 8h", "repair 8").starts_with("7: expected a time such as 8h, ")
+  expect mistake_with("repair 8h", "mend 8h").ends_with("and not 'mend'")
+}
+
+test "the crews are given once" {
+  expect mistake_with("crews 2", "") == "0: there's no line such as 'crews 1'"
+  expect mistake(sample + "\ncrews 1") == "14: 'crews' is given twice"
+  expect mistake_with("crews 2", each("crews", "crews 0", "crews 1.5", "crews 1 2"))
+    == "2: expected a number of crews, which is 1 or more"
+}
+
+test "a damaged file is read or refused, and never crashes the parser" (position: u16, byte: u8?) {
+  var damaged = copy sample.bytes
+  index = Int(position) % damaged.size
+  if byte is some(other) { damaged[index] = other } else { damaged.truncate(index) }
+  _ = mistake(damaged.utf8_lossy())
+}
