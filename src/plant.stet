@@ -1,0 +1,72 @@
+// Which parts are out of service, and which of those have a crew.
+//
+// There's one list of jobs, oldest first, and the crews are on the jobs at its front. So a crew
+// stays with a job until it's done, and then takes the one that has waited longest.
+import ./model { Crews }
+import ./structure { Structure }
+
+pub data Job { part: Size, work_left: Int }
+
+pub type Plant {
+  pub readonly structure: Structure,
+  pub readonly crews: Crews,
+  pub readonly jobs: List<Job>,
+  pub readonly is_sound: List<Bool>,
+}
+  claim @is_sound.size == @structure.part_count
+  claim every job in @jobs { job.part < @is_sound.size }
+
+  // A part has one state: it's sound, or else there's exactly one job on it.
+  claim every part, is_sound in @is_sound {
+    @jobs.count(job => job.part == part) == if is_sound { 0 } else { 1 }
+  }
+
+pub fn Plant.new(take structure: Structure, crews: Crews) -> Plant {
+  is_sound = List.filled(structure.part_count, true)
+  Plant { structure, crews, jobs: [], is_sound }
+}
+
+pub fn Plant.is_up(self) -> Bool {
+  claim result == @structure.works(@is_sound)
+
+  @structure.is_up(@is_sound)
+}
+
+pub fn Plant.jobs_in_progress(self) -> [Job] { @jobs.first_items(@crews) }
+
+pub fn Plant.break_down(edit self, part: Size, repair_time: Int) {
+  require part < @is_sound.size and @is_sound[part]
+  claim @jobs == old @jobs + [Job { part, work_left: repair_time }]
+
+  @is_sound[part] = false
+  @jobs.push(Job { part, work_left: repair_time })
+}
+
+// Lets the crews work for a while. Nothing else brings a job nearer to its end.
+pub fn Plant.work(edit self, elapsed: Int) {
+  require elapsed > 0
+  claim @jobs.size == (old @jobs).size
+  claim every at, job in @jobs {
+    job.work_left == (old @jobs)[at].work_left - if at < @crews { elapsed } else { 0 }
+  }
+
+  // No more gets done than the crews can do, and no crew is idle while a job waits.
+  claim (old @jobs).sum(job => job.work_left) - @jobs.sum(job => job.work_left)
+    == min(@crews, @jobs.size) * elapsed
+
+  for at in 0..min(@crews, @jobs.size) { @jobs[at].work_left -= elapsed }
+}
+
+// If a job is done, puts its part back in service and returns it.
+pub fn Plant.finish_job(edit self) -> Job? {
+  claim (result is none) == (old @jobs).all(job => job.work_left > 0)
+  claim if result is some(done) {
+    done.work_left <= 0 and @is_sound == (old @is_sound).with_item_at(done.part, true)
+  } else {
+    @is_sound == old @is_sound
+  }
+
+  done = @jobs.remove(try @jobs.find_where(job => job.work_left <= 0))
+  @is_sound[done.part] = true
+  done
+}

@@ -1,0 +1,32 @@
+import ./structure { Group }
+
+// Three parts, of which the system needs any one.
+fn plant_with(crews: Crews) -> Plant {
+  Plant(Structure { part_count: 3, groups: [Group { need: 1, members: [0, 1, 2] }] }, crews)
+}
+
+fn Plant.parts_in_hand(self) -> List<Int> { @jobs_in_progress().map(job => job.part) }
+
+test "one crew takes the repairs in the order that the parts failed" {
+  var plant = plant_with(1)
+  for part in [2, 0, 1] { plant.break_down(part, 5) }
+  expect plant.parts_in_hand() == [2] and not plant.is_up()
+
+  plant.work(4)
+  expect plant.finish_job() is none
+  plant.work(1)
+  expect plant.finish_job()?.part == 2
+  expect plant.finish_job() is none
+  expect plant.parts_in_hand() == [0] and plant.is_up()
+}
+
+test "a second crew may finish first, and then takes the job that's waiting" {
+  var plant = plant_with(2)
+  plant.break_down(0, 9)
+  plant.break_down(1, 2)
+  plant.break_down(2, 1)
+  plant.work(2)
+  expect plant.finish_job()?.part == 1
+  expect plant.finish_job() is none
+  expect plant.parts_in_hand() == [0, 2]
+}
