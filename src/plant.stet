@@ -70,3 +70,22 @@ pub fn Plant.finish_job(edit self) -> Job? {
   @is_sound[done.part] = true
   done
 }
+
+// Returns the jobs on a set of parts that keeps the system down, with no bystander among them.
+pub fn Plant.culprits(self) -> List<Job> {
+  proved require not @structure.works(@is_sound)
+  claim every job in result { @jobs.has(job) }
+  claim not @structure.works(@all_sound_except(result))
+  claim every job in result {
+    @structure.works(@all_sound_except(result).with_item_at(job.part, true))
+  }
+
+  is_cleared = @structure.clear_bystanders(@is_sound, @jobs.map(job => job.part))
+  blamed = @jobs.filter(job => not is_cleared[job.part])
+  prove @all_sound_except(blamed) == is_cleared
+  blamed
+}
+
+pub spec fn Plant.all_sound_except(self, jobs: [Job]) -> [Bool] {
+  range_list(0, @is_sound.size).map(part => not jobs.any(job => job.part == part))
+}

@@ -30,3 +30,9 @@ test "a second crew may finish first, and then takes the job that's waiting" {
   expect plant.finish_job() is none
   expect plant.parts_in_hand() == [0, 2]
 }
+
+test "only the parts that it takes to stop the system are blamed" {
+  var plant = Plant(Structure { part_count: 3, groups: [Group { need: 2, members: [0, 1, 2] }] }, 1)
+  for part in [2, 0, 1] { plant.break_down(part, 5) }
+  expect plant.culprits().map(job => job.part) == [2, 0]
+}
