@@ -1,0 +1,70 @@
+// The ledger of outages, and of what each set of parts has cost.
+
+// A set of parts, in the model's order.
+pub type Cause = List<Size>
+
+pub data Cost {
+  outages_begun: Int = 0,
+  downtime: Int = 0,
+  crew_wait: Int = 0,  // This is the downtime during which one of the parts had no crew.
+}
+
+pub type Outages {
+  pub readonly count: Int = 0,
+  pub readonly downtime: Int = 0,
+  pub readonly costs: Map<Cause, Cost> = Map(),
+  pub readonly is_ongoing: Bool = false,
+}
+  // Each outage, and each moment of downtime, is charged to exactly one cause.
+  claim @count == @costs.values().sum(cost => cost.outages_begun)
+  claim @downtime == @costs.values().sum(cost => cost.downtime)
+
+pub fn Outages.new() -> Outages { Outages {} }
+
+fn Outages.charge(edit self, cause: Cause, cost: Cost) {
+  @count += cost.outages_begun
+  @downtime += cost.downtime
+  edit total = @costs.get_or_insert(cause, Cost {})
+  total.outages_begun += cost.outages_begun
+  total.downtime += cost.downtime
+  total.crew_wait += cost.crew_wait
+}
+
+pub spec fn Outages.downtime_of(self, cause: Cause) -> Int { @costs.get(cause)?.downtime else 0 }
+
+// Records a stretch of time for which the system was down.
+pub fn Outages.record_down(edit self, elapsed: Int, cause: Cause, is_waiting_for_crew: Bool) {
+  // Until the system is up again it's the same outage, whatever the cause is by now.
+  claim @is_ongoing and @count == old @count + if old @is_ongoing { 0 } else { 1 }
+  claim @downtime == old @downtime + elapsed
+  claim @downtime_of(cause) == (old self).downtime_of(cause) + elapsed
+
+  @charge(cause, Cost {
+    outages_begun: if @is_ongoing { 0 } else { 1 },
+    downtime: elapsed,
+    crew_wait: if is_waiting_for_crew { elapsed } else { 0 },
+  })
+
+  @is_ongoing = true
+}
+
+// Ends the outage, if there is one.
+pub fn Outages.close(edit self) {
+  claim not @is_ongoing and @count == old @count and @downtime == old @downtime
+
+  @is_ongoing = false
+}
+
+// Adds the outages of other runs.
+pub fn Outages.merge(edit self, other: Outages) {
+  claim @count == old @count + other.count and @downtime == old @downtime + other.downtime
+
+  causes = other.costs.keys()
+  costs = other.costs.values()
+  for at, cost in costs {
+    invariant @count == old @count + costs[..at].sum(each => each.outages_begun)
+    invariant @downtime == old @downtime + costs[..at].sum(each => each.downtime)
+
+    @charge(causes[at], cost)
+  }
+}
