@@ -33,6 +33,7 @@ pub fn Plant.is_up(self) -> Bool {
 }
 
 pub fn Plant.jobs_in_progress(self) -> [Job] { @jobs.first_items(@crews) }
+pub fn Plant.waiting_jobs(self) -> [Job] { @jobs[min(@crews, @jobs.size)..] }
 
 pub fn Plant.break_down(edit self, part: Size, repair_time: Int) {
   require part < @is_sound.size and @is_sound[part]

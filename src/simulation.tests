@@ -1,0 +1,61 @@
+// Histories with fixed times, which were worked out by hand.
+import ./parser
+import ./spans { hour }
+
+fn run_for(hours: Int, lines: [Str]) -> (Model, Tally) {
+  model = parser.parse(lines.join("\n").replace(";", "\n"))
+  var seeds = random.new(1)
+  tally = simulate_run(model, hours * hour, edit seeds)
+  (model, tally)
+}
+
+// Describes each cause, in the order that they first arose.
+fn causes(hours: Int, lines: [Str]) -> List<Text> {
+  (model, tally) = run_for(hours, lines)
+  tally.outages.costs.map((cause, cost) => {
+    names = cause.map(part => model.parts[part].name).join("+")
+    "{names}: {cost.outages_begun} begun, {cost.downtime / hour}h, {cost.crew_wait / hour}h waiting"
+  })
+}
+
+test "a lone part is down for each of its repairs, and the last is cut off by the end of the run" {
+  lone = "crews 1; part a; life 10h; repair 4h; system needs all of a"
+  expect causes(10, [lone]).is_empty()
+  expect causes(28, [lone]) == ["a: 2 begun, 8h, 0h waiting"]
+  expect causes(39, [lone]) == ["a: 3 begun, 9h, 0h waiting"]
+}
+
+test "two pumps wait for the same mechanic" {
+  pumps = "part a; life 100h; repair 5h; part b; life 102h; repair 1h; system needs any of a b"
+  expect causes(150, ["crews 1", pumps]) == ["a+b: 1 begun, 3h, 3h waiting"]
+  expect causes(150, ["crews 2", pumps]) == ["a+b: 1 begun, 1h, 0h waiting"]
+}
+
+test "overlapping failures are one outage, and the blame passes on when the first is mended" {
+  parts = "part a; life 100h; repair 5h; part b; life 102h; repair 9h; system needs all of a b"
+  expect causes(150, ["crews 2", parts])
+    == ["a: 1 begun, 5h, 0h waiting", "b: 0 begun, 6h, 0h waiting"]
+}
+
+test "a failure at the instant of a repair's end makes no break" {
+  parts = "crews 1; part a; life 100h; repair 5h; part b; life 105h; repair 2h"
+  expect causes(150, [parts, "system needs any of a b"]).is_empty()
+  expect causes(150, [parts, "system needs all of a b"])
+    == ["a: 1 begun, 5h, 0h waiting", "b: 0 begun, 2h, 0h waiting"]
+}
+
+test "a bystander isn't blamed, though it holds the only crew" {
+  expect causes(150, [
+    "crews 1; part fan; life 90h; repair 20h; part spare; life 1y; repair 1h",
+    "part valve; life 100h; repair 1h",
+    "group fans needs any of fan spare; system needs all of fans valve",
+  ]) == ["valve: 1 begun, 11h, 10h waiting"]
+}
+
+test "a part in two groups fails once, and is repaired once" {
+  expect causes(150, [
+    "crews 1; part supply; life 100h; repair 3h; part a b; life 1y; repair 1h",
+    "group left needs all of supply a; group right needs all of supply b",
+    "system needs any of left right",
+  ]) == ["supply: 1 begun, 3h, 0h waiting"]
+}
