@@ -1,0 +1,85 @@
+// These compare the estimates with the exact answers of renewal theory and Markov chains.
+import ./parser
+
+fn study_of(lines: [Str], plan: Plan = Plan { years: 10, runs: 200, seed: 1 }) -> Study {
+  simulate(parser.parse(lines.join("\n").replace(";", "\n")), plan)
+}
+
+// Each of these studies has enough outages for a standard error of well under 1%.
+fn expect_unavailability(lines: [Str], exact: F64) {
+  expect (study_of(lines).unavailability() / exact - 1.0).abs() < 0.02
+}
+
+// The ratio of mean repair time to mean life is 0.1.
+const markov = "life exponential mean 100h; repair exponential mean 10h"
+
+test "a lone part is down for repair / (life + repair), whatever the distributions" {
+  expect_unavailability(
+    [
+      "crews 1; part a; life weibull shape 2 scale 100h; repair lognormal median 10h sigma 0.5",
+      "system needs all of a",
+    ],
+    11.331 / (88.623 + 11.331),
+  )
+}
+
+test "a pair with one crew is down nearly twice as long as a pair with two" {
+  pair = "part a b; {markov}; system needs any of a b"
+  expect_unavailability(["crews 2", pair], 0.01 / 1.21)
+  expect_unavailability(["crews 1", pair], 0.02 / 1.22)
+}
+
+test "two out of three, with two crews, matches the machine repair model" {
+  // The states with 0, 1, 2 and 3 failed parts have the weights 1, 0.3, 0.03 and 0.0015.
+  expect_unavailability(["crews 2; part a b c; {markov}; system needs 2 of a b c"], 0.0315 / 1.3315)
+}
+
+test "a shared part isn't treated as two independent ones" {
+  down = 1.0 / 11.0
+  expect_unavailability(
+    [
+      "crews 3; part supply a b; {markov}; system needs any of left right",
+      "group left needs all of supply a; group right needs all of supply b",
+    ],
+    1.0 - (1.0 - down) * (1.0 - down * down),
+  )
+}
+
+const lone_part = "crews 1; part a; {markov}; system needs all of a"
+
+test "the interval holds the exact answer about 95 times in 100" {
+  // This allows for the part's being sound at the start of each year.
+  exact = (1.0 - 1.0 / (0.11 * 8760.0)) / 11.0
+  var hits = 0
+  for seed in 0..300 {
+    study = study_of([lone_part], Plan { years: 1, runs: 50, seed })
+    if study.margin() is some(margin) and (study.unavailability() - exact).abs() <= margin {
+      hits += 1
+    }
+  }
+
+  expect 273 <= hits <= 295
+}
+
+test "too few runs give no interval" {
+  expect study_of([lone_part], Plan { years: 1, runs: each(1, 29), seed: 1 }).margin() is none
+  expect study_of([lone_part], Plan { years: 1, runs: 30, seed: 1 }).margin() is not none
+}
+
+test "a seed repeats its study, and another seed doesn't" {
+  plan = Plan { years: 1, runs: 100, seed: 7 }
+  expect study_of([lone_part], plan) == study_of([lone_part], plan)
+  expect study_of([lone_part], plan).tally != study_of([lone_part], Plan { ..plan, seed: 8 }).tally
+}
+
+test "the longest study doesn't overflow" {
+  study = study_of(
+    ["crews 1; part a; life 0.001s; repair 1e8y; system needs all of a"],
+    each(
+      Plan { years: max_years, runs: 1, seed: 1 },
+      Plan { years: 1_000_000, runs: 100, seed: 1 },
+    ),
+  )
+  expect study.tally.outages.downtime == spans.max_span - study.plan.runs
+  expect (study.margin() else 0.0) == 0.0
+}
