@@ -1,0 +1,83 @@
+// Lays a summary out for a person to read.
+import unicode
+import ./spans { three_digits }
+import ./study { min_runs_with_outages }
+import ./summary { Summary }
+
+fn time(hours: F64) -> Text { spans.format(hours * F64(spans.hour)) }
+fn percent(fraction: F64, places: Int = 1) -> Text { "{(100.0 * fraction).to_fixed(places)}%" }
+
+// Returns enough decimal places to show three digits of the unavailability, so that many nines are
+// never rounded up to 100%. A float has no more to give after 13.
+fn availability_places(availability: F64) -> Int {
+  if availability == 1.0 { return 0 }
+
+  var places = 1
+  while (1.0 - availability) * 10.0.powi(places) < 1.0 and places < 13 { places += 1 }
+  places
+}
+
+fn availability_line(summary: Summary) -> Text {
+  places = availability_places(summary.availability)
+  certainty = if summary.confidence_interval is some(interval) {
+    "95% confidence: {percent(interval.low, places)} to {percent(interval.high, places)}"
+  } else {
+    "rough, as fewer than {min_runs_with_outages} runs had an outage; try more --runs"
+  }
+
+  "{percent(summary.availability, places)} ({certainty})"
+}
+
+fn heading(summary: Summary) -> Text {
+  runs = summary.runs.with_noun("run", "runs")
+  years = summary.years.with_noun("year", "years")
+  crews = summary.crews.with_noun("crew", "crews")
+  "Simulated {runs} of {years} with {crews} (seed {summary.seed}).\n"
+}
+
+fn overview(summary: Summary) -> Text {
+  outages =
+    "{three_digits(summary.outages_per_year)} a year ({summary.outages.with_commas()} in all)"
+  unicode.format_table(
+    [
+      ["Availability", availability_line(summary)],
+      ["Downtime", "{time(summary.downtime_hours_per_year)} a year"],
+      ["Outages", outages],
+    ],
+    [],
+  )
+}
+
+fn cause_table(summary: Summary, top: Size) -> Text {
+  var rows: List<List<Text>> = [["Share", "Down a year", "Outages", "Crew wait", "Parts"]]
+  listed = summary.causes.first_items(top)
+  for cause in listed {
+    rows.push([
+      percent(cause.share_of_downtime),
+      time(cause.downtime_hours_per_year),
+      cause.outages_begun.with_commas(),
+      percent(cause.share_waiting_for_crew, 0),
+      cause.parts.join(" + "),
+    ])
+  }
+
+  rest = summary.causes[listed.size..]
+  if not rest.is_empty() {
+    rows.push([
+      percent(rest.sum(cause => cause.share_of_downtime)),
+      time(rest.sum(cause => cause.downtime_hours_per_year)),
+      rest.sum(cause => cause.outages_begun).with_commas(),
+      "",
+      "({rest.size.with_noun("other set", "other sets")})",
+    ])
+  }
+
+  "Costliest sets of failed parts\n" + unicode.format_table(rows, [:right, :right, :right, :right])
+}
+
+// `top` is the number of causes to list.
+pub fn render(summary: Summary, top: Size) -> Text {
+  var sections: List<Text> = [heading(summary), overview(summary)]
+  if summary.outages > 0 { sections.push(cause_table(summary, top)) }
+  sections.join("\n")
+}
