@@ -2,9 +2,11 @@
 //
 // Parts and groups are both nodes. The parts come first, and then the groups, each after all of its
 // members. The last group is the system. A part has one node however many groups name it.
+part structure_lemmas
 
-// A group works while at least `need` of its members do.
-pub data Group { need: Size, members: List<Size> }
+// A group works while at least `need` of its members do. The last `standby_count` members stand by,
+// and are called on in order when the others aren't enough.
+pub data Group { need: Size, members: List<Size>, standby_count: Size = 0 }
 
 pub data Structure { part_count: Size, groups: List<Group> }
   where groups.size > 0 and every at, group in groups {
@@ -49,18 +51,74 @@ pub fn Structure.is_up(self, is_sound: [Bool]) -> Bool {
   @working_nodes(is_sound)[@part_count + @groups.size - 1]
 }
 
-// Having more sound parts never stops a node from working.
-proof fn Structure.repairs_never_hurt(self, fewer: [Bool], more: [Bool], depth: Int) {
-  require fewer.size == more.size and 0 <= depth <= @groups.size
-  require every part, is_sound in fewer {
-    if is_sound { more[part] }
+// Whether the members that are called on and work are enough for the group.
+spec fn Group.is_served(self, working: [Bool], is_called: [Bool]) -> Bool {
+  @members.count(member => working.get(member) == true and is_called.get(member) == true) >= @need
+}
+
+// Calls on every duty member, and on as many working standbys as it takes.
+fn Group.call_members(self, working: [Bool], edit is_called: [Bool]) {
+  proved require working.size == is_called.size and @members.all(member => member < working.size)
+  claim every node, was_called in old is_called {
+    if was_called { is_called[node] }
   }
 
-  claim every node, is_working in @working(fewer, depth) {
-    if is_working { @working(more, depth)[node] }
+  claim every node, is_now_called in is_called {
+    @members.has(node) or is_now_called == (old is_called)[node]
   }
 
-  if depth > 0 { @repairs_never_hurt(fewer, more, depth - 1) }
+  claim if @members.count(member => working.get(member) == true) >= @need {
+    @is_served(working, is_called)
+  }
+
+  var serving = 0
+  for at, member in @members {
+    invariant serving
+      <= @members[..at].count(each => working.get(each) == true and is_called.get(each) == true)
+    invariant serving >= @need or serving == @members[..at].count(each => working.get(each) == true)
+
+    is_on_duty = at < @members.size - @standby_count
+    if is_on_duty or (working[member] and serving < @need) {
+      is_called[member] = true
+      if working[member] { serving += 1 }
+    }
+  }
+}
+
+// Says for each part whether it should be running: it's sound, and some group that's in use calls
+// on it.
+pub fn Structure.parts_to_run(self, is_sound: [Bool]) -> List<Bool> {
+  require is_sound.size == @part_count
+  claim result.size == @part_count
+  claim every part, is_running in result { is_sound[part] or not is_running }
+
+  // The system never counts on a part that's left idle.
+  claim if @works(is_sound) { @works(result) }
+
+  working = @working_nodes(is_sound)
+  var is_called = List.filled(working.size, false)
+  is_called[working.size - 1] = true
+  for at, group in reverse @groups {
+    invariant is_called.size == working.size and is_called[working.size - 1]
+    invariant every later in at..@groups.size {
+      if is_called[@part_count + later] and working[@part_count + later] {
+        @groups[later].is_served(working, is_called)
+      }
+    }
+
+    proof @group_works_by_its_members(is_sound, at, @groups.size)
+    spec before = is_called
+    if is_called[@part_count + at] { group.call_members(working, edit is_called) }
+    prove every each in @groups {
+      if each.is_served(working, before) { each.is_served(working, is_called) }
+    } by {
+      each.stays_served(working, before, is_called)
+    }
+  }
+
+  running = List.filled_by(@part_count, part => is_sound[part] and is_called[part])
+  proof @called_nodes_work(is_sound, is_called, running, @groups.size)
+  running
 }
 
 // Narrows the parts that are out down to a minimal cut set: one that's enough to take the system

@@ -33,3 +33,31 @@ test "of two sets that would each do, the one that failed first keeps the blame"
   expect shared_supply().clear_bystanders(all_out, [1, 2, 0]) == [true, false, false]
   expect shared_supply().clear_bystanders(all_out, [1, 0, 2]) == [false, true, true]
 }
+
+test "standbys are called on in order, and only as many as it takes" {
+  bank = Structure {
+    part_count: 4,
+    groups: [Group { need: 2, members: [0, 1, 2, 3], standby_count: 2 }],
+  }
+
+  expect bank.parts_to_run([true, true, true, true]) == [true, true, false, false]
+  expect bank.parts_to_run([false, true, true, true]) == [false, true, true, false]
+  expect bank.parts_to_run([false, true, false, true]) == [false, true, false, true]
+  expect bank.parts_to_run([false, false, true, true]) == [false, false, true, true]
+}
+
+test "a standby group runs only if it's called on and whole, but a part on duty elsewhere runs anyway" {
+  // Part 0 is backed up by parts 1 and 2 together, and the system needs part 2 as well.
+  backed_up = Structure {
+    part_count: 3,
+    groups: [
+      Group { need: 2, members: [1, 2] },
+      Group { need: 1, members: [0, 3], standby_count: 1 },
+      Group { need: 2, members: [4, 2] },
+    ],
+  }
+
+  expect backed_up.parts_to_run([true, true, true]) == [true, false, true]
+  expect backed_up.parts_to_run([false, true, true]) == [false, true, true]
+  expect backed_up.parts_to_run([false, true, false]) == [false, false, false]
+}

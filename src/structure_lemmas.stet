@@ -1,0 +1,64 @@
+// Facts that the proofs in structure.stet rely on.
+part of structure
+
+// A node that's called on and works still does when only the parts that are called on count.
+proof fn Structure.called_nodes_work(
+  self,
+  is_sound: [Bool],
+  is_called: [Bool],
+  running: [Bool],
+  depth: Int,
+) {
+  spec working = @working(is_sound, @groups.size)
+
+  require is_sound.size == @part_count and running.size == @part_count
+  require is_called.size == working.size and 0 <= depth <= @groups.size
+  require every part, is_running in running { is_running == (is_sound[part] and is_called[part]) }
+  require every at, group in @groups {
+    if is_called[@part_count + at] and working[@part_count + at] {
+      group.is_served(working, is_called)
+    }
+  }
+
+  claim every node in 0..@part_count + depth {
+    if is_called[node] and working[node] { @working(running, depth)[node] }
+  }
+
+  if depth > 0 { @called_nodes_work(is_sound, is_called, running, depth - 1) }
+}
+
+// Having more sound parts never stops a node from working.
+proof fn Structure.repairs_never_hurt(self, fewer: [Bool], more: [Bool], depth: Int) {
+  require fewer.size == more.size and 0 <= depth <= @groups.size
+  require every part, is_sound in fewer {
+    if is_sound { more[part] }
+  }
+
+  claim every node, is_working in @working(fewer, depth) {
+    if is_working { @working(more, depth)[node] }
+  }
+
+  if depth > 0 { @repairs_never_hurt(fewer, more, depth - 1) }
+}
+
+// Calling on more nodes never leaves a group short.
+proof fn Group.stays_served(self, working: [Bool], fewer: [Bool], more: [Bool]) {
+  require fewer.size == more.size
+  require every node, is_called in fewer {
+    if is_called { more[node] }
+  }
+
+  claim if @is_served(working, fewer) { @is_served(working, more) }
+}
+
+// Going on to later groups doesn't change what's been said of a group and its members.
+proof fn Structure.group_works_by_its_members(self, is_sound: [Bool], at: Int, depth: Int) {
+  spec working = @working(is_sound, depth)
+
+  require is_sound.size == @part_count and 0 <= at < depth <= @groups.size
+
+  claim working[@part_count + at]
+    == (@groups[at].members.count(member => working.get(member) == true) >= @groups[at].need)
+
+  if at < depth - 1 { @group_works_by_its_members(is_sound, at, depth - 1) }
+}
