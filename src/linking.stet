@@ -7,7 +7,14 @@ import ./structure { Group, Structure }
 pub const system_name = "system"
 
 pub data NamedPart { line: Int, name: Text }
-pub data NamedGroup { line: Int, name: Text, need: Size, members: List<Text> }
+
+pub data NamedGroup {
+  line: Int,
+  name: Text,
+  need: Size,
+  members: List<Text>,
+  standby_count: Size = 0,
+}
 
 // Returns the line on which each name is defined.
 fn definitions(parts: [NamedPart], groups: [NamedGroup]) -> Map<Text, Int> {
@@ -94,6 +101,7 @@ pub fn link(parts: [NamedPart], groups: [NamedGroup]) -> Structure {
     groups: ordered.map(group => Group {
       need: group.need,
       members: group.members.map(name => nodes.get(name) else panic("the members were checked")),
+      standby_count: group.standby_count,
     }),
   }
 }

@@ -103,3 +103,12 @@ test "a reader that goes away ends the tool with 141" with scenarios {
     expect process.wait_for_exit(1m) == 141
   })
 }
+
+test "a standby's failure to start is named in the report" with scenarios {
+  with_tool(() => {
+    model =
+      pumps.replace("left right", "left standby right").replace("5010h", "5010h\nstart fails 100%")
+    expect run_command("- --years 1", input: model).stdout
+      .contains("100%  left + right (failed to start)\n")
+  })
+}

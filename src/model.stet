@@ -8,6 +8,7 @@ pub data Part {
   name: Text,
   life: Distribution,  // This is running time, from new until the part fails.
   repair: Distribution,
+  start_failure_chance: F64,
 }
 
 pub data Model { crews: Crews, parts: List<Part>, structure: Structure }

@@ -1,7 +1,10 @@
 // The ledger of outages, and of what each set of parts has cost.
+import ./plant { Reason }
 
-// A set of parts, in the model's order.
-pub type Cause = List<Size>
+pub data Culprit { part: Size, reason: Reason }
+
+// A set of parts that are out, in the model's order.
+pub type Cause = List<Culprit>
 
 pub data Cost {
   outages_begun: Int = 0,

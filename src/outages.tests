@@ -1,11 +1,13 @@
+fn failure_of(parts: [Size]) -> Cause { parts.map(part => Culprit { part, reason: :failed }) }
+
 fn two_outages() -> Outages {
   var outages = Outages()
-  outages.record_down(5, [0], true)
-  outages.record_down(1, [0], false)
-  outages.record_down(7, [1, 2], false)
+  outages.record_down(5, failure_of([0]), true)
+  outages.record_down(1, failure_of([0]), false)
+  outages.record_down(7, failure_of([1, 2]), false)
   outages.close()
   outages.close()
-  outages.record_down(2, [1, 2], true)
+  outages.record_down(2, failure_of([1, 2]), true)
   outages.close()
   outages
 }
@@ -13,13 +15,15 @@ fn two_outages() -> Outages {
 test "an outage is counted for the cause that began it, and its time is split among its causes" {
   outages = two_outages()
   expect outages.count == 2 and outages.downtime == 15
-  expect outages.costs.get([0]) == Cost { outages_begun: 1, downtime: 6, crew_wait: 5 }
-  expect outages.costs.get([1, 2]) == Cost { outages_begun: 1, downtime: 9, crew_wait: 2 }
+  expect outages.costs.get(failure_of([0])) == Cost { outages_begun: 1, downtime: 6, crew_wait: 5 }
+  expect outages.costs.get(failure_of([1, 2]))
+    == Cost { outages_begun: 1, downtime: 9, crew_wait: 2 }
 }
 
 test "runs add up, cause by cause" {
   var outages = two_outages()
   outages.merge(two_outages())
   expect outages.count == 4 and outages.downtime == 30
-  expect outages.costs.get([0]) == Cost { outages_begun: 2, downtime: 12, crew_wait: 10 }
+  expect outages.costs.get(failure_of([0]))
+    == Cost { outages_begun: 2, downtime: 12, crew_wait: 10 }
 }

@@ -3,6 +3,8 @@ import unicode
 import ./distribution { Distribution }
 import ./linking { NamedGroup, NamedPart, system_name }
 import ./model { Crews, Mistake, Model, Part }
+import ./spans
+import ./structure { Structure }
 
 // A `part` line, with the settings that have followed it so far.
 type PartBlock {
@@ -10,6 +12,7 @@ type PartBlock {
   names: List<Text>,
   life: Distribution? = none,
   repair: Distribution? = none,
+  start_failure_chance: F64? = none,
 }
 
 type Draft {
@@ -20,7 +23,7 @@ type Draft {
 }
 
 fn checked_name(line: Int, word: Str) -> Text {
-  if word == system_name {
+  if word == system_name or word == "standby" {
     fail Mistake { line, message: "'{word}' can't be used as a name" }
   }
 
@@ -37,20 +40,26 @@ fn parse_group(line: Int, take name: Text, words: [Str]) -> NamedGroup {
     message: "expected 'needs all of', 'needs any of' or 'needs 2 of', and members",
   }
 
-  members = words[3..].map(word => checked_name(line, word))
+  duty_end = words.find("standby") else words.size
+  on_duty = words[3..duty_end].map(word => checked_name(line, word))
+  standbys = words[min(duty_end + 1, words.size)..].map(word => checked_name(line, word))
+  if duty_end < words.size and (on_duty.is_empty() or standbys.is_empty()) {
+    fail Mistake { line, message: "expected members both before and after 'standby'" }
+  }
+
   need = match how_many {
-    "all" => members.size
+    "all" => on_duty.size
     "any" => 1
     else => {
-      if how_many.to_int() is some(number) and 1 <= number <= members.size {
+      if how_many.to_int() is some(number) and 1 <= number <= on_duty.size {
         number
       } else {
-        fail Mistake { line, message: "this group can need all, any or from 1 to {members.size}" }
+        fail Mistake { line, message: "this group can need all, any or from 1 to {on_duty.size}" }
       }
     }
   }
 
-  NamedGroup { line, name, need, members }
+  NamedGroup { line, name, need, members: on_duty + standbys, standby_count: standbys.size }
 }
 
 fn parse_distribution(line: Int, words: [Str]) -> Distribution {
@@ -60,6 +69,16 @@ fn parse_distribution(line: Int, words: [Str]) -> Distribution {
 fn parse_crews(line: Int, words: [Str]) -> Crews {
   if words is [word] and word.to_int() is some(number) and number >= 1 { return number }
   fail Mistake { line, message: "expected a number of crews, which is 1 or more" }
+}
+
+fn parse_start_failure(line: Int, words: [Str]) -> F64 {
+  if words is ["fails", word] and word.strip_suffix("%") is some(digits) {
+    if spans.parse_number(digits) is some(percent) and 0.0 <= percent <= 100.0 {
+      return percent / 100.0
+    }
+  }
+
+  fail Mistake { line, message: "expected a chance from 0% to 100%, as in 'start fails 2%'" }
 }
 
 fn set_once<T>(line: Int, keyword: Str, edit setting: T?, take value: T) {
@@ -104,9 +123,13 @@ fn Draft.add_line(edit self, line: Int, keyword: Str, words: [Str]) {
       edit block = @open_block(line, keyword)
       set_once(line, keyword, edit block.repair, parse_distribution(line, words))
     }
+    "start" => {
+      edit block = @open_block(line, keyword)
+      set_once(line, keyword, edit block.start_failure_chance, parse_start_failure(line, words))
+    }
     else => fail Mistake {
       line,
-      message: "expected crews, part, life, repair, group or system, and not '{keyword}'",
+      message: "expected crews, part, life, repair, start, group or system, and not '{keyword}'",
     }
   }
 }
@@ -116,6 +139,25 @@ fn PartBlock.part_named(self, name: Str) -> Part {
     name,
     life: @life else fail Mistake { line: @line, message: "'{name}' has no 'life' line" },
     repair: @repair else fail Mistake { line: @line, message: "'{name}' has no 'repair' line" },
+    start_failure_chance: @start_failure_chance else 0.0,
+  }
+}
+
+// A part that's always on duty is never started, so its chance of failing to start would be
+// ignored. That most likely means that the word 'standby' was forgotten.
+fn Draft.check_start_failures(self, structure: Structure) {
+  is_on_duty = structure.parts_to_run(List.filled(structure.part_count, true))
+  var first = 0
+  for block in @blocks {
+    end = first + block.names.size
+    if block.start_failure_chance is not none and not is_on_duty[first..end].has(false) {
+      fail Mistake {
+        line: block.line,
+        message: "'{block.names[0]}' never stands by, so it can't fail to start",
+      }
+    }
+
+    first = end
   }
 }
 
@@ -129,6 +171,7 @@ fn Draft.finish(self) -> Model {
   }
 
   structure = linking.link(names, @groups)
+  @check_start_failures(structure)
   crews = @crews else fail Mistake { message: "there's no line such as 'crews 1'" }
   Model { crews, parts, structure }
 }

@@ -81,3 +81,33 @@ test "a damaged file is read or refused, and never crashes the parser" (position
   if byte is some(other) { damaged[index] = other } else { damaged.truncate(index) }
   _ = mistake(damaged.utf8_lossy())
 }
+
+// The sample, with the right pump on standby.
+fn with_standby(setting: Str) -> Text {
+  sample
+    .replace("of left right", "of left standby right")
+    .replace("repair 8h", "repair 8h\n{setting}")
+}
+
+test "the members after 'standby' stand in for the others" {
+  model = parse(with_standby("start fails 2.5%").replace("any", each("any", "all", "1")))
+  expect model.structure.groups[0] == Group { need: 1, members: [0, 1], standby_count: 1 }
+  expect model.parts.map(part => part.start_failure_chance) == [0.025, 0.025, 0.0]
+  expect mistake_with("any of left", "2 of left standby")
+    == "13: this group can need all, any or from 1 to 1"
+}
+
+test "'standby' comes once, between members" {
+  expect mistake_with("of left right", each("of standby left right", "of left right standby"))
+    == "13: expected members both before and after 'standby'"
+  expect mistake_with("of left right", "of left standby right standby valve")
+    == "13: 'standby' can't be used as a name"
+}
+
+test "a chance of failing to start is a percentage, on a part that may be started" {
+  expect mistake(
+    with_standby(each("start fails 0.02", "start fails 101%", "start fails -1%", "start 2%"))
+  ) == "8: expected a chance from 0% to 100%, as in 'start fails 2%'"
+  expect mistake_with("repair 8h", "repair 8h\nstart fails 2%")
+    == "5: 'left' never stands by, so it can't fail to start"
+}

@@ -5,7 +5,10 @@
 import ./model { Crews }
 import ./structure { Structure }
 
-pub data Job { part: Size, work_left: Int }
+// Why a part is out of service.
+pub type Reason = failed | failed_to_start
+
+pub data Job { part: Size, reason: Reason, work_left: Int }
 
 pub type Plant {
   pub readonly structure: Structure,
@@ -35,12 +38,12 @@ pub fn Plant.is_up(self) -> Bool {
 pub fn Plant.jobs_in_progress(self) -> [Job] { @jobs.first_items(@crews) }
 pub fn Plant.waiting_jobs(self) -> [Job] { @jobs[min(@crews, @jobs.size)..] }
 
-pub fn Plant.break_down(edit self, part: Size, repair_time: Int) {
+pub fn Plant.break_down(edit self, part: Size, reason: Reason, repair_time: Int) {
   require part < @is_sound.size and @is_sound[part]
-  claim @jobs == old @jobs + [Job { part, work_left: repair_time }]
+  claim @jobs == old @jobs + [Job { part, reason, work_left: repair_time }]
 
   @is_sound[part] = false
-  @jobs.push(Job { part, work_left: repair_time })
+  @jobs.push(Job { part, reason, work_left: repair_time })
 }
 
 // Lets the crews work for a while. Nothing else brings a job nearer to its end.

@@ -9,7 +9,7 @@ fn Plant.parts_in_hand(self) -> List<Int> { @jobs_in_progress().map(job => job.p
 
 test "one crew takes the repairs in the order that the parts failed" {
   var plant = plant_with(1)
-  for part in [2, 0, 1] { plant.break_down(part, 5) }
+  for part in [2, 0, 1] { plant.break_down(part, :failed, 5) }
   expect plant.parts_in_hand() == [2] and not plant.is_up()
 
   plant.work(4)
@@ -22,9 +22,9 @@ test "one crew takes the repairs in the order that the parts failed" {
 
 test "a second crew may finish first, and then takes the job that's waiting" {
   var plant = plant_with(2)
-  plant.break_down(0, 9)
-  plant.break_down(1, 2)
-  plant.break_down(2, 1)
+  plant.break_down(0, :failed, 9)
+  plant.break_down(1, :failed, 2)
+  plant.break_down(2, :failed, 1)
   plant.work(2)
   expect plant.finish_job()?.part == 1
   expect plant.finish_job() is none
@@ -33,6 +33,6 @@ test "a second crew may finish first, and then takes the job that's waiting" {
 
 test "only the parts that it takes to stop the system are blamed" {
   var plant = Plant(Structure { part_count: 3, groups: [Group { need: 2, members: [0, 1, 2] }] }, 1)
-  for part in [2, 0, 1] { plant.break_down(part, 5) }
+  for part in [2, 0, 1] { plant.break_down(part, :failed, 5) }
   expect plant.culprits().map(job => job.part) == [2, 0]
 }

@@ -2,7 +2,7 @@
 import unicode
 import ./spans { three_digits }
 import ./study { min_runs_with_outages }
-import ./summary { Summary }
+import ./summary { PartOut, Summary }
 
 fn time(hours: F64) -> Text { spans.format(hours * F64(spans.hour)) }
 fn percent(fraction: F64, places: Int = 1) -> Text { "{(100.0 * fraction).to_fixed(places)}%" }
@@ -48,6 +48,13 @@ fn overview(summary: Summary) -> Text {
   )
 }
 
+fn describe(part: PartOut) -> Text {
+  match part.reason {
+    :failed => part.name
+    :failed_to_start => "{part.name} (failed to start)"
+  }
+}
+
 fn cause_table(summary: Summary, top: Size) -> Text {
   var rows: List<List<Text>> = [["Share", "Down a year", "Outages", "Crew wait", "Parts"]]
   listed = summary.causes.first_items(top)
@@ -57,7 +64,7 @@ fn cause_table(summary: Summary, top: Size) -> Text {
       time(cause.downtime_hours_per_year),
       cause.outages_begun.with_commas(),
       percent(cause.share_waiting_for_crew, 0),
-      cause.parts.join(" + "),
+      cause.parts.map(describe).join(" + "),
     ])
   }
 

@@ -1,8 +1,8 @@
 // Simulates one history of a system, from new, by jumping from each event to the next.
 import random { Rng }
 import ./model { Model }
-import ./outages { Cause, Outages }
-import ./plant { Plant }
+import ./outages { Cause, Culprit, Outages }
+import ./plant { Plant, Reason }
 import ./spans { Span }
 
 // What happened in one run or more.
@@ -10,8 +10,11 @@ pub data Tally { outages: Outages = Outages() }
 
 pub fn Tally.merge(edit self, other: Tally) { @outages.merge(other.outages) }
 
-// Each part has its own random numbers, so it meets the same luck if the crews are changed.
-type Unit { rng: Rng, life_left: Int }
+type Unit {
+  rng: Rng,  // Each part has its own, so it meets the same luck if the crews are changed.
+  life_left: Int,
+  is_running: Bool = true,
+}
 
 type Run {
   model: read Model,
@@ -32,31 +35,80 @@ fn Run.new(model: Model, edit seeds: Rng) -> Run {
   Run { model, plant: Plant(model.structure, model.crews), units }
 }
 
-fn Run.break_down(edit self, part: Size) {
-  @plant.break_down(part, @model.parts[part].repair.draw(edit @units[part].rng))
+fn Run.break_down(edit self, part: Size, reason: Reason) {
+  edit unit = @units[part]
+  unit.is_running = false
+  @plant.break_down(part, reason, @model.parts[part].repair.draw(edit unit.rng))
+}
+
+// A crew hands its part back running, so the part needn't be started if it's wanted at once.
+fn Run.finish_jobs(edit self) {
+  while @plant.finish_job() is some(done) {
+    edit unit = @units[done.part]
+    unit.life_left = @model.parts[done.part].life.draw(edit unit.rng)
+    unit.is_running = true
+  }
+}
+
+fn Run.fail_worn_parts(edit self) {
+  for part in 0..@units.size {
+    if @units[part].is_running and @units[part].life_left == 0 { @break_down(part, :failed) }
+  }
+}
+
+// Tries to start each of these parts that's idle, and returns whether they're all running.
+fn Run.start(edit self, is_wanted: [Bool]) -> Bool {
+  var have_all_started = true
+  for part in 0..@units.size {
+    if not is_wanted[part] or @units[part].is_running { continue }
+
+    if @units[part].rng.chance(@model.parts[part].start_failure_chance) {
+      @break_down(part, :failed_to_start)
+      have_all_started = false
+    } else {
+      @units[part].is_running = true
+    }
+  }
+
+  have_all_started
+}
+
+// Starts the standbys that are needed, going on to the next whenever one fails to start. Returns
+// the parts that should now be running.
+fn Run.call_standbys(edit self) -> List<Bool> {
+  loop {
+    is_wanted = @plant.structure.parts_to_run(@plant.is_sound)
+    if @start(is_wanted) { return is_wanted }
+  }
 }
 
 // Handles everything that happens at this instant. Nobody looks at the system in between, so if one
 // part fails just as another comes back, there's no break in an outage or in service.
 fn Run.handle_events(edit self) {
-  while @plant.finish_job() is some(done) {
-    edit unit = @units[done.part]
-    unit.life_left = @model.parts[done.part].life.draw(edit unit.rng)
-  }
+  @finish_jobs()
+  @fail_worn_parts()
+  is_wanted = @call_standbys()
 
-  for part in 0..@units.size {
-    if @plant.is_sound[part] and @units[part].life_left == 0 { @break_down(part) }
-  }
+  // Parts are stopped last, once it's known that their replacements have started.
+  for part, edit unit in @units { unit.is_running = is_wanted[part] }
 }
 
 fn Run.time_to_next_event(self, horizon: Span) -> Int {
   var wait = horizon - @now
   for job in @plant.jobs_in_progress() { wait = min(wait, job.work_left) }
-  for part, unit in @units {
-    if @plant.is_sound[part] { wait = min(wait, unit.life_left) }
+  for unit in @units {
+    if unit.is_running { wait = min(wait, unit.life_left) }
   }
 
   wait
+}
+
+fn find_cause(plant: Plant) -> Cause {
+  proved require not plant.structure.works(plant.is_sound)
+
+  plant.culprits()
+    .sorted_by(job => job.part)
+    .map(job => Culprit { part: job.part, reason: job.reason })
 }
 
 // Records the state that the system is in for the time until the next event.
@@ -74,17 +126,21 @@ fn Run.record(edit self, elapsed: Int) {
   }
 
   // A cause keeps the blame until one of its parts is back.
-  if @cause is some(blamed) and blamed.any(part => @plant.is_sound[part]) { @cause = none }
-  cause = @cause else @plant.culprits().map(job => job.part).sorted()
-  is_waiting_for_crew = @plant.waiting_jobs().any(job => cause.has(job.part))
+  if @cause is some(blamed) and blamed.any(culprit => @plant.is_sound[culprit.part]) {
+    @cause = none
+  }
+
+  cause = @cause else find_cause(@plant)
+  is_waiting_for_crew =
+    @plant.waiting_jobs().any(job => cause.any(culprit => culprit.part == job.part))
   @tally.outages.record_down(elapsed, cause, is_waiting_for_crew)
   @cause = cause
 }
 
 fn Run.advance(edit self, elapsed: Int) {
   @plant.work(elapsed)
-  for part, edit unit in @units {
-    if @plant.is_sound[part] { unit.life_left -= elapsed }
+  for edit unit in @units {
+    if unit.is_running { unit.life_left -= elapsed }
   }
 
   @now += elapsed

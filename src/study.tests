@@ -83,3 +83,23 @@ test "the longest study doesn't overflow" {
   expect study.tally.outages.downtime == spans.max_span - study.plan.runs
   expect (study.margin() else 0.0) == 0.0
 }
+
+test "a cold standby that may fail to start does so at its given rate" {
+  // With the duty pump's repair fixed at 10 hours and a spare that never wears out, each failure
+  // stops the system only if the spare doesn't start, and then for the spare's 4 hours of repair.
+  expect_unavailability(
+    [
+      "crews 2; part a; life exponential mean 100h; repair 10h",
+      "part b; life 1e6y; repair 4h; start fails 30%; system needs any of a standby b",
+    ],
+    0.3 * 4.0 / 110.0,
+  )
+}
+
+test "a cold standby with one crew matches its Markov chain" {
+  // The states with 0, 1 and 2 failed parts have the weights 1, 0.1 and 0.01.
+  expect_unavailability(
+    ["crews 1; part a b; {markov}; system needs any of a standby b"],
+    0.01 / 1.11,
+  )
+}

@@ -1,13 +1,16 @@
 // The figures that a report gives, in the units that it gives them.
 import ./model { Model }
 import ./outages { Cause, Cost }
+import ./plant { Reason }
 import ./spans { hour }
 import ./study { Study }
 
 pub data Interval { low: F64, high: F64 }
 
+pub data PartOut { name: Text, reason: Reason }
+
 pub data CauseSummary {
-  parts: List<Text>,
+  parts: List<PartOut>,
   share_of_downtime: F64,
   downtime_hours_per_year: F64,
   outages_begun: Int,
@@ -32,7 +35,10 @@ fn per_year(amount: F64, study: Study) -> F64 { amount / F64(study.plan.total_ye
 
 fn summarize_cause(model: Model, study: Study, cause: Cause, cost: Cost) -> CauseSummary {
   CauseSummary {
-    parts: cause.map(part => model.parts[part].name),
+    parts: cause.map(culprit => PartOut {
+      name: model.parts[culprit.part].name,
+      reason: culprit.reason,
+    }),
     share_of_downtime: F64(cost.downtime) / F64(study.tally.outages.downtime),
     downtime_hours_per_year: per_year(hours(cost.downtime), study),
     outages_begun: cost.outages_begun,
