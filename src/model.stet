@@ -1,18 +1,29 @@
 // A system as the engineer describes it.
 import ./distribution { Distribution }
+import ./spans { Span }
 import ./structure { Structure }
 
 pub type Crews = Int where it >= 1
+
+// It comes due when `interval` has passed since the part was last as good as new.
+pub data Maintenance { interval: Span, duration: Distribution }
 
 pub data Part {
   name: Text,
   life: Distribution,  // This is running time, from new until the part fails.
   repair: Distribution,
   start_failure_chance: F64,
+  maintenance: Maintenance?,
 }
 
 pub data Model { crews: Crews, parts: List<Part>, structure: Structure }
   where parts.size == structure.part_count
+
+// Whether the part has planned maintenance that can never start, as the system can't do without it.
+pub fn Model.is_never_maintained(self, part: Size) -> Bool {
+  @parts[part].maintenance is not none
+    and not @structure.is_up(List.filled_by(@parts.size, other => other != part))
+}
 
 // Says what's wrong with a description. It has no line if something is missing from the whole file.
 pub data Mistake { line: Int? = none, message: Text }

@@ -2,7 +2,7 @@
 import unicode
 import ./distribution { Distribution }
 import ./linking { NamedGroup, NamedPart, system_name }
-import ./model { Crews, Mistake, Model, Part }
+import ./model { Crews, Maintenance, Mistake, Model, Part }
 import ./spans
 import ./structure { Structure }
 
@@ -13,6 +13,7 @@ type PartBlock {
   life: Distribution? = none,
   repair: Distribution? = none,
   start_failure_chance: F64? = none,
+  maintenance: Maintenance? = none,
 }
 
 type Draft {
@@ -81,6 +82,14 @@ fn parse_start_failure(line: Int, words: [Str]) -> F64 {
   fail Mistake { line, message: "expected a chance from 0% to 100%, as in 'start fails 2%'" }
 }
 
+fn parse_maintenance(line: Int, words: [Str]) -> Maintenance {
+  if words is ["every", time, "takes", ..] and spans.parse(time) is some(interval) {
+    return Maintenance { interval, duration: parse_distribution(line, words[3..]) }
+  }
+
+  fail Mistake { line, message: "expected a line such as 'maintenance every 180d takes 8h'" }
+}
+
 fn set_once<T>(line: Int, keyword: Str, edit setting: T?, take value: T) {
   if setting is not none { fail Mistake { line, message: "'{keyword}' is given twice" } }
   setting = value
@@ -127,9 +136,13 @@ fn Draft.add_line(edit self, line: Int, keyword: Str, words: [Str]) {
       edit block = @open_block(line, keyword)
       set_once(line, keyword, edit block.start_failure_chance, parse_start_failure(line, words))
     }
+    "maintenance" => {
+      edit block = @open_block(line, keyword)
+      set_once(line, keyword, edit block.maintenance, parse_maintenance(line, words))
+    }
     else => fail Mistake {
       line,
-      message: "expected crews, part, life, repair, start, group or system, and not '{keyword}'",
+      message: "expected crews, part, life, repair, start, maintenance, group or system, and not '{keyword}'",
     }
   }
 }
@@ -140,6 +153,7 @@ fn PartBlock.part_named(self, name: Str) -> Part {
     life: @life else fail Mistake { line: @line, message: "'{name}' has no 'life' line" },
     repair: @repair else fail Mistake { line: @line, message: "'{name}' has no 'repair' line" },
     start_failure_chance: @start_failure_chance else 0.0,
+    maintenance: @maintenance,
   }
 }
 

@@ -111,3 +111,13 @@ test "a chance of failing to start is a percentage, on a part that may be starte
   expect mistake_with("repair 8h", "repair 8h\nstart fails 2%")
     == "5: 'left' never stands by, so it can't fail to start"
 }
+
+test "maintenance has an interval and a duration" {
+  model =
+    parse(sample.replace("repair 8h", "repair 8h\nmaintenance every 2d takes uniform 1h to 2h"))
+  expect model.parts[0].maintenance
+    == Maintenance { interval: 48 * hour, duration: :uniform(hour, 2 * hour) }
+  expect model.parts[2].maintenance is none
+  expect mistake_with("repair 8h", each("maintenance every 2d", "maintenance every 2 takes 1h"))
+    == "7: expected a line such as 'maintenance every 180d takes 8h'"
+}

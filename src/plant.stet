@@ -1,4 +1,4 @@
-// Which parts are out of service, and which of those have a crew.
+// Which parts are running, which are out of service, and which of those have a crew.
 //
 // There's one list of jobs, oldest first, and the crews are on the jobs at its front. So a crew
 // stays with a job until it's done, and then takes the one that has waited longest.
@@ -6,7 +6,7 @@ import ./model { Crews }
 import ./structure { Structure }
 
 // Why a part is out of service.
-pub type Reason = failed | failed_to_start
+pub type Reason = failed | failed_to_start | maintenance
 
 pub data Job { part: Size, reason: Reason, work_left: Int }
 
@@ -15,8 +15,10 @@ pub type Plant {
   pub readonly crews: Crews,
   pub readonly jobs: List<Job>,
   pub readonly is_sound: List<Bool>,
+  pub readonly is_running: List<Bool>,
 }
-  claim @is_sound.size == @structure.part_count
+  claim @is_sound.size == @structure.part_count and @is_running.size == @is_sound.size
+  claim every part, is_running in @is_running { @is_sound[part] or not is_running }
   claim every job in @jobs { job.part < @is_sound.size }
 
   // A part has one state: it's sound, or else there's exactly one job on it.
@@ -26,7 +28,7 @@ pub type Plant {
 
 pub fn Plant.new(take structure: Structure, crews: Crews) -> Plant {
   is_sound = List.filled(structure.part_count, true)
-  Plant { structure, crews, jobs: [], is_sound }
+  Plant { structure, crews, jobs: [], is_sound, is_running: is_sound }
 }
 
 pub fn Plant.is_up(self) -> Bool {
@@ -40,10 +42,55 @@ pub fn Plant.waiting_jobs(self) -> [Job] { @jobs[min(@crews, @jobs.size)..] }
 
 pub fn Plant.break_down(edit self, part: Size, reason: Reason, repair_time: Int) {
   require part < @is_sound.size and @is_sound[part]
+  proved require reason is not :maintenance
   claim @jobs == old @jobs + [Job { part, reason, work_left: repair_time }]
 
   @is_sound[part] = false
+  @is_running[part] = false
   @jobs.push(Job { part, reason, work_left: repair_time })
+}
+
+pub fn Plant.start(edit self, part: Size) {
+  require part < @is_sound.size and @is_sound[part]
+
+  @is_running[part] = true
+}
+
+pub fn Plant.stop_all_except(edit self, is_wanted: [Bool]) {
+  require is_wanted.size == @is_running.size
+
+  for part, edit is_running in @is_running { is_running = is_running and is_wanted[part] }
+}
+
+pub fn Plant.has_free_crew(self) -> Bool { @jobs.size < @crews }
+
+// Returns the parts that have to run if this one is taken out, or none if the system would be down.
+pub fn Plant.cover_for(self, part: Size) -> List<Bool>? {
+  require part < @is_sound.size
+  claim (result is not none) == @structure.works(@is_sound.with_item_at(part, false))
+  claim if result is some(cover) {
+    cover.size == @is_sound.size and not cover[part] and @structure.works(cover)
+  }
+
+  var others = copy @is_sound
+  others[part] = false
+  if @structure.is_up(others) { @structure.parts_to_run(others) } else { none }
+}
+
+// This is the only way into maintenance. It's not enough for a standby to be sound, since it may
+// fail to start: the system has to work on the other parts that are already running.
+pub fn Plant.start_maintenance(edit self, part: Size, duration: Int) {
+  require part < @is_sound.size and @is_sound[part]
+  proved require @has_free_crew()
+  proved require @structure.works(@is_running.with_item_at(part, false))
+  claim @structure.works(@is_running) and @structure.works(@is_sound)
+  claim @jobs == old @jobs + [Job { part, reason: :maintenance, work_left: duration }]
+  claim @jobs.size <= @crews
+
+  @is_sound[part] = false
+  @is_running[part] = false
+  proof @structure.works_with_more(@is_running, @is_sound)
+  @jobs.push(Job { part, reason: :maintenance, work_left: duration })
 }
 
 // Lets the crews work for a while. Nothing else brings a job nearer to its end.
@@ -61,7 +108,8 @@ pub fn Plant.work(edit self, elapsed: Int) {
   for at in 0..min(@crews, @jobs.size) { @jobs[at].work_left -= elapsed }
 }
 
-// If a job is done, puts its part back in service and returns it.
+// If a job is done, puts its part back in service and returns it. The crew hands the part back
+// running, so it needn't be started if it's wanted at once.
 pub fn Plant.finish_job(edit self) -> Job? {
   claim (result is none) == (old @jobs).all(job => job.work_left > 0)
   claim if result is some(done) {
@@ -72,6 +120,7 @@ pub fn Plant.finish_job(edit self) -> Job? {
 
   done = @jobs.remove(try @jobs.find_where(job => job.work_left <= 0))
   @is_sound[done.part] = true
+  @is_running[done.part] = true
   done
 }
 

@@ -52,6 +52,7 @@ fn describe(part: PartOut) -> Text {
   match part.reason {
     :failed => part.name
     :failed_to_start => "{part.name} (failed to start)"
+    :maintenance => "{part.name} (in maintenance)"
   }
 }
 

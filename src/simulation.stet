@@ -1,6 +1,6 @@
 // Simulates one history of a system, from new, by jumping from each event to the next.
 import random { Rng }
-import ./model { Model }
+import ./model { Model, Part }
 import ./outages { Cause, Culprit, Outages }
 import ./plant { Plant, Reason }
 import ./spans { Span }
@@ -12,8 +12,15 @@ pub fn Tally.merge(edit self, other: Tally) { @outages.merge(other.outages) }
 
 type Unit {
   rng: Rng,  // Each part has its own, so it meets the same luck if the crews are changed.
-  life_left: Int,
-  is_running: Bool = true,
+  is_never_maintained: Bool,
+  life_left: Int = 0,
+  maintenance_due: Int? = none,  // This is none while the part is out of service.
+}
+
+// Repairs and maintenance both leave a part as good as new.
+fn Unit.renew(edit self, part: Part, now: Int) {
+  @life_left = part.life.draw(edit @rng)
+  @maintenance_due = part.maintenance.map(plan => now + plan.interval)
 }
 
 type Run {
@@ -26,47 +33,60 @@ type Run {
 }
 
 fn Run.new(model: Model, edit seeds: Rng) -> Run {
-  units = model.parts.map(part => {
-    var rng = random.new(seeds.next())
-    life_left = part.life.draw(edit rng)
-    Unit { rng, life_left }
+  units = List.filled_by(model.parts.size, part => {
+    var unit = Unit {
+      rng: random.new(seeds.next()),
+      is_never_maintained: model.is_never_maintained(part),
+    }
+
+    unit.renew(model.parts[part], 0)
+    unit
   })
 
   Run { model, plant: Plant(model.structure, model.crews), units }
 }
 
 fn Run.break_down(edit self, part: Size, reason: Reason) {
+  proved require reason is not :maintenance
+
   edit unit = @units[part]
-  unit.is_running = false
+  unit.maintenance_due = none
   @plant.break_down(part, reason, @model.parts[part].repair.draw(edit unit.rng))
 }
 
-// A crew hands its part back running, so the part needn't be started if it's wanted at once.
 fn Run.finish_jobs(edit self) {
-  while @plant.finish_job() is some(done) {
-    edit unit = @units[done.part]
-    unit.life_left = @model.parts[done.part].life.draw(edit unit.rng)
-    unit.is_running = true
-  }
+  while @plant.finish_job() is some(done) { @units[done.part].renew(@model.parts[done.part], @now) }
 }
 
 fn Run.fail_worn_parts(edit self) {
   for part in 0..@units.size {
-    if @units[part].is_running and @units[part].life_left == 0 { @break_down(part, :failed) }
+    if @plant.is_running[part] and @units[part].life_left == 0 { @break_down(part, :failed) }
   }
 }
 
 // Tries to start each of these parts that's idle, and returns whether they're all running.
 fn Run.start(edit self, is_wanted: [Bool]) -> Bool {
+  require is_wanted.size == @plant.is_running.size
+  claim @plant.structure == old @plant.structure and @plant.crews == old @plant.crews
+  claim every part, was_running in old @plant.is_running {
+    if was_running { @plant.is_running[part] }
+  }
+
+  claim if result {
+    @plant.jobs == old @plant.jobs and every part, wanted in is_wanted {
+      if wanted { @plant.is_running[part] }
+    }
+  }
+
   var have_all_started = true
-  for part in 0..@units.size {
-    if not is_wanted[part] or @units[part].is_running { continue }
+  for part, wanted in is_wanted {
+    if not wanted or @plant.is_running[part] { continue }
 
     if @units[part].rng.chance(@model.parts[part].start_failure_chance) {
       @break_down(part, :failed_to_start)
       have_all_started = false
     } else {
-      @units[part].is_running = true
+      @plant.start(part)
     }
   }
 
@@ -82,22 +102,74 @@ fn Run.call_standbys(edit self) -> List<Bool> {
   }
 }
 
+// Starts a part's maintenance if it can. Its standbys are started first, and if one fails, the part
+// stays in service while that's seen to.
+fn Run.try_maintenance(edit self, part: Size) {
+  // Not even a standby that fails to start lets maintenance take the system down.
+  claim if (old @plant).structure.works((old @plant).is_running) {
+    @plant.structure.works(@plant.is_sound) and @plant.structure.works(@plant.is_running)
+  }
+
+  plan = @model.parts[part].maintenance else panic("only a part with a plan comes due")
+  while @plant.has_free_crew() and @plant.cover_for(part) is some(cover) {
+    invariant if (old @plant).structure.works((old @plant).is_running) {
+      @plant.structure.works(@plant.is_running)
+    }
+
+    spec before = @plant.is_running
+    have_all_started = @start(cover)
+    proof @plant.structure.works_with_more(before, @plant.is_running)
+    if have_all_started {
+      proof @plant.structure.works_with_more(cover, @plant.is_running.with_item_at(part, false))
+      edit unit = @units[part]
+      unit.maintenance_due = none
+      @plant.start_maintenance(part, plan.duration.draw(edit unit.rng))
+      return
+    }
+  }
+
+  proof @plant.structure.works_with_more(@plant.is_running, @plant.is_sound)
+}
+
+fn Unit.is_due(self, now: Int) -> Bool { @maintenance_due is some(due) and due <= now }
+
+// The parts whose maintenance is worth trying now, with the longest overdue first.
+fn Run.parts_due(self) -> List<Size> {
+  var parts = List<Size>()
+  for part, unit in @units {
+    if unit.is_due(@now) and not unit.is_never_maintained { parts.push(part) }
+  }
+
+  parts.sort_by(part => @units[part].maintenance_due else panic("it's due"))
+  parts
+}
+
 // Handles everything that happens at this instant. Nobody looks at the system in between, so if one
 // part fails just as another comes back, there's no break in an outage or in service.
 fn Run.handle_events(edit self) {
   @finish_jobs()
   @fail_worn_parts()
-  is_wanted = @call_standbys()
+  var is_wanted = @call_standbys()
+
+  // Repairs have had first call on the crews by now.
+  for part in @parts_due() {
+    // A part that was due may just have failed to start for an earlier one.
+    if @plant.has_free_crew() and @plant.is_sound[part] {
+      @try_maintenance(part)
+      is_wanted = @call_standbys()
+    }
+  }
 
   // Parts are stopped last, once it's known that their replacements have started.
-  for part, edit unit in @units { unit.is_running = is_wanted[part] }
+  @plant.stop_all_except(is_wanted)
 }
 
 fn Run.time_to_next_event(self, horizon: Span) -> Int {
   var wait = horizon - @now
   for job in @plant.jobs_in_progress() { wait = min(wait, job.work_left) }
-  for unit in @units {
-    if unit.is_running { wait = min(wait, unit.life_left) }
+  for part, unit in @units {
+    if @plant.is_running[part] { wait = min(wait, unit.life_left) }
+    if unit.maintenance_due is some(due) and due > @now { wait = min(wait, due - @now) }
   }
 
   wait
@@ -139,8 +211,8 @@ fn Run.record(edit self, elapsed: Int) {
 
 fn Run.advance(edit self, elapsed: Int) {
   @plant.work(elapsed)
-  for edit unit in @units {
-    if unit.is_running { unit.life_left -= elapsed }
+  for part, edit unit in @units {
+    if @plant.is_running[part] { unit.life_left -= elapsed }
   }
 
   @now += elapsed

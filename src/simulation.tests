@@ -94,3 +94,45 @@ test "a standby that's already running for another group doesn't have to start a
     "group left needs any of a standby spare; group right needs any of b standby spare",
   ]) == ["a+spare(failed_to_start): 1 begun, 2h, 0h waiting"]
 }
+
+test "maintenance renews a part, so one that's maintained in time never fails" {
+  pair = "crews 1; system needs any of a b; part a b; life 100h; repair 10h"
+  expect causes(150, [pair]) == ["a+b: 1 begun, 10h, 10h waiting"]
+  expect causes(5000, [pair, "maintenance every 90h takes 2h"]).is_empty()
+}
+
+test "two parts that back each other up are maintained in turn, however many crews there are" {
+  expect causes(5000, [
+    "crews 9; part a b; life 1y; repair 1h; maintenance every 9h takes 5h; system needs any of a b",
+  ]).is_empty()
+}
+
+test "a part with no backup is never maintained" {
+  expect causes(150, [
+    "crews 1; part a; life 100h; repair 3h; maintenance every 9h takes 1h; system needs all of a",
+  ]) == ["a: 1 begun, 3h, 0h waiting"]
+}
+
+test "postponed maintenance starts once the backup is mended, and a failure during it is an outage" {
+  // Part b is out from hour 40 to 70, and fails again at 110, when a has 10 hours to go.
+  expect causes(130, [
+    "crews 2; part a; life 1y; repair 1h; maintenance every 50h takes 50h",
+    "part b; life 40h; repair 30h; system needs any of a b",
+  ]) == ["a(maintenance)+b: 1 begun, 10h, 0h waiting"]
+}
+
+test "a standby that fails to start postpones maintenance, and causes no outage" {
+  expect causes(5000, [
+    "crews {each(1, 2)}; part a; life 1y; repair 1h; maintenance every 50h takes 5h",
+    "part b; life 1y; repair 7h; start fails 100%; system needs any of a standby b",
+  ]).is_empty()
+}
+
+test "maintenance keeps its crew, but a repair gets one first" {
+  fans = "crews 1; part a; life 1y; repair 1h; maintenance every 50h takes 8h; part b; life 1y; repair 1h"
+  groups = "group fans needs any of a b; system needs all of fans valve"
+  expect causes(90, [fans, groups, "part valve; life 52h; repair 1h"])
+    == ["valve: 1 begun, 7h, 6h waiting"]
+  expect causes(90, [fans, groups, "part valve; life 50h; repair 1h"])
+    == ["valve: 1 begun, 1h, 0h waiting"]
+}

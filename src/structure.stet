@@ -51,6 +51,18 @@ pub fn Structure.is_up(self, is_sound: [Bool]) -> Bool {
   @working_nodes(is_sound)[@part_count + @groups.size - 1]
 }
 
+// A system that works with some parts also works with more.
+pub proof fn Structure.works_with_more(self, fewer: [Bool], more: [Bool]) {
+  require fewer.size == more.size
+  require every part, is_sound in fewer {
+    if is_sound { more[part] }
+  }
+
+  claim if @works(fewer) { @works(more) }
+
+  @repairs_never_hurt(fewer, more, @groups.size)
+}
+
 // Whether the members that are called on and work are enough for the group.
 spec fn Group.is_served(self, working: [Bool], is_called: [Bool]) -> Bool {
   @members.count(member => working.get(member) == true and is_called.get(member) == true) >= @need
