@@ -36,6 +36,10 @@ test "the whole report" with scenarios {
       Downtime      40.0 h a year
       Outages       2.00 a year (60 in all)
 
+      Outage lengths
+        Mean  Median  90% within  99% within  Longest
+      20.0 h  10.0 h      30.0 h      30.0 h   30.0 h
+
       Costliest sets of failed parts
       Share  Down a year  Outages  Crew wait  Parts
       75.0%       30.0 h       30       100%  left + right
@@ -110,5 +114,14 @@ test "a standby's failure to start is named in the report" with scenarios {
       pumps.replace("left right", "left standby right").replace("5010h", "5010h\nstart fails 100%")
     expect run_command("- --years 1", input: model).stdout
       .contains("100%  left + right (failed to start)\n")
+  })
+}
+
+test "an outage that outlasts its run counts up to the run's end, and the report says so"
+    with scenarios {
+  with_tool(() => {
+    report =
+      run_command("- --years 1 --runs 2", input: pumps.replace("repair 10h", "repair 1y")).stdout
+    expect report.contains("31.7 d\n2 outages were cut short by the end of a run.\n")
   })
 }

@@ -1,4 +1,5 @@
 // The ledger of outages, and of what each set of parts has cost.
+import ./lengths { Lengths }
 import ./plant { Reason }
 
 pub data Culprit { part: Size, reason: Reason }
@@ -17,6 +18,8 @@ pub type Outages {
   pub readonly downtime: Int = 0,
   pub readonly costs: Map<Cause, Cost> = Map(),
   pub readonly is_ongoing: Bool = false,
+  pub readonly lengths: Lengths = Lengths(),  // These are of the outages that are over.
+  ongoing_length: Int = 0,
 }
   // Each outage, and each moment of downtime, is charged to exactly one cause.
   claim @count == @costs.values().sum(cost => cost.outages_begun)
@@ -49,19 +52,23 @@ pub fn Outages.record_down(edit self, elapsed: Int, cause: Cause, is_waiting_for
   })
 
   @is_ongoing = true
+  @ongoing_length += elapsed
 }
 
 // Ends the outage, if there is one.
 pub fn Outages.close(edit self) {
   claim not @is_ongoing and @count == old @count and @downtime == old @downtime
 
+  if @is_ongoing { @lengths.add(@ongoing_length) }
   @is_ongoing = false
+  @ongoing_length = 0
 }
 
 // Adds the outages of other runs.
 pub fn Outages.merge(edit self, other: Outages) {
   claim @count == old @count + other.count and @downtime == old @downtime + other.downtime
 
+  @lengths.merge(other.lengths)
   causes = other.costs.keys()
   costs = other.costs.values()
   for at, cost in costs {

@@ -27,3 +27,8 @@ test "runs add up, cause by cause" {
   expect outages.costs.get(failure_of([0]))
     == Cost { outages_begun: 2, downtime: 12, crew_wait: 10 }
 }
+
+test "an outage's length runs across all of its causes" {
+  lengths = two_outages().lengths
+  expect lengths.percentile(50) == 2 and lengths.percentile(100) == 13
+}

@@ -2,7 +2,7 @@
 import unicode
 import ./spans { three_digits }
 import ./study { min_runs_with_outages }
-import ./summary { PartOut, Summary }
+import ./summary { OutageHours, PartOut, Summary }
 
 fn time(hours: F64) -> Text { spans.format(hours * F64(spans.hour)) }
 fn percent(fraction: F64, places: Int = 1) -> Text { "{(100.0 * fraction).to_fixed(places)}%" }
@@ -48,6 +48,19 @@ fn overview(summary: Summary) -> Text {
   )
 }
 
+fn length_table(lengths: OutageHours, cut_short: Int) -> Text {
+  figures = [lengths.mean, lengths.median, lengths.p90, lengths.p99, lengths.longest]
+  var text = "Outage lengths\n" + unicode.format_table(
+    [["Mean", "Median", "90% within", "99% within", "Longest"], figures.map(time)],
+    List.filled(figures.size, unicode.Align.right),
+  )
+  if cut_short > 0 {
+    text += "{cut_short.with_noun("outage was", "outages were")} cut short by the end of a run.\n"
+  }
+
+  text
+}
+
 fn describe(part: PartOut) -> Text {
   match part.reason {
     :failed => part.name
@@ -86,6 +99,10 @@ fn cause_table(summary: Summary, top: Size) -> Text {
 // `top` is the number of causes to list.
 pub fn render(summary: Summary, top: Size) -> Text {
   var sections: List<Text> = [heading(summary), overview(summary)]
-  if summary.outages > 0 { sections.push(cause_table(summary, top)) }
+  if summary.outage_hours is some(lengths) {
+    sections.push(length_table(lengths, summary.outages_cut_short))
+    sections.push(cause_table(summary, top))
+  }
+
   sections.join("\n")
 }

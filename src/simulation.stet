@@ -6,9 +6,15 @@ import ./plant { Plant, Reason }
 import ./spans { Span }
 
 // What happened in one run or more.
-pub data Tally { outages: Outages = Outages() }
+pub data Tally {
+  outages: Outages = Outages(),
+  outages_cut_short: Int = 0,  // These were still going on when their run ended.
+}
 
-pub fn Tally.merge(edit self, other: Tally) { @outages.merge(other.outages) }
+pub fn Tally.merge(edit self, other: Tally) {
+  @outages.merge(other.outages)
+  @outages_cut_short += other.outages_cut_short
+}
 
 type Unit {
   rng: Rng,  // Each part has its own, so it meets the same luck if the crews are changed.
@@ -227,6 +233,7 @@ pub fn simulate_run(model: Model, horizon: Span, edit seeds: Rng) -> Tally {
     run.advance(elapsed)
   }
 
+  if run.tally.outages.is_ongoing { run.tally.outages_cut_short += 1 }
   run.tally.outages.close()
   run.tally
 }

@@ -1,11 +1,13 @@
 // The figures that a report gives, in the units that it gives them.
 import ./model { Model }
-import ./outages { Cause, Cost }
+import ./outages { Cause, Cost, Outages }
 import ./plant { Reason }
 import ./spans { hour }
 import ./study { Study }
 
 pub data Interval { low: F64, high: F64 }
+
+pub data OutageHours { mean: F64, median: F64, p90: F64, p99: F64, longest: F64 }
 
 pub data PartOut { name: Text, reason: Reason }
 
@@ -27,11 +29,23 @@ pub data Summary {
   downtime_hours_per_year: F64,
   outages: Int,
   outages_per_year: F64,
+  outages_cut_short: Int,
+  outage_hours: OutageHours?,
   causes: List<CauseSummary>,  // The costliest comes first.
 }
 
 fn hours(time: Int) -> F64 { F64(time) / F64(hour) }
 fn per_year(amount: F64, study: Study) -> F64 { amount / F64(study.plan.total_years()) }
+
+fn outage_hours(ledger: Outages) -> OutageHours? {
+  OutageHours {
+    median: hours(try ledger.lengths.percentile(50)),
+    p90: hours(try ledger.lengths.percentile(90)),
+    p99: hours(try ledger.lengths.percentile(99)),
+    longest: hours(try ledger.lengths.percentile(100)),
+    mean: hours(ledger.downtime) / F64(ledger.count),
+  }
+}
 
 fn summarize_cause(model: Model, study: Study, cause: Cause, cost: Cost) -> CauseSummary {
   CauseSummary {
@@ -63,6 +77,8 @@ pub fn summarize(model: Model, study: Study) -> Summary {
     downtime_hours_per_year: per_year(hours(ledger.downtime), study),
     outages: ledger.count,
     outages_per_year: per_year(F64(ledger.count), study),
+    outages_cut_short: study.tally.outages_cut_short,
+    outage_hours: outage_hours(ledger),
     causes: ranked.map(entry => summarize_cause(model, study, entry.key, entry.value)),
   }
 }
