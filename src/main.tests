@@ -35,6 +35,7 @@ test "the whole report" with scenarios {
       Availability  99.543% (95% confidence: 99.543% to 99.543%)
       Downtime      40.0 h a year
       Outages       2.00 a year (60 in all)
+      Crew load     0.628%
 
       Outage lengths
         Mean  Median  90% within  99% within  Longest
@@ -44,6 +45,12 @@ test "the whole report" with scenarios {
       Share  Down a year  Outages  Crew wait  Parts
       75.0%       30.0 h       30       100%  left + right
       25.0%       10.0 h       30         0%  valve
+
+      Parts (counts are per year)
+      Part   Failures  Failed starts  Maintained  Postponed  Mean crew wait
+      left       1.00              0           -          -               0
+      right      1.00              0           -          -          30.0 h
+      valve      1.00              0           -          -               0
 
       """
   })
@@ -123,5 +130,19 @@ test "an outage that outlasts its run counts up to the run's end, and the report
     report =
       run_command("- --years 1 --runs 2", input: pumps.replace("repair 10h", "repair 1y")).stdout
     expect report.contains("31.7 d\n2 outages were cut short by the end of a run.\n")
+  })
+}
+
+test "the report counts maintenance, and names the parts that can't have it" with scenarios {
+  with_tool(() => {
+    // The pumps come due together at first, and the right one has to wait.
+    model = pumps.replace("  repair", "  maintenance every 3000h takes 1h\n  repair")
+    expect run_command("- --years 1", input: model).stdout.ends_with("""
+      left          0              0        2.00          0               -
+      right         0              0        2.00       1.00               -
+      valve      1.00              0           0       1.00               0
+      valve is never maintained, as the system can't run without it.
+
+      """)
   })
 }

@@ -2,7 +2,7 @@
 import unicode
 import ./spans { three_digits }
 import ./study { min_runs_with_outages }
-import ./summary { OutageHours, PartOut, Summary }
+import ./summary { OutageHours, PartOut, PartSummary, Summary }
 
 fn time(hours: F64) -> Text { spans.format(hours * F64(spans.hour)) }
 fn percent(fraction: F64, places: Int = 1) -> Text { "{(100.0 * fraction).to_fixed(places)}%" }
@@ -43,6 +43,7 @@ fn overview(summary: Summary) -> Text {
       ["Availability", availability_line(summary)],
       ["Downtime", "{time(summary.downtime_hours_per_year)} a year"],
       ["Outages", outages],
+      ["Crew load", "{three_digits(100.0 * summary.crew_load)}%"],
     ],
     [],
   )
@@ -96,6 +97,32 @@ fn cause_table(summary: Summary, top: Size) -> Text {
   "Costliest sets of failed parts\n" + unicode.format_table(rows, [:right, :right, :right, :right])
 }
 
+fn part_table(parts: [PartSummary]) -> Text {
+  var rows: List<List<Text>> = [
+    ["Part", "Failures", "Failed starts", "Maintained", "Postponed", "Mean crew wait"],
+  ]
+  for part in parts {
+    rows.push([
+      part.name,
+      three_digits(part.failures_per_year),
+      three_digits(part.failed_starts_per_year),
+      part.maintenance.map(plan => three_digits(plan.started_per_year)) else "-",
+      part.maintenance.map(plan => three_digits(plan.postponed_per_year)) else "-",
+      part.mean_crew_wait_hours.map(time) else "-",
+    ])
+  }
+
+  var text = "Parts (counts are per year)\n"
+    + unicode.format_table(rows, [:left, :right, :right, :right, :right, :right])
+  for part in parts {
+    if part.maintenance?.is_impossible == true {
+      text += "{part.name} is never maintained, as the system can't run without it.\n"
+    }
+  }
+
+  text
+}
+
 // `top` is the number of causes to list.
 pub fn render(summary: Summary, top: Size) -> Text {
   var sections: List<Text> = [heading(summary), overview(summary)]
@@ -104,5 +131,6 @@ pub fn render(summary: Summary, top: Size) -> Text {
     sections.push(cause_table(summary, top))
   }
 
+  sections.push(part_table(summary.parts))
   sections.join("\n")
 }

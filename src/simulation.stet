@@ -1,20 +1,10 @@
 // Simulates one history of a system, from new, by jumping from each event to the next.
 import random { Rng }
 import ./model { Model, Part }
-import ./outages { Cause, Culprit, Outages }
+import ./outages { Cause, Culprit }
 import ./plant { Plant, Reason }
 import ./spans { Span }
-
-// What happened in one run or more.
-pub data Tally {
-  outages: Outages = Outages(),
-  outages_cut_short: Int = 0,  // These were still going on when their run ended.
-}
-
-pub fn Tally.merge(edit self, other: Tally) {
-  @outages.merge(other.outages)
-  @outages_cut_short += other.outages_cut_short
-}
+import ./tally { Tally }
 
 type Unit {
   rng: Rng,  // Each part has its own, so it meets the same luck if the crews are changed.
@@ -33,9 +23,9 @@ type Run {
   model: read Model,
   plant: Plant,
   units: List<Unit>,
+  tally: Tally,
   now: Int = 0,
   cause: Cause? = none,  // This is what the latest outage is blamed on, while it lasts.
-  tally: Tally = Tally {},
 }
 
 fn Run.new(model: Model, edit seeds: Rng) -> Run {
@@ -49,7 +39,7 @@ fn Run.new(model: Model, edit seeds: Rng) -> Run {
     unit
   })
 
-  Run { model, plant: Plant(model.structure, model.crews), units }
+  Run { model, plant: Plant(model.structure, model.crews), units, tally: Tally(units.size) }
 }
 
 fn Run.break_down(edit self, part: Size, reason: Reason) {
@@ -66,7 +56,10 @@ fn Run.finish_jobs(edit self) {
 
 fn Run.fail_worn_parts(edit self) {
   for part in 0..@units.size {
-    if @plant.is_running[part] and @units[part].life_left == 0 { @break_down(part, :failed) }
+    if @plant.is_running[part] and @units[part].life_left == 0 {
+      @break_down(part, :failed)
+      @tally.parts[part].failures += 1
+    }
   }
 }
 
@@ -90,6 +83,7 @@ fn Run.start(edit self, is_wanted: [Bool]) -> Bool {
 
     if @units[part].rng.chance(@model.parts[part].start_failure_chance) {
       @break_down(part, :failed_to_start)
+      @tally.parts[part].failed_starts += 1
       have_all_started = false
     } else {
       @plant.start(part)
@@ -130,6 +124,7 @@ fn Run.try_maintenance(edit self, part: Size) {
       edit unit = @units[part]
       unit.maintenance_due = none
       @plant.start_maintenance(part, plan.duration.draw(edit unit.rng))
+      @tally.parts[part].maintenance_started += 1
       return
     }
   }
@@ -164,6 +159,10 @@ fn Run.handle_events(edit self) {
       @try_maintenance(part)
       is_wanted = @call_standbys()
     }
+  }
+
+  for part, unit in @units {
+    if unit.maintenance_due == @now { @tally.parts[part].maintenance_postponed += 1 }
   }
 
   // Parts are stopped last, once it's known that their replacements have started.
@@ -216,6 +215,8 @@ fn Run.record(edit self, elapsed: Int) {
 }
 
 fn Run.advance(edit self, elapsed: Int) {
+  for job in @plant.jobs_in_progress() { @tally.parts[job.part].time_with_crew += elapsed }
+  for job in @plant.waiting_jobs() { @tally.parts[job.part].time_waiting += elapsed }
   @plant.work(elapsed)
   for part, edit unit in @units {
     if @plant.is_running[part] { unit.life_left -= elapsed }

@@ -2,8 +2,9 @@
 import parallel
 import random
 import ./model { Model }
-import ./simulation { Tally }
+import ./simulation
 import ./spans { max_years, year }
+import ./tally { Tally }
 
 pub type Count = Int where 1 <= it <= max_years
 
@@ -12,7 +13,7 @@ pub data Plan { years: Count, runs: Count, seed: Int } where years * runs <= max
 
 pub data Study {
   plan: Plan,
-  tally: Tally = Tally {},
+  tally: Tally,
   runs_with_outages: Int = 0,
   squared_downtime: i128 = 0,  // This is the sum of the square of each run's downtime.
 }
@@ -40,7 +41,7 @@ pub fn simulate(model: Model, plan: Plan) -> Study uses nothing {
   parallel.fold(
     plan.runs,
     batches,
-    Study { plan },
+    Study { plan, tally: Tally(model.parts.size) },
     (edit study, index) => {
       var seeds = random.stream(plan.seed, index)
       study.add_run(simulation.simulate_run(model, plan.years * year, edit seeds))

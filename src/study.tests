@@ -103,3 +103,14 @@ test "a cold standby with one crew matches its Markov chain" {
     0.01 / 1.11,
   )
 }
+
+test "maintenance of a wearing part matches the age replacement formula" {
+  // A cycle ends in failure with the chance 1 - 1/e, and runs for 74.68 hours on average.
+  study = study_of([
+    "crews 1; part a; life weibull shape 2 scale 100h; repair 10h; maintenance every 100h takes 2h",
+    "part b; life 1e6y; repair 1h; system needs any of a b",
+  ])
+  cycles = 2000.0 * 8760.0 / (74.68 + 0.6321 * 10.0 + 0.3679 * 2.0)
+  expect (F64(study.tally.parts[0].failures) / cycles - 0.6321).abs() < 0.005
+  expect (F64(study.tally.parts[0].maintenance_started) / cycles - 0.3679).abs() < 0.005
+}

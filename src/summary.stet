@@ -19,6 +19,16 @@ pub data CauseSummary {
   share_waiting_for_crew: F64,
 }
 
+pub data PartSummary {
+  name: Text,
+  failures_per_year: F64,
+  failed_starts_per_year: F64,
+  mean_crew_wait_hours: F64?,  // This is none if the part never needed a repair.
+  maintenance: MaintenanceSummary?,
+}
+
+pub data MaintenanceSummary { started_per_year: F64, postponed_per_year: F64, is_impossible: Bool }
+
 pub data Summary {
   runs: Int,
   years: Int,
@@ -32,6 +42,8 @@ pub data Summary {
   outages_cut_short: Int,
   outage_hours: OutageHours?,
   causes: List<CauseSummary>,  // The costliest comes first.
+  crew_load: F64,              // This is the fraction of the crews' time that they spent working.
+  parts: List<PartSummary>,
 }
 
 fn hours(time: Int) -> F64 { F64(time) / F64(hour) }
@@ -60,6 +72,27 @@ fn summarize_cause(model: Model, study: Study, cause: Cause, cost: Cost) -> Caus
   }
 }
 
+fn summarize_part(model: Model, study: Study, part: Size) -> PartSummary {
+  tally = study.tally.parts[part]
+  repairs = tally.failures + tally.failed_starts
+  PartSummary {
+    name: model.parts[part].name,
+    failures_per_year: per_year(F64(tally.failures), study),
+    failed_starts_per_year: per_year(F64(tally.failed_starts), study),
+    mean_crew_wait_hours: if repairs > 0 { hours(tally.time_waiting) / F64(repairs) } else { none },
+    maintenance: model.parts[part].maintenance.map(_ => MaintenanceSummary {
+      started_per_year: per_year(F64(tally.maintenance_started), study),
+      postponed_per_year: per_year(F64(tally.maintenance_postponed), study),
+      is_impossible: model.is_never_maintained(part),
+    }),
+  }
+}
+
+fn crew_load(model: Model, study: Study) -> F64 {
+  work = study.tally.parts.sum(part => F64(part.time_with_crew))
+  work / F64(model.crews) / F64(study.plan.total_time())
+}
+
 pub fn summarize(model: Model, study: Study) -> Summary {
   ledger = study.tally.outages
   availability = 1.0 - study.unavailability()
@@ -80,5 +113,7 @@ pub fn summarize(model: Model, study: Study) -> Summary {
     outages_cut_short: study.tally.outages_cut_short,
     outage_hours: outage_hours(ledger),
     causes: ranked.map(entry => summarize_cause(model, study, entry.key, entry.value)),
+    crew_load: crew_load(model, study),
+    parts: List.filled_by(model.parts.size, part => summarize_part(model, study, part)),
   }
 }
