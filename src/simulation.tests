@@ -1,4 +1,5 @@
-// Histories with fixed times, which were worked out by hand.
+// Histories with fixed times, which were worked out by hand or by the hourly simulator.
+import ./hourly
 import ./parser
 import ./spans { hour }
 
@@ -135,4 +136,52 @@ test "maintenance keeps its crew, but a repair gets one first" {
     == ["valve: 1 begun, 7h, 6h waiting"]
   expect causes(90, [fans, groups, "part valve; life 50h; repair 1h"])
     == ["valve: 1 begun, 1h, 0h waiting"]
+}
+
+fn expect_same_history(tally: Tally, expected: hourly.History) {
+  expect tally.outages.count == expected.outage_lengths.size
+  lengths = expected.outage_lengths.sorted()
+  expect tally.outages.lengths.percentile(100) == lengths.last().map(hours => hours * hour)
+  expect tally.outages.lengths.percentile(50)
+    == lengths.get((lengths.size - 1) / 2).map(hours => hours * hour)
+
+  expect tally.outages.costs.size == expected.charges.size
+  for cause, cost in tally.outages.costs {
+    expect expected.charges.get(cause.map(each => "{each.part} {each.reason.name}").join(", "))
+      == hourly.Charge {
+        outages_begun: cost.outages_begun,
+        downtime: cost.downtime / hour,
+        crew_wait: cost.crew_wait / hour,
+      }
+  }
+
+  for at, part in tally.parts {
+    counts = [
+      "failed", "failed_to_start", "maintenance", "postponed", "with a crew", "waiting",
+    ].map(what => expected.counts.get("{at} {what}") else 0)
+    expect counts == [
+      part.failures,
+      part.failed_starts,
+      part.maintenance_started,
+      part.maintenance_postponed,
+      part.time_with_crew / hour,
+      part.time_waiting / hour,
+    ]
+  }
+}
+
+test "random systems have the same history as when they're simulated hour by hour" {
+  var rng = random.new(each(0..2000))
+  system = hourly.random_system(edit rng)
+  (_, tally) = run_for(150, [system.model_file()])
+  expect_same_history(tally, system.history(150))
+}
+
+test "with random times and starts, no outage is down to maintenance alone" {
+  var rng = random.new(each(0..500))
+  system = hourly.random_system(edit rng)
+  text = system.model_file().replace("life", "life exponential mean").replace("100%", "50%")
+  (_, tally) = run_for(1000, [text])
+  for cause, _ in tally.outages.costs { expect cause.any(each => each.reason is not :maintenance) }
+  expect tally.parts.sum(part => part.time_with_crew) <= system.crews * 1000 * hour
 }
