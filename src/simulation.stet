@@ -153,13 +153,13 @@ fn Run.handle_events(edit self) {
   var is_wanted = @call_standbys()
 
   // Repairs have had first call on the crews by now.
+  job_count = @plant.jobs.size
   for part in @parts_due() {
     // A part that was due may just have failed to start for an earlier one.
-    if @plant.has_free_crew() and @plant.is_sound[part] {
-      @try_maintenance(part)
-      is_wanted = @call_standbys()
-    }
+    if @plant.is_sound[part] { @try_maintenance(part) }
   }
+
+  if @plant.jobs.size > job_count { is_wanted = @call_standbys() }
 
   for part, unit in @units {
     if unit.maintenance_due == @now { @tally.parts[part].maintenance_postponed += 1 }
@@ -202,7 +202,8 @@ fn Run.record(edit self, elapsed: Int) {
     return
   }
 
-  // A cause keeps the blame until one of its parts is back.
+  // A cause keeps the blame until one of its parts is back. Searching again at each event would be
+  // slow when there's a long backlog.
   if @cause is some(blamed) and blamed.any(culprit => @plant.is_sound[culprit.part]) {
     @cause = none
   }
