@@ -1,6 +1,7 @@
 // The command: it reads a model, simulates it and prints a report.
 import cli
 import io
+import json
 import system
 import ./model { Crews, Model }
 import ./parser
@@ -17,6 +18,7 @@ data Options {
   crews: Crews?,          // use this many crews, whatever the model says
   seed: Int = 1,          // another seed gives other random numbers
   top: Size = 10,         // how many sets of failed parts to list
+  json: Bool,             // print JSON, with every set of failed parts
 } where years * runs <= max_years, "--years times --runs can be at most 100,000,000"
 
 Options is cli.Cli { model as "MODEL" }
@@ -48,7 +50,13 @@ fn run(options: Options) {
 
   plan = Plan { years: options.years, runs: options.runs, seed: options.seed }
   figures = summary.summarize(model, study.simulate(model, plan))
-  io.with_stdout(print => print(report.render(figures, options.top))) catch e {
+  text = if options.json {
+    json.pretty(json.encode(figures)) + "\n"
+  } else {
+    report.render(figures, options.top)
+  }
+
+  io.with_stdout(print => print(text)) catch e {
     fail Failure { exit: :output_lost, message: "the report is incomplete: {e}" }
   }
 }

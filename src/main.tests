@@ -146,3 +146,16 @@ test "the report counts maintenance, and names the parts that can't have it" wit
       """)
   })
 }
+
+test "--json gives the same figures, and every cause" with scenarios {
+  with_tool(() => {
+    figures = json.parse(output_of("pumps --years 1 --runs 2 --top 1 --json"))
+    expect figures.at("availability").float() == 1.0 - 40.0 / 8760.0
+    expect figures.at("outages").int() == 4
+    expect figures.at("outage_hours").at("longest").float() == 30.0
+    expect figures.at("causes").item(1).json().words().list().join("")
+      == `{"parts":[{"name":"valve","reason":"failed"}],"share_of_downtime":0.25,`
+        + `"downtime_hours_per_year":10,"outages_begun":2,"share_waiting_for_crew":0}`
+    expect figures.at("parts").item(1).at("mean_crew_wait_hours").float() == 30.0
+  })
+}

@@ -1,4 +1,5 @@
 // The figures that a report gives, in the units that it gives them.
+import json { Json }
 import ./model { Model }
 import ./outages { Cause, Cost, Outages }
 import ./plant { Reason }
@@ -45,6 +46,8 @@ pub data Summary {
   crew_load: F64,              // This is the fraction of the crews' time that they spent working.
   parts: List<PartSummary>,
 }
+
+Summary is Json
 
 fn hours(time: Int) -> F64 { F64(time) / F64(hour) }
 fn per_year(amount: F64, study: Study) -> F64 { amount / F64(study.plan.total_years()) }
