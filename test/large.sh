@@ -1,0 +1,32 @@
+#!/bin/sh
+# Runs large models through the built program, $PROGRAM. It runs in an empty folder.
+set -eu
+
+# Prints a model of 500 duty and standby pairs, with this many crews and this repair time.
+pairs() {
+  awk -v crews="$1" -v repair="$2" 'BEGIN {
+    print "crews", crews
+    for (i = 0; i < 500; i++) {
+      print "part a" i, "b" i
+      print "life weibull shape 2 scale 1y\nrepair", repair
+      print "start fails 2%\nmaintenance every 1y takes 4h"
+      print "group pair" i, "needs any of a" i, "standby b" i
+      members = members " pair" i
+    }
+    print "system needs all of" members
+  }'
+}
+
+pairs 5 8h | "$PROGRAM" - --runs 4 > out
+grep -q '^Availability  99\.[2-6]' out
+
+# One crew can't keep up, so hundreds of parts wait and the last outage never ends.
+pairs 1 3d | "$PROGRAM" - --runs 4 > out
+grep -q '^4 outages were cut short' out
+
+# Groups nest 100,000 deep around a part that's down for 1 hour in 1,001.
+awk 'BEGIN {
+  print "crews 1\npart g0\nlife 1000h\nrepair 1h\nsystem needs all of g100000"
+  for (i = 100000; i > 0; i--) print "group g" i, "needs all of g" (i - 1)
+}' | "$PROGRAM" - --runs 1 > out
+grep -q '^Outages       8.70 a year (87 in all)' out
