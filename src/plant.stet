@@ -27,6 +27,8 @@ pub type Plant {
   }
 
 pub fn Plant.new(take structure: Structure, crews: Crews) -> Plant {
+  claim result.crews == crews and result.jobs.is_empty()
+
   is_sound = List.filled(structure.part_count, true)
   Plant { structure, crews, jobs: [], is_sound, is_running: is_sound }
 }
@@ -116,6 +118,13 @@ pub fn Plant.finish_job(edit self) -> Job? {
     done.work_left <= 0 and @is_sound == (old @is_sound).with_item_at(done.part, true)
   } else {
     @is_sound == old @is_sound
+  }
+
+  // The other jobs keep their places, so none of them loses its crew.
+  claim if (old @jobs).find_where(job => job.work_left <= 0) is some(at) {
+    @jobs == (old @jobs).without(at)
+  } else {
+    @jobs == old @jobs
   }
 
   done = @jobs.remove(try @jobs.find_where(job => job.work_left <= 0))

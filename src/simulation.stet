@@ -96,9 +96,15 @@ fn Run.start(edit self, is_wanted: [Bool]) -> Bool {
 // Starts the standbys that are needed, going on to the next whenever one fails to start. Returns
 // the parts that should now be running.
 fn Run.call_standbys(edit self) -> List<Bool> {
+  // If the system counts as up, enough parts are really running.
+  claim if @plant.structure.works(@plant.is_sound) { @plant.structure.works(@plant.is_running) }
+
   loop {
     is_wanted = @plant.structure.parts_to_run(@plant.is_sound)
-    if @start(is_wanted) { return is_wanted }
+    if @start(is_wanted) {
+      proof @plant.structure.works_with_more(is_wanted, @plant.is_running)
+      return is_wanted
+    }
   }
 }
 
