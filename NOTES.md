@@ -20,3 +20,17 @@
    one set of parts.
 6. A set that's blamed really does take the system down, and has no bystander in it.
 7. The same model, options and seed always give the same report.
+
+## Other rules
+- Time is in whole milliseconds, and every life and job takes at least one.
+- At one instant, jobs end first, then parts wear out, then standbys start, and then maintenance
+  does, the longest overdue first. Ties go by the parts' order in the model. Only the state after all
+  that counts, so no outage, and no gap between outages, has a length of zero.
+- A part that's wanted at the instant that its repair or maintenance ends can't fail to start.
+- A failure cancels the part's overdue maintenance, since the repair renews it.
+- If several sets could be blamed, it's the one that has been complete for longest.
+- A part that failed, failed to start or is in maintenance makes three different sets in the report.
+- An outage that's going on when its run ends is counted, with its length so far.
+- A model is refused if a group names a member twice or contains itself, or if `start fails` is
+  under a `part` line none of whose parts ever stands by.
+- No time may be over 100,000,000 years, and nor may `--years` times `--runs`.

@@ -159,3 +159,12 @@ test "--json gives the same figures, and every cause" with scenarios {
     expect figures.at("parts").item(1).at("mean_crew_wait_hours").float() == 30.0
   })
 }
+
+const cooling: [u8] = embed "../examples/cooling.uptime"
+
+test "the example gives the availability that README.md shows" with scenarios {
+  with_tool(() => {
+    scenarios.write_file("cooling", cooling)
+    expect output_of("cooling").contains("Availability  99.9673% ")
+  })
+}
