@@ -118,14 +118,11 @@ fn Run.try_maintenance(edit self, part: Size) {
 
   plan = @model.parts[part].maintenance else panic("only a part with a plan comes due")
   while @plant.has_free_crew() and @plant.cover_for(part) is some(cover) {
-    invariant if (old @plant).structure.works((old @plant).is_running) {
-      @plant.structure.works(@plant.is_running)
-    }
-
     spec before = @plant.is_running
     have_all_started = @start(cover)
     proof @plant.structure.works_with_more(before, @plant.is_running)
     if have_all_started {
+      // The cover is enough without the part, and all of it is now running.
       proof @plant.structure.works_with_more(cover, @plant.is_running.with_item_at(part, false))
       edit unit = @units[part]
       unit.maintenance_due = none
@@ -134,8 +131,6 @@ fn Run.try_maintenance(edit self, part: Size) {
       return
     }
   }
-
-  proof @plant.structure.works_with_more(@plant.is_running, @plant.is_sound)
 }
 
 fn Unit.is_due(self, now: Int) -> Bool { @maintenance_due is some(due) and due <= now }

@@ -35,9 +35,7 @@ fn Structure.working_nodes(self, is_sound: [Bool]) -> List<Bool> {
 
   var working = copy is_sound
   working.reserve(@groups.size)
-  for at, group in @groups {
-    invariant working == @working(is_sound, at)
-
+  for group in @groups {
     working.push(group.members.count(member => working[member]) >= group.need)
   }
 
@@ -119,13 +117,7 @@ pub fn Structure.parts_to_run(self, is_sound: [Bool]) -> List<Bool> {
     }
 
     proof @group_works_by_its_members(is_sound, at, @groups.size)
-    spec before = is_called
     if is_called[@part_count + at] { group.call_members(working, edit is_called) }
-    prove every each in @groups {
-      if each.is_served(working, before) { each.is_served(working, is_called) }
-    } by {
-      each.stays_served(working, before, is_called)
-    }
   }
 
   running = List.filled_by(@part_count, part => is_sound[part] and is_called[part])
@@ -149,9 +141,6 @@ pub fn Structure.clear_bystanders(self, is_sound: [Bool], suspects: [Size]) -> L
   var is_cleared = copy is_sound
   for at, suspect in reverse suspects {
     invariant is_cleared.size == @part_count and not @works(is_cleared)
-    invariant every part in 0..@part_count {
-      if is_sound[part] { is_cleared[part] }
-    }
 
     invariant every part in suspects[at..] {
       is_cleared[part] or @works(is_cleared.with_item_at(part, true))

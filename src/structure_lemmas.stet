@@ -41,16 +41,6 @@ proof fn Structure.repairs_never_hurt(self, fewer: [Bool], more: [Bool], depth: 
   if depth > 0 { @repairs_never_hurt(fewer, more, depth - 1) }
 }
 
-// Calling on more nodes never leaves a group short.
-proof fn Group.stays_served(self, working: [Bool], fewer: [Bool], more: [Bool]) {
-  require fewer.size == more.size
-  require every node, is_called in fewer {
-    if is_called { more[node] }
-  }
-
-  claim if @is_served(working, fewer) { @is_served(working, more) }
-}
-
 // Going on to later groups doesn't change what's been said of a group and its members.
 proof fn Structure.group_works_by_its_members(self, is_sound: [Bool], at: Int, depth: Int) {
   spec working = @working(is_sound, depth)
