@@ -22,6 +22,7 @@ type Draft {
   groups: List<NamedGroup> = [],
   is_in_block: Bool = false,
 }
+  claim if @is_in_block { @blocks.size > 0 }
 
 fn checked_name(line: Int, word: Str) -> Text {
   if word == system_name or word == "standby" {
@@ -41,10 +42,11 @@ fn parse_group(line: Int, take name: Text, words: [Str]) -> NamedGroup {
     message: "expected 'needs all of', 'needs any of' or 'needs 2 of', and members",
   }
 
-  duty_end = words.find("standby") else words.size
-  on_duty = words[3..duty_end].map(word => checked_name(line, word))
-  standbys = words[min(duty_end + 1, words.size)..].map(word => checked_name(line, word))
-  if duty_end < words.size and (on_duty.is_empty() or standbys.is_empty()) {
+  members = words[3..]
+  duty_end = members.find("standby") else members.size
+  on_duty = members[..duty_end].map(word => checked_name(line, word))
+  standbys = members[min(duty_end + 1, members.size)..].map(word => checked_name(line, word))
+  if duty_end < members.size and (on_duty.is_empty() or standbys.is_empty()) {
     fail Mistake { line, message: "expected members both before and after 'standby'" }
   }
 
@@ -105,6 +107,9 @@ fn Draft.open_block(self, line: Int, keyword: Str) -> edit PartBlock fails Mista
 }
 
 fn Draft.add_line(edit self, line: Int, keyword: Str, words: [Str]) {
+  // Whatever words a line has, it's read or refused.
+  claim never panics
+
   match keyword {
     "crews" => {
       set_once(line, keyword, edit @crews, parse_crews(line, words))

@@ -44,7 +44,7 @@ test "a file from Windows is read the same" {
 
 test "a group needs a number of members that it has" {
   expect parse(sample.replace("any", "2")).structure.groups[0].need == 2
-  expect mistake_with("any", each("0", "3", "-1", "most"))
+  expect mistake_with("any", each("0", "3", "-1", "most", "standby"))
     == "13: this group can need all, any or from 1 to 2"
   expect mistake_with(each("needs any", "of left right"), "of")
     == "13: expected 'needs all of', 'needs any of' or 'needs 2 of', and members"
@@ -120,4 +120,21 @@ test "maintenance has an interval and a duration" {
   expect model.parts[2].maintenance is none
   expect mistake_with("repair 8h", each("maintenance every 2d", "maintenance every 2 takes 1h"))
     == "7: expected a line such as 'maintenance every 180d takes 8h'"
+}
+
+// Damage to single bytes hardly ever puts a keyword where it doesn't belong.
+test "any word in place of any other is read, or refused for a line that the file has" {
+  text = with_standby("start fails 2%\nmaintenance every 2d takes 1h")
+  lines = text.lines().map(line => line.words().list())
+  for at, words in lines {
+    for position in 0..words.size {
+      for other in Set.of(text.words().list()) {
+        var changed = copy lines
+        changed[at][position] = other
+        _ = parse(changed.map(line => line.join(" ")).join("\n")) catch e {
+          expect e.line is none or (e.line is some(line) and 1 <= line <= lines.size)
+        }
+      }
+    }
+  }
 }
