@@ -160,6 +160,25 @@ test "--json gives the same figures, and every cause" with scenarios {
   })
 }
 
+test "--seed repeats a report, and another seed gives other figures" with scenarios {
+  with_tool(() => {
+    scenarios.write_file("random", pumps.replace("life", "life exponential mean"))
+    first = output_of("random --runs 100 --seed 5 --json")
+    expect output_of("random --runs 100 --seed 5 --json") == first
+    other = output_of("random --runs 100 --seed 6 --json")
+    expect json.parse(other).at("availability").float()
+      != json.parse(first).at("availability").float()
+  })
+}
+
+test "ten sets are listed unless --top says otherwise" with scenarios {
+  with_tool(() => {
+    names = "a b c d e f g h i j k l"
+    model = "crews 1\npart {names}\nlife 5000h\nrepair 1h\nsystem needs all of {names}"
+    expect run_command("- --years 1 --runs 1", input: model).stdout.contains("(2 other sets)")
+  })
+}
+
 const cooling: [u8] = embed "../examples/cooling.uptime"
 
 test "the example gives the availability that README.md shows" with scenarios {

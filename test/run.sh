@@ -34,6 +34,16 @@ expect_text out 'Availability  99.980'
 mv out first
 expect_exit 0 "$PROGRAM" - --runs 10000 < model
 diff first out
+if command -v taskset > /dev/null; then
+  one_core=$(taskset -pc $$ | sed 's/.*: *//; s/[^0-9].*//')
+  expect_exit 0 taskset -c "$one_core" "$PROGRAM" model --runs 10000
+  diff first out
+fi
+
+if [ -w /dev/full ]; then
+  expect_exit 3 sh -c '"$PROGRAM" model > /dev/full'
+  expect_text err 'the report is incomplete'
+fi
 
 expect_exit 2 "$PROGRAM" missing
 expect_text err 'no such file or folder'
