@@ -1,5 +1,7 @@
 // These compare the estimates with the exact answers of renewal theory and Markov chains.
+import ./outages { Cost }
 import ./parser
+import ./tally { PartTally }
 
 fn study_of(lines: [Str], plan: Plan = Plan { years: 10, runs: 200, seed: 1 }) -> Study {
   simulate(parser.parse(lines.join("\n").replace(";", "\n")), plan)
@@ -113,4 +115,55 @@ test "maintenance of a wearing part matches the age replacement formula" {
   cycles = 2000.0 * 8760.0 / (74.68 + 0.6321 * 10.0 + 0.3679 * 2.0)
   expect (F64(study.tally.parts[0].failures) / cycles - 0.6321).abs() < 0.005
   expect (F64(study.tally.parts[0].maintenance_started) / cycles - 0.3679).abs() < 0.005
+}
+
+fn counts(part: PartTally) -> List<Int> {
+  [
+    part.failures,
+    part.failed_starts,
+    part.maintenance_started,
+    part.maintenance_postponed,
+    part.time_with_crew,
+    part.time_waiting,
+  ]
+}
+
+test "a study is the sum of its runs, however they're split into batches" {
+  // Some of its runs have no outage, some have one, and some end during one.
+  model = parser.parse("""
+    crews 1
+    part a b
+      life exponential mean 300d
+      repair exponential mean 30d
+      start fails 10%
+      maintenance every 100d takes 5d
+    system needs any of a standby b
+    """)
+  plan = Plan { years: 1, runs: each(1, 63, 64, 65, 300), seed: 3 }
+  runs = List.filled_by(plan.runs, index => {
+    var seeds = random.stream(plan.seed, index)
+    simulation.simulate_run(model, year, edit seeds)
+  })
+
+  study = simulate(model, plan)
+  expect study.runs_with_outages == runs.count(run => run.outages.downtime > 0)
+  expect study.squared_downtime
+    == runs.sum(run => i128(run.outages.downtime) * run.outages.downtime)
+  expect study.tally.outages_cut_short == runs.sum(run => run.outages_cut_short)
+  expect study.tally.outages.count == runs.sum(run => run.outages.count)
+  expect study.tally.outages.downtime == runs.sum(run => run.outages.downtime)
+  expect study.tally.outages.lengths.percentile(100)
+    == runs.filter_map(run => run.outages.lengths.percentile(100)).max()
+  for cause, cost in study.tally.outages.costs {
+    costs = runs.filter_map(run => copy run.outages.costs.get(cause))
+    expect cost == Cost {
+      outages_begun: costs.sum(each => each.outages_begun),
+      downtime: costs.sum(each => each.downtime),
+      crew_wait: costs.sum(each => each.crew_wait),
+    }
+  }
+
+  for at, part in study.tally.parts {
+    for kind, count in counts(part) { expect count == runs.sum(run => counts(run.parts[at])[kind]) }
+  }
 }
