@@ -14,6 +14,7 @@ fn expect_moments(text: Str, mean: F64, deviation: F64) {
 test "draws have the textbook mean and spread" {
   expect_moments("8h", 8.0, 0.0)
   expect_moments("uniform 2h to 6h", 4.0, 1.1547)
+  expect_moments("uniform 2h to 2h", 2.0, 0.0)
   expect_moments("exponential mean 100h", 100.0, 100.0)
   expect_moments("weibull shape 2 scale 100h", 88.623, 46.325)
   expect_moments("lognormal median 10h sigma 0.5", 11.331, 6.039)
@@ -28,6 +29,8 @@ test "a distribution that makes no sense is refused" {
       "uniform 6h to 2h",
       "weibull shape 0 scale 8h",
       "weibull shape nan scale 8h",
+      "weibull shape inf scale 8h",
+      "lognormal median 8h sigma 1e999",
       "lognormal median 8h sigma -1",
       "normal mean 8h",
     )
@@ -44,4 +47,10 @@ test "extreme shapes still give times that can be simulated" {
   ) else panic("the test's distribution is valid")
   var rng = random.new(1)
   for _ in 0..1000 { expect 1 <= distribution.draw(edit rng) <= max_span }
+}
+
+test "a draw that's too long to hold still outlasts every run" {
+  var rng = random.new(1)
+  draws = List.filled_by(100, _ => Distribution.exponential(max_span).draw(edit rng))
+  expect draws.max() == max_span
 }

@@ -68,6 +68,16 @@ test "a setting is given once, below its part" {
   expect mistake_with("repair 8h", "mend 8h").ends_with("and not 'mend'")
 }
 
+test "no setting silently replaces an earlier one" {
+  setting = each("life 1h", "repair 1h", "start fails 1%", "maintenance every 2d takes 1h")
+  expect mistake("part a\n{setting}\n{setting}") == "3: '{setting.cut(' ').0}' is given twice"
+}
+
+test "any other kind of line ends a part's settings" {
+  other = each("crews 1", "group g needs all of a", "system needs all of a")
+  expect mistake("part a\n{other}\nlife 1h") == "3: 'life' has to follow a 'part' line"
+}
+
 test "the crews are given once" {
   expect mistake_with("crews 2", "") == "0: there's no line such as 'crews 1'"
   expect mistake(sample + "\ncrews 1") == "14: 'crews' is given twice"
@@ -110,6 +120,12 @@ test "a chance of failing to start is a percentage, on a part that may be starte
   ) == "8: expected a chance from 0% to 100%, as in 'start fails 2%'"
   expect mistake_with("repair 8h", "repair 8h\nstart fails 2%")
     == "5: 'left' never stands by, so it can't fail to start"
+}
+
+test "a chance of failing to start runs from 0% to 100%, and no further" {
+  expect parse(with_standby("start fails 0%")).parts[1].start_failure_chance == 0.0
+  expect parse(with_standby("start fails 100%")).parts[1].start_failure_chance == 1.0
+  expect mistake(with_standby("start fails 100.01%")).starts_with("8: expected a chance ")
 }
 
 test "maintenance has an interval and a duration" {
