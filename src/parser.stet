@@ -195,7 +195,7 @@ fn Draft.finish(self) -> Model {
   Model { crews, parts, structure }
 }
 
-pub fn parse(text: Str) -> Model {
+pub fn parse(text: Str) -> Model uses nothing {
   var draft = Draft {}
   for index, line in text.trim_prefix("\u{FEFF}").lines() {
     (statement, _comment) = line.cut('#')

@@ -124,7 +124,7 @@ fn part_table(parts: [PartSummary]) -> Text {
 }
 
 // `top` is the number of causes to list.
-pub fn render(summary: Summary, top: Size) -> Text {
+pub fn render(summary: Summary, top: Size) -> Text uses nothing {
   var sections: List<Text> = [heading(summary), overview(summary)]
   if summary.outage_hours is some(lengths) {
     sections.push(length_table(lengths, summary.outages_cut_short))

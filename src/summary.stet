@@ -96,7 +96,7 @@ fn crew_load(model: Model, study: Study) -> F64 {
   work / F64(model.crews) / F64(study.plan.total_time())
 }
 
-pub fn summarize(model: Model, study: Study) -> Summary {
+pub fn summarize(model: Model, study: Study) -> Summary uses nothing {
   ledger = study.tally.outages
   availability = 1.0 - study.unavailability()
   ranked = ledger.costs.entry_list().sorted_by(entry => -entry.value.downtime)
