@@ -26,6 +26,10 @@ pub type Plant {
     @jobs.count(job => job.part == part) == if is_sound { 0 } else { 1 }
   }
 
+  claim every at, job in @jobs {
+    not @is_sound[job.part] and every earlier in 0..at { @jobs[earlier].part != job.part }
+  }
+
 pub fn Plant.new(take structure: Structure, crews: Crews) -> Plant {
   claim result.crews == crews and result.jobs.is_empty()
 
@@ -39,8 +43,19 @@ pub fn Plant.is_up(self) -> Bool {
   @structure.is_up(@is_sound)
 }
 
-pub fn Plant.jobs_in_progress(self) -> [Job] { @jobs.first_items(@crews) }
-pub fn Plant.waiting_jobs(self) -> [Job] { @jobs[min(@crews, @jobs.size)..] }
+pub fn Plant.jobs_in_progress(self) -> [Job] {
+  claim result.size == min(@crews, @jobs.size) and result.is_prefix_of(@jobs)
+
+  @jobs.first_items(@crews)
+}
+
+pub fn Plant.waiting_jobs(self) -> [Job] {
+  // Each job is either in progress or waiting, and one only waits if every crew is busy.
+  claim @jobs_in_progress() + result == @jobs
+  claim result.is_empty() or @jobs_in_progress().size == @crews
+
+  @jobs[min(@crews, @jobs.size)..]
+}
 
 pub fn Plant.break_down(edit self, part: Size, reason: Reason, repair_time: Int) {
   require part < @is_sound.size and @is_sound[part]
@@ -106,6 +121,14 @@ pub fn Plant.work(edit self, elapsed: Int) {
   // No more gets done than the crews can do, and no crew is idle while a job waits.
   claim (old @jobs).sum(job => job.work_left) - @jobs.sum(job => job.work_left)
     == min(@crews, @jobs.size) * elapsed
+
+  // The work is done on just the jobs that are reported to be in progress.
+  claim every at, job in @jobs {
+    was = (old @jobs)[at]
+    job.part == was.part
+      and job.reason == was.reason
+      and (job.work_left < was.work_left) == (at < (old self).jobs_in_progress().size)
+  }
 
   for at in 0..min(@crews, @jobs.size) { @jobs[at].work_left -= elapsed }
 }

@@ -217,8 +217,25 @@ fn Run.record(edit self, elapsed: Int) {
 }
 
 fn Run.advance(edit self, elapsed: Int) {
-  for job in @plant.jobs_in_progress() { @tally.parts[job.part].time_with_crew += elapsed }
-  for job in @plant.waiting_jobs() { @tally.parts[job.part].time_waiting += elapsed }
+  proved require @tally.parts.size == @plant.is_sound.size
+
+  // A part's time with a crew is the work that was really done on it, and the rest of its time out
+  // of service is waiting.
+  claim every at, job in @plant.jobs {
+    worked = (old @plant.jobs)[at].work_left - job.work_left
+    before = (old @tally.parts)[job.part]
+    @tally.parts[job.part].time_with_crew == before.time_with_crew + worked
+      and @tally.parts[job.part].time_waiting == before.time_waiting + elapsed - worked
+  }
+
+  claim every part, is_sound in @plant.is_sound {
+    if is_sound { @tally.parts[part] == (old @tally.parts)[part] }
+  }
+
+  claim @tally.crew_time()
+    == (old @tally).crew_time() + min(@plant.crews, @plant.jobs.size) * elapsed
+
+  @tally.add_job_time(@plant, elapsed)
   @plant.work(elapsed)
   for part, edit unit in @units {
     if @plant.is_running[part] { unit.life_left -= elapsed }

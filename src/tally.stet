@@ -1,5 +1,6 @@
 // What happened in one run or more.
 import ./outages { Outages }
+import ./plant { Plant }
 
 pub data PartTally {
   failures: Int = 0,
@@ -18,6 +19,54 @@ pub data Tally {
 
 pub fn Tally.new(part_count: Size) -> Tally {
   Tally { parts: List.filled(part_count, PartTally {}) }
+}
+
+// The time that the crews spent working, which gives the report its crew load.
+pub spec fn Tally.crew_time(self) -> Int { @parts.sum(part => part.time_with_crew) }
+
+// Counts a stretch of time for each part that's out, as time with a crew or as time waiting for
+// one.
+pub fn Tally.add_job_time(edit self, plant: Plant, elapsed: Int) {
+  proved require @parts.size == plant.is_sound.size
+  claim @parts.size == (old @parts).size
+  claim every at, job in plant.jobs {
+    before = (old @parts)[job.part]
+    with_crew = if at < plant.crews { elapsed } else { 0 }
+    @parts[job.part].time_with_crew == before.time_with_crew + with_crew
+      and @parts[job.part].time_waiting == before.time_waiting + elapsed - with_crew
+  }
+
+  claim every part, is_sound in plant.is_sound {
+    if is_sound { @parts[part] == (old @parts)[part] }
+  }
+
+  claim @crew_time() == (old self).crew_time() + min(plant.crews, plant.jobs.size) * elapsed
+
+  for done, job in plant.jobs_in_progress() {
+    invariant @crew_time() == (old self).crew_time() + done * elapsed
+    invariant every at, each in plant.jobs {
+      before = (old @parts)[each.part]
+      @parts[each.part].time_with_crew
+          == before.time_with_crew + if at < done { elapsed } else { 0 }
+        and @parts[each.part].time_waiting == before.time_waiting
+    }
+
+    @parts[job.part].time_with_crew += elapsed
+  }
+
+  spec busy = min(plant.crews, plant.jobs.size)
+  for done, job in plant.waiting_jobs() {
+    invariant @crew_time() == (old self).crew_time() + busy * elapsed
+    invariant every at, each in plant.jobs {
+      before = (old @parts)[each.part]
+      @parts[each.part].time_with_crew
+          == before.time_with_crew + if at < busy { elapsed } else { 0 }
+        and @parts[each.part].time_waiting
+          == before.time_waiting + if busy <= at < busy + done { elapsed } else { 0 }
+    }
+
+    @parts[job.part].time_waiting += elapsed
+  }
 }
 
 fn PartTally.merge(edit self, other: PartTally) {
