@@ -43,6 +43,21 @@ pub fn Plant.is_up(self) -> Bool {
   @structure.is_up(@is_sound)
 }
 
+pub spec fn Plant.has_job(self, part: Int, reason: Reason) -> Bool {
+  @jobs.any(job => job.part == part and job.reason == reason)
+}
+
+pub spec fn Plant.runs_all(self, is_wanted: [Bool]) -> Bool {
+  is_wanted.size == @is_running.size and every part, wanted in is_wanted {
+    if wanted { @is_running[part] }
+  }
+}
+
+// Whether these parts are all running, and are enough for the system if it's up.
+pub spec fn Plant.is_served_by(self, is_wanted: [Bool]) -> Bool {
+  @runs_all(is_wanted) and (@structure.works(is_wanted) or not @structure.works(@is_sound))
+}
+
 pub fn Plant.jobs_in_progress(self) -> [Job] {
   claim result.size == min(@crews, @jobs.size) and result.is_prefix_of(@jobs)
 
@@ -75,6 +90,9 @@ pub fn Plant.start(edit self, part: Size) {
 
 pub fn Plant.stop_all_except(edit self, is_wanted: [Bool]) {
   require is_wanted.size == @is_running.size
+  claim every part, is_running in @is_running {
+    is_running == ((old @is_running)[part] and is_wanted[part])
+  }
 
   for part, edit is_running in @is_running { is_running = is_running and is_wanted[part] }
 }

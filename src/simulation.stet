@@ -27,6 +27,8 @@ type Run {
   now: Int = 0,
   cause: Cause? = none,  // This is what the latest outage is blamed on, while it lasts.
 }
+  claim @plant.structure == @model.structure and @plant.crews == @model.crews
+  claim @units.size == @model.parts.size and @tally.parts.size == @model.parts.size
 
 fn Run.new(model: Model, edit seeds: Rng) -> Run {
   units = List.filled_by(model.parts.size, part => {
@@ -50,11 +52,30 @@ fn Run.break_down(edit self, part: Size, reason: Reason) {
   @plant.break_down(part, reason, @model.parts[part].repair.draw(edit unit.rng))
 }
 
+// Whether every part that's running has some life left.
+spec fn Run.is_nothing_worn(self) -> Bool {
+  every part, is_running in @plant.is_running {
+    if is_running { @units[part].life_left > 0 }
+  }
+}
+
 fn Run.finish_jobs(edit self) {
+  claim @plant.structure == old @plant.structure and @plant.runs_all(old @plant.is_running)
+  claim if (old self).is_nothing_worn() { @is_nothing_worn() }
+
   while @plant.finish_job() is some(done) { @units[done.part].renew(@model.parts[done.part], @now) }
 }
 
 fn Run.fail_worn_parts(edit self) {
+  // The parts that fail are just those that are running and have no life left.
+  claim every part, is_sound in @plant.is_sound {
+    is_worn = (old @plant.is_running)[part] and (old @units)[part].life_left == 0
+    is_sound == ((old @plant.is_sound)[part] and not is_worn)
+      and @plant.is_running[part] == ((old @plant.is_running)[part] and not is_worn)
+  }
+
+  claim @plant.structure == old @plant.structure
+
   for part in 0..@units.size {
     if @plant.is_running[part] and @units[part].life_left == 0 {
       @break_down(part, :failed)
@@ -67,14 +88,10 @@ fn Run.fail_worn_parts(edit self) {
 fn Run.start(edit self, is_wanted: [Bool]) -> Bool {
   require is_wanted.size == @plant.is_running.size
   claim @plant.structure == old @plant.structure and @plant.crews == old @plant.crews
-  claim every part, was_running in old @plant.is_running {
-    if was_running { @plant.is_running[part] }
-  }
-
+  claim @plant.runs_all(old @plant.is_running) and (old @plant.jobs).is_prefix_of(@plant.jobs)
+  claim result == (@plant.jobs == old @plant.jobs)
   claim if result {
-    @plant.jobs == old @plant.jobs and every part, wanted in is_wanted {
-      if wanted { @plant.is_running[part] }
-    }
+    @plant.runs_all(is_wanted) and @plant.is_sound == old @plant.is_sound
   }
 
   var have_all_started = true
@@ -98,6 +115,9 @@ fn Run.start(edit self, is_wanted: [Bool]) -> Bool {
 fn Run.call_standbys(edit self) -> List<Bool> {
   // If the system counts as up, enough parts are really running.
   claim if @plant.structure.works(@plant.is_sound) { @plant.structure.works(@plant.is_running) }
+  claim @plant.is_served_by(result)
+  claim @plant.structure == old @plant.structure and @plant.runs_all(old @plant.is_running)
+  claim (old @plant.jobs).is_prefix_of(@plant.jobs)
 
   loop {
     is_wanted = @plant.structure.parts_to_run(@plant.is_sound)
@@ -116,7 +136,19 @@ fn Run.try_maintenance(edit self, part: Size) {
     @plant.structure.works(@plant.is_sound) and @plant.structure.works(@plant.is_running)
   }
 
+  // Nothing is touched while the system is down.
+  claim if not (old @plant).structure.works((old @plant).is_sound) { @plant == old @plant }
+
+  // It's only postponed if it has no crew, or the system can't do without the part.
+  claim @plant.has_job(part, :maintenance)
+    or not @plant.has_free_crew()
+    or not @plant.structure.works(@plant.is_sound.with_item_at(part, false))
+
+  claim @plant.structure == old @plant.structure and @plant.jobs.size >= (old @plant.jobs).size
+  claim if @plant.jobs.size == (old @plant.jobs).size { @plant == old @plant }
+
   plan = @model.parts[part].maintenance else panic("only a part with a plan comes due")
+  proof @plant.structure.works_with_more(@plant.is_sound.with_item_at(part, false), @plant.is_sound)
   while @plant.has_free_crew() and @plant.cover_for(part) is some(cover) {
     spec before = @plant.is_running
     have_all_started = @start(cover)
@@ -146,28 +178,73 @@ fn Run.parts_due(self) -> List<Size> {
   parts
 }
 
-// Handles everything that happens at this instant. Nobody looks at the system in between, so if one
-// part fails just as another comes back, there's no break in an outage or in service.
-fn Run.handle_events(edit self) {
-  @finish_jobs()
-  @fail_worn_parts()
-  var is_wanted = @call_standbys()
+// Starts all the maintenance that's due and can start, and updates the parts that should be
+// running.
+fn Run.maintain_due_parts(edit self, edit is_wanted: List<Bool>) {
+  proved require @plant.is_served_by(is_wanted)
 
-  // Repairs have had first call on the crews by now.
+  // However many parts are due, and whichever standbys fail to start, an up system stays up.
+  claim if (old @plant).structure.works((old @plant).is_sound) {
+    @plant.structure.works(@plant.is_sound)
+  } else {
+    @plant == old @plant
+  }
+
+  claim @plant.structure == old @plant.structure and @plant.is_served_by(is_wanted)
+
+  proof @plant.structure.works_with_more(is_wanted, @plant.is_running)
   job_count = @plant.jobs.size
   for part in @parts_due() {
+    invariant @plant.structure == old @plant.structure and @plant.jobs.size >= job_count
+    invariant if @plant.jobs.size == job_count { @plant == old @plant }
+    invariant if (old @plant).structure.works((old @plant).is_sound) {
+      @plant.structure.works(@plant.is_running)
+    } else {
+      @plant == old @plant
+    }
+
     // A part that was due may just have failed to start for an earlier one.
     if @plant.is_sound[part] { @try_maintenance(part) }
   }
 
+  spec running = @plant.is_running
   if @plant.jobs.size > job_count { is_wanted = @call_standbys() }
+  proof @plant.structure.works_with_more(running, @plant.is_sound)
+}
 
+// Handles everything that happens at this instant. Nobody looks at the system in between, so if one
+// part fails just as another comes back, there's no break in an outage or in service.
+fn Run.handle_events(edit self) {
+  // The system counts as up exactly if the parts that are left running are enough for it.
+  claim @plant.structure.works(@plant.is_sound) == @plant.structure.works(@plant.is_running)
+
+  // It takes a part that wears out to stop a running system. Maintenance and failed starts can't.
+  claim if (old @plant).structure.works((old @plant).is_running) and (old self).is_nothing_worn() {
+    @plant.structure.works(@plant.is_sound)
+  }
+
+  @finish_jobs()
+  @fail_worn_parts()
+  spec running = @plant.is_running
+  prove if (old @plant).structure.works((old @plant).is_running) and (old self).is_nothing_worn() {
+    @plant.structure.works(running)
+  } by {
+    @plant.structure.works_with_more(old @plant.is_running, running)
+  }
+
+  var is_wanted = @call_standbys()
+  proof @plant.structure.works_with_more(running, @plant.is_sound)
+
+  // Repairs have had first call on the crews by now.
+  @maintain_due_parts(edit is_wanted)
   for part, unit in @units {
     if unit.maintenance_due == @now { @tally.parts[part].maintenance_postponed += 1 }
   }
 
   // Parts are stopped last, once it's known that their replacements have started.
   @plant.stop_all_except(is_wanted)
+  prove @plant.is_running == is_wanted
+  proof @plant.structure.works_with_more(@plant.is_running, @plant.is_sound)
 }
 
 fn Run.time_to_next_event(self, horizon: Span) -> Int {
@@ -217,8 +294,6 @@ fn Run.record(edit self, elapsed: Int) {
 }
 
 fn Run.advance(edit self, elapsed: Int) {
-  proved require @tally.parts.size == @plant.is_sound.size
-
   // A part's time with a crew is the work that was really done on it, and the rest of its time out
   // of service is waiting.
   claim every at, job in @plant.jobs {
