@@ -1,11 +1,25 @@
 // The ledger of outages, and of what each set of parts has cost.
 import ./lengths { Lengths }
 import ./plant { Reason }
+import ./structure { Structure }
 
 pub data Culprit { part: Size, reason: Reason }
 
 // A set of parts that are out, in the model's order.
 pub type Cause = List<Culprit>
+
+// Says for each part whether it's sound, when just these are out.
+pub spec fn sound_without(structure: Structure, cause: Cause) -> [Bool] {
+  range_list(0, structure.part_count).map(part => not cause.any(culprit => culprit.part == part))
+}
+
+// Whether these parts are enough to stop the system, and it would work with any one of them back.
+pub spec fn is_minimal_cut(structure: Structure, cause: Cause) -> Bool {
+  not structure.works(sound_without(structure, cause)) and every culprit in cause {
+    culprit.part < structure.part_count
+      and structure.works(sound_without(structure, cause).with_item_at(culprit.part, true))
+  }
+}
 
 pub data Cost {
   outages_begun: Int = 0,
@@ -37,6 +51,7 @@ fn Outages.charge(edit self, cause: Cause, cost: Cost) {
 }
 
 pub spec fn Outages.downtime_of(self, cause: Cause) -> Int { @costs.get(cause)?.downtime else 0 }
+pub spec fn Outages.crew_wait_of(self, cause: Cause) -> Int { @costs.get(cause)?.crew_wait else 0 }
 
 // Records a stretch of time for which the system was down.
 pub fn Outages.record_down(edit self, elapsed: Int, cause: Cause, is_waiting_for_crew: Bool) {
@@ -44,6 +59,11 @@ pub fn Outages.record_down(edit self, elapsed: Int, cause: Cause, is_waiting_for
   claim @is_ongoing and @count == old @count + if old @is_ongoing { 0 } else { 1 }
   claim @downtime == old @downtime + elapsed
   claim @downtime_of(cause) == (old self).downtime_of(cause) + elapsed
+  claim @crew_wait_of(cause)
+    == (old self).crew_wait_of(cause) + if is_waiting_for_crew { elapsed } else { 0 }
+  claim every other: Cause {
+    other == cause or @costs.get(other) == (old @costs).get(other)
+  }
 
   @charge(cause, Cost {
     outages_begun: if @is_ongoing { 0 } else { 1 },
@@ -58,6 +78,7 @@ pub fn Outages.record_down(edit self, elapsed: Int, cause: Cause, is_waiting_for
 // Ends the outage, if there is one.
 pub fn Outages.close(edit self) {
   claim not @is_ongoing and @count == old @count and @downtime == old @downtime
+  claim identical(@costs, old @costs)
 
   if @is_ongoing { @lengths.add(@ongoing_length) }
   @is_ongoing = false

@@ -1,7 +1,7 @@
 // Simulates one history of a system, from new, by jumping from each event to the next.
 import random { Rng }
 import ./model { Model, Part }
-import ./outages { Cause, Culprit }
+import ./outages { Cause, Culprit, is_minimal_cut, sound_without }
 import ./plant { Plant, Reason }
 import ./spans { Span }
 import ./tally { Tally }
@@ -29,6 +29,7 @@ type Run {
 }
   claim @plant.structure == @model.structure and @plant.crews == @model.crews
   claim @units.size == @model.parts.size and @tally.parts.size == @model.parts.size
+  claim if @cause is some(blamed) { is_minimal_cut(@plant.structure, blamed) }
 
 fn Run.new(model: Model, edit seeds: Rng) -> Run {
   units = List.filled_by(model.parts.size, part => {
@@ -62,6 +63,9 @@ spec fn Run.is_nothing_worn(self) -> Bool {
 fn Run.finish_jobs(edit self) {
   claim @plant.structure == old @plant.structure and @plant.runs_all(old @plant.is_running)
   claim if (old self).is_nothing_worn() { @is_nothing_worn() }
+  claim every job in old @plant.jobs {
+    @plant.jobs.has(job) or (@plant.is_running[job.part] and @units[job.part].life_left > 0)
+  }
 
   while @plant.finish_job() is some(done) { @units[done.part].renew(@model.parts[done.part], @now) }
 }
@@ -74,7 +78,7 @@ fn Run.fail_worn_parts(edit self) {
       and @plant.is_running[part] == ((old @plant.is_running)[part] and not is_worn)
   }
 
-  claim @plant.structure == old @plant.structure
+  claim @plant.structure == old @plant.structure and (old @plant.jobs).is_prefix_of(@plant.jobs)
 
   for part in 0..@units.size {
     if @plant.is_running[part] and @units[part].life_left == 0 {
@@ -223,6 +227,12 @@ fn Run.handle_events(edit self) {
     @plant.structure.works(@plant.is_sound)
   }
 
+  // A part that comes back isn't out again at the same instant, unless the system is up. So
+  // `record` can't miss its return.
+  claim if not @plant.structure.works(@plant.is_sound) {
+    every job in old @plant.jobs { @plant.is_sound[job.part] or @plant.jobs.has(job) }
+  }
+
   @finish_jobs()
   @fail_worn_parts()
   spec running = @plant.is_running
@@ -260,19 +270,62 @@ fn Run.time_to_next_event(self, horizon: Span) -> Int {
 
 fn find_cause(plant: Plant) -> Cause {
   proved require not plant.structure.works(plant.is_sound)
+  claim is_minimal_cut(plant.structure, result)
+  claim every culprit in result { plant.has_job(culprit.part, culprit.reason) }
 
-  plant.culprits()
-    .sorted_by(job => job.part)
-    .map(job => Culprit { part: job.part, reason: job.reason })
+  // A set is always written in the same order, so the ledger has one entry for it.
+  claim every at in 1..result.size { result[at - 1].part <= result[at].part }
+
+  jobs = plant.culprits()
+  spec blamed = jobs
+  cause = jobs.sorted_by(job => job.part).map(job => Culprit { part: job.part, reason: job.reason })
+  prove sound_without(plant.structure, cause) == plant.all_sound_except(blamed)
+  cause
 }
 
 // Records the state that the system is in for the time until the next event.
 fn Run.record(edit self, elapsed: Int) {
   spec is_down = not (old @plant).structure.works((old @plant).is_sound)
+  proved require if is_down and @cause is some(blamed) {
+    every culprit in blamed {
+      @plant.is_sound[culprit.part] or @plant.has_job(culprit.part, culprit.reason)
+    }
+  }
+
   claim @tally.outages.downtime == old @tally.outages.downtime + if is_down { elapsed } else { 0 }
   claim @tally.outages.is_ongoing == is_down
   claim @tally.outages.count
     == old @tally.outages.count + if is_down and not old @tally.outages.is_ongoing { 1 } else { 0 }
+
+  // The time is charged to a minimal cut set whose parts are all out, for the reasons that it
+  // gives, even if it was found at an earlier step.
+  claim (@cause is not none) == is_down
+  claim if @cause is some(blamed) {
+    is_minimal_cut(@plant.structure, blamed)
+      and blamed.all(culprit => @plant.has_job(culprit.part, culprit.reason))
+      and @tally.outages.downtime_of(blamed) == (old @tally.outages).downtime_of(blamed) + elapsed
+  }
+
+  claim every other: Cause {
+    @cause == other or @tally.outages.costs.get(other) == (old @tally.outages.costs).get(other)
+  }
+
+  // It counts as a crew wait if one of those parts has no crew.
+  claim if @cause is some(blamed) {
+    is_waiting = any at in @plant.crews..@plant.jobs.size {
+      blamed.any(culprit => culprit.part == @plant.jobs[at].part)
+    }
+
+    @tally.outages.crew_wait_of(blamed)
+      == (old @tally.outages).crew_wait_of(blamed) + if is_waiting { elapsed } else { 0 }
+  }
+
+  // A set keeps the blame for as long as all its parts are out.
+  claim if is_down
+      and old @cause is some(blamed)
+      and blamed.all(culprit => not @plant.is_sound[culprit.part]) {
+    @cause == blamed
+  }
 
   if @plant.is_up() {
     @cause = none
@@ -322,6 +375,10 @@ fn Run.advance(edit self, elapsed: Int) {
 pub fn simulate_run(model: Model, horizon: Span, edit seeds: Rng) -> Tally {
   var run = Run(model, edit seeds)
   while run.now < horizon {
+    invariant if run.cause is some(blamed) {
+      every culprit in blamed { run.plant.has_job(culprit.part, culprit.reason) }
+    }
+
     run.handle_events()
     elapsed = run.time_to_next_event(horizon)
     run.record(elapsed)
