@@ -31,6 +31,14 @@ type Run {
   claim @units.size == @model.parts.size and @tally.parts.size == @model.parts.size
   claim if @cause is some(blamed) { is_minimal_cut(@plant.structure, blamed) }
 
+  // Time never passes the end of a life or of a job, and a part that's worn out is never left idle.
+  claim every job in @plant.jobs { job.work_left >= 0 }
+  claim every part, is_sound in @plant.is_sound {
+    if is_sound {
+      @units[part].life_left >= if @plant.is_running[part] { 0 } else { 1 }
+    }
+  }
+
 fn Run.new(model: Model, edit seeds: Rng) -> Run {
   units = List.filled_by(model.parts.size, part => {
     var unit = Unit {
@@ -60,7 +68,10 @@ spec fn Run.is_nothing_worn(self) -> Bool {
   }
 }
 
+spec fn Run.is_no_job_done(self) -> Bool { @plant.jobs.all(job => job.work_left > 0) }
+
 fn Run.finish_jobs(edit self) {
+  claim @is_no_job_done()
   claim @plant.structure == old @plant.structure and @plant.runs_all(old @plant.is_running)
   claim if (old self).is_nothing_worn() { @is_nothing_worn() }
   claim every job in old @plant.jobs {
@@ -79,6 +90,8 @@ fn Run.fail_worn_parts(edit self) {
   }
 
   claim @plant.structure == old @plant.structure and (old @plant.jobs).is_prefix_of(@plant.jobs)
+  claim @is_nothing_worn()
+  claim if (old self).is_no_job_done() { @is_no_job_done() }
 
   for part in 0..@units.size {
     if @plant.is_running[part] and @units[part].life_left == 0 {
@@ -97,6 +110,9 @@ fn Run.start(edit self, is_wanted: [Bool]) -> Bool {
   claim if result {
     @plant.runs_all(is_wanted) and @plant.is_sound == old @plant.is_sound
   }
+
+  claim if (old self).is_nothing_worn() { @is_nothing_worn() }
+  claim if (old self).is_no_job_done() { @is_no_job_done() }
 
   var have_all_started = true
   for part, wanted in is_wanted {
@@ -122,6 +138,8 @@ fn Run.call_standbys(edit self) -> List<Bool> {
   claim @plant.is_served_by(result)
   claim @plant.structure == old @plant.structure and @plant.runs_all(old @plant.is_running)
   claim (old @plant.jobs).is_prefix_of(@plant.jobs)
+  claim if (old self).is_nothing_worn() { @is_nothing_worn() }
+  claim if (old self).is_no_job_done() { @is_no_job_done() }
 
   loop {
     is_wanted = @plant.structure.parts_to_run(@plant.is_sound)
@@ -150,6 +168,8 @@ fn Run.try_maintenance(edit self, part: Size) {
 
   claim @plant.structure == old @plant.structure and @plant.jobs.size >= (old @plant.jobs).size
   claim if @plant.jobs.size == (old @plant.jobs).size { @plant == old @plant }
+  claim if (old self).is_nothing_worn() { @is_nothing_worn() }
+  claim if (old self).is_no_job_done() { @is_no_job_done() }
 
   plan = @model.parts[part].maintenance else panic("only a part with a plan comes due")
   proof @plant.structure.works_with_more(@plant.is_sound.with_item_at(part, false), @plant.is_sound)
@@ -195,6 +215,8 @@ fn Run.maintain_due_parts(edit self, edit is_wanted: List<Bool>) {
   }
 
   claim @plant.structure == old @plant.structure and @plant.is_served_by(is_wanted)
+  claim if (old self).is_nothing_worn() { @is_nothing_worn() }
+  claim if (old self).is_no_job_done() { @is_no_job_done() }
 
   proof @plant.structure.works_with_more(is_wanted, @plant.is_running)
   job_count = @plant.jobs.size
@@ -233,6 +255,9 @@ fn Run.handle_events(edit self) {
     every job in old @plant.jobs { @plant.is_sound[job.part] or @plant.jobs.has(job) }
   }
 
+  // Nothing that's due at this instant is left over.
+  claim @is_nothing_worn() and @is_no_job_done()
+
   @finish_jobs()
   @fail_worn_parts()
   spec running = @plant.is_running
@@ -257,7 +282,23 @@ fn Run.handle_events(edit self) {
   proof @plant.structure.works_with_more(@plant.is_running, @plant.is_sound)
 }
 
+// Whether no job is done, and no part wears out, in less than this time.
+spec fn Run.can_wait(self, time: Int) -> Bool {
+  @plant.jobs_in_progress().all(job => time <= job.work_left)
+    and every part, is_running in @plant.is_running {
+      if is_running { time <= @units[part].life_left }
+    }
+}
+
 fn Run.time_to_next_event(self, horizon: Span) -> Int {
+  // Time moves on, but not past the end of the run, of a job or of a life, or maintenance coming
+  // due.
+  claim if @now < horizon and @is_nothing_worn() and @is_no_job_done() { result > 0 }
+  claim @now + result <= horizon and @can_wait(result)
+  claim every unit in @units {
+    if unit.maintenance_due is some(due) and due > @now { @now + result <= due }
+  }
+
   var wait = horizon - @now
   for job in @plant.jobs_in_progress() { wait = min(wait, job.work_left) }
   for part, unit in @units {
@@ -347,6 +388,15 @@ fn Run.record(edit self, elapsed: Int) {
 }
 
 fn Run.advance(edit self, elapsed: Int) {
+  proved require elapsed > 0 and @can_wait(elapsed)
+  claim @now == old @now + elapsed
+
+  // A part wears only while it runs.
+  claim every part, unit in @units {
+    unit.life_left
+      == (old @units)[part].life_left - if @plant.is_running[part] { elapsed } else { 0 }
+  }
+
   // A part's time with a crew is the work that was really done on it, and the rest of its time out
   // of service is waiting.
   claim every at, job in @plant.jobs {
