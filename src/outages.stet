@@ -39,9 +39,20 @@ pub type Outages {
   claim @count == @costs.values().sum(cost => cost.outages_begun)
   claim @downtime == @costs.values().sum(cost => cost.downtime)
 
+  // The report's shares are between 0% and 100%, and none divides by zero.
+  claim every _, cost in @costs { cost.is_possible() }
+
+pub spec fn Cost.is_possible(self) -> Bool { 0 <= @crew_wait <= @downtime and @downtime > 0 }
+
 pub fn Outages.new() -> Outages { Outages {} }
 
+pub spec fn Outages.blames_only_minimal_cuts(self, structure: Structure) -> Bool {
+  every cause, _ in @costs { is_minimal_cut(structure, cause) }
+}
+
 fn Outages.charge(edit self, cause: Cause, cost: Cost) {
+  proved require cost.is_possible()
+
   @count += cost.outages_begun
   @downtime += cost.downtime
   edit total = @costs.get_or_insert(cause, Cost {})
@@ -55,6 +66,8 @@ pub spec fn Outages.crew_wait_of(self, cause: Cause) -> Int { @costs.get(cause)?
 
 // Records a stretch of time for which the system was down.
 pub fn Outages.record_down(edit self, elapsed: Int, cause: Cause, is_waiting_for_crew: Bool) {
+  proved require elapsed > 0
+
   // Until the system is up again it's the same outage, whatever the cause is by now.
   claim @is_ongoing and @count == old @count + if old @is_ongoing { 0 } else { 1 }
   claim @downtime == old @downtime + elapsed

@@ -327,6 +327,7 @@ fn find_cause(plant: Plant) -> Cause {
 // Records the state that the system is in for the time until the next event.
 fn Run.record(edit self, elapsed: Int) {
   spec is_down = not (old @plant).structure.works((old @plant).is_sound)
+  proved require elapsed > 0
   proved require if is_down and @cause is some(blamed) {
     every culprit in blamed {
       @plant.is_sound[culprit.part] or @plant.has_job(culprit.part, culprit.reason)
@@ -423,8 +424,13 @@ fn Run.advance(edit self, elapsed: Int) {
 }
 
 pub fn simulate_run(model: Model, horizon: Span, edit seeds: Rng) -> Tally {
+  claim result.is_possible(model, horizon)
+  claim not result.outages.is_ongoing
+
   var run = Run(model, edit seeds)
   while run.now < horizon {
+    invariant run.now <= horizon and run.tally.is_possible(model, run.now)
+    invariant run.plant.structure == model.structure and run.plant.crews == model.crews
     invariant if run.cause is some(blamed) {
       every culprit in blamed { run.plant.has_job(culprit.part, culprit.reason) }
     }

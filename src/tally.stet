@@ -1,4 +1,5 @@
 // What happened in one run or more.
+import ./model { Model }
 import ./outages { Outages }
 import ./plant { Plant }
 
@@ -24,8 +25,15 @@ pub fn Tally.new(part_count: Size) -> Tally {
 // The time that the crews spent working, which gives the report its crew load.
 pub spec fn Tally.crew_time(self) -> Int { @parts.sum(part => part.time_with_crew) }
 
-// Counts a stretch of time for each part that's out, as time with a crew or as time waiting for
-// one.
+// Whether the model could have come to this tally in this much time.
+pub spec fn Tally.is_possible(self, model: Model, time: Int) -> Bool {
+  @parts.size == model.parts.size
+    and 0 <= @outages.downtime <= time
+    and 0 <= @crew_time() <= model.crews * time
+    and @outages.blames_only_minimal_cuts(model.structure)
+}
+
+// Counts a stretch of time for each part that's out, as time with a crew or as time waiting.
 pub fn Tally.add_job_time(edit self, plant: Plant, elapsed: Int) {
   proved require @parts.size == plant.is_sound.size
   claim @parts.size == (old @parts).size
