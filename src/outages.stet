@@ -101,6 +101,7 @@ pub fn Outages.close(edit self) {
 // Adds the outages of other runs.
 pub fn Outages.merge(edit self, other: Outages) {
   claim @count == old @count + other.count and @downtime == old @downtime + other.downtime
+  claim every cause, _ in @costs { (old @costs).has(cause) or other.costs.has(cause) }
 
   @lengths.merge(other.lengths)
   causes = other.costs.keys()

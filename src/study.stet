@@ -36,18 +36,40 @@ fn Study.merge(edit self, other: Study) {
   @squared_downtime += other.squared_downtime
 }
 
+fn Plan.batch_start(self, batch: Int) -> Int { @runs * batch / batches }
+
 // Each run's random numbers depend only on the seed and its position, and not on which core has it.
+fn simulate_batch(model: Model, plan: Plan, first: Int, end: Int) -> Study {
+  proved require first <= end
+  claim result.tally.is_possible(model, (end - first) * plan.years * year)
+
+  var study = Study { plan, tally: Tally(model.parts.size) }
+  for index in first..end {
+    invariant study.tally.is_possible(model, (index - first) * plan.years * year)
+
+    var seeds = random.stream(plan.seed, index)
+    study.add_run(simulation.simulate_run(model, plan.years * year, edit seeds))
+  }
+
+  study
+}
+
 pub fn simulate(model: Model, plan: Plan) -> Study uses nothing {
-  parallel.fold(
-    plan.runs,
-    batches,
-    Study { plan, tally: Tally(model.parts.size) },
-    (edit study, index) => {
-      var seeds = random.stream(plan.seed, index)
-      study.add_run(simulation.simulate_run(model, plan.years * year, edit seeds))
-    },
-    (edit study, take later) => study.merge(later),
-  )
+  claim result.plan == plan and result.tally.is_possible(model, plan.total_time())
+
+  studies = parallel.filled_by(batches, batch => {
+    simulate_batch(model, plan, plan.batch_start(batch), plan.batch_start(batch + 1))
+  })
+
+  var study = Study { plan, tally: Tally(model.parts.size) }
+  for batch, later in take studies {
+    invariant study.plan == plan
+    invariant study.tally.is_possible(model, plan.batch_start(batch) * plan.years * year)
+
+    study.merge(later)
+  }
+
+  study
 }
 
 pub fn Plan.total_years(self) -> Int { @years * @runs }

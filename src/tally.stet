@@ -88,6 +88,12 @@ fn PartTally.merge(edit self, other: PartTally) {
 
 pub fn Tally.merge(edit self, other: Tally) {
   require other.parts.size == @parts.size
+  claim @parts.size == other.parts.size
+    and @crew_time() == (old self).crew_time() + other.crew_time()
+  claim @outages.downtime == old @outages.downtime + other.outages.downtime
+  claim every cause, _ in @outages.costs {
+    (old @outages.costs).has(cause) or other.outages.costs.has(cause)
+  }
 
   for at, edit part in @parts { part.merge(other.parts[at]) }
   @outages.merge(other.outages)
