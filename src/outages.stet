@@ -14,11 +14,16 @@ pub spec fn sound_without(structure: Structure, cause: Cause) -> [Bool] {
 }
 
 // Whether these parts are enough to stop the system, and it would work with any one of them back.
-pub spec fn is_minimal_cut(structure: Structure, cause: Cause) -> Bool {
+spec fn is_minimal_cut(structure: Structure, cause: Cause) -> Bool {
   not structure.works(sound_without(structure, cause)) and every culprit in cause {
     culprit.part < structure.part_count
       and structure.works(sound_without(structure, cause).with_item_at(culprit.part, true))
   }
+}
+
+// Whether an outage may be blamed on this set. Maintenance alone never causes one.
+pub spec fn can_be_blamed(structure: Structure, cause: Cause) -> Bool {
+  is_minimal_cut(structure, cause) and cause.any(culprit => culprit.reason is not :maintenance)
 }
 
 pub data Cost {
@@ -45,10 +50,6 @@ pub type Outages {
 pub spec fn Cost.is_possible(self) -> Bool { 0 <= @crew_wait <= @downtime and @downtime > 0 }
 
 pub fn Outages.new() -> Outages { Outages {} }
-
-pub spec fn Outages.blames_only_minimal_cuts(self, structure: Structure) -> Bool {
-  every cause, _ in @costs { is_minimal_cut(structure, cause) }
-}
 
 fn Outages.charge(edit self, cause: Cause, cost: Cost) {
   proved require cost.is_possible()

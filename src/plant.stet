@@ -10,6 +10,12 @@ pub type Reason = failed | failed_to_start | maintenance
 
 pub data Job { part: Size, reason: Reason, work_left: Int }
 
+// Says for each part whether it would be sound if nothing had failed.
+spec fn not_in_maintenance(part_count: Int, jobs: [Job]) -> [Bool] {
+  range_list(0, part_count)
+    .map(part => not jobs.any(job => job.part == part and job.reason is :maintenance))
+}
+
 pub type Plant {
   pub readonly structure: Structure,
   pub readonly crews: Crews,
@@ -30,10 +36,14 @@ pub type Plant {
     not @is_sound[job.part] and every earlier in 0..at { @jobs[earlier].part != job.part }
   }
 
+  // The parts that are in maintenance are never enough to stop the system.
+  claim @structure.works(not_in_maintenance(@is_sound.size, @jobs))
+
 pub fn Plant.new(take structure: Structure, crews: Crews) -> Plant {
   claim result.crews == crews and result.jobs.is_empty()
 
   is_sound = List.filled(structure.part_count, true)
+  proof structure.works_with_all(not_in_maintenance(is_sound.size, []))
   Plant { structure, crews, jobs: [], is_sound, is_running: is_sound }
 }
 
@@ -80,6 +90,7 @@ pub fn Plant.break_down(edit self, part: Size, reason: Reason, repair_time: Int)
   @is_sound[part] = false
   @is_running[part] = false
   @jobs.push(Job { part, reason, work_left: repair_time })
+  prove not_in_maintenance(@is_sound.size, @jobs) == not_in_maintenance(@is_sound.size, old @jobs)
 }
 
 pub fn Plant.start(edit self, part: Size) {
@@ -126,6 +137,7 @@ pub fn Plant.start_maintenance(edit self, part: Size, duration: Int) {
   @is_running[part] = false
   proof @structure.works_with_more(@is_running, @is_sound)
   @jobs.push(Job { part, reason: :maintenance, work_left: duration })
+  proof @structure.works_with_more(@is_sound, not_in_maintenance(@is_sound.size, @jobs))
 }
 
 // Lets the crews work for a while. Nothing else brings a job nearer to its end.
@@ -149,6 +161,7 @@ pub fn Plant.work(edit self, elapsed: Int) {
   }
 
   for at in 0..min(@crews, @jobs.size) { @jobs[at].work_left -= elapsed }
+  prove not_in_maintenance(@is_sound.size, @jobs) == not_in_maintenance(@is_sound.size, old @jobs)
 }
 
 // If a job is done, puts its part back in service and returns it. The crew hands the part back
@@ -171,6 +184,10 @@ pub fn Plant.finish_job(edit self) -> Job? {
   done = @jobs.remove(try @jobs.find_where(job => job.work_left <= 0))
   @is_sound[done.part] = true
   @is_running[done.part] = true
+  proof @structure.works_with_more(
+    not_in_maintenance(@is_sound.size, old @jobs),
+    not_in_maintenance(@is_sound.size, @jobs),
+  )
   done
 }
 
@@ -183,9 +200,15 @@ pub fn Plant.culprits(self) -> List<Job> {
     @structure.works(@all_sound_except(result).with_item_at(job.part, true))
   }
 
+  claim result.any(job => job.reason is not :maintenance)
+
   is_cleared = @structure.clear_bystanders(@is_sound, @jobs.map(job => job.part))
   blamed = @jobs.filter(job => not is_cleared[job.part])
   prove @all_sound_except(blamed) == is_cleared
+  prove if blamed.all(job => job.reason is :maintenance) { @structure.works(is_cleared) } by {
+    @structure.works_with_more(not_in_maintenance(@is_sound.size, @jobs), is_cleared)
+  }
+
   blamed
 }
 

@@ -1,8 +1,8 @@
 // Simulates one history of a system, from new, by jumping from each event to the next.
 import random { Rng }
 import ./model { Model, Part }
-import ./outages { Cause, Culprit, is_minimal_cut, sound_without }
-import ./plant { Plant, Reason }
+import ./outages { Cause, Culprit, can_be_blamed, sound_without }
+import ./plant { Job, Plant, Reason }
 import ./spans { Span }
 import ./tally { Tally }
 
@@ -29,7 +29,7 @@ type Run {
 }
   claim @plant.structure == @model.structure and @plant.crews == @model.crews
   claim @units.size == @model.parts.size and @tally.parts.size == @model.parts.size
-  claim if @cause is some(blamed) { is_minimal_cut(@plant.structure, blamed) }
+  claim if @cause is some(blamed) { can_be_blamed(@plant.structure, blamed) }
 
   // Time never passes the end of a life or of a job, and a part that's worn out is never left idle.
   claim every job in @plant.jobs { job.work_left >= 0 }
@@ -311,7 +311,7 @@ fn Run.time_to_next_event(self, horizon: Span) -> Int {
 
 fn find_cause(plant: Plant) -> Cause {
   proved require not plant.structure.works(plant.is_sound)
-  claim is_minimal_cut(plant.structure, result)
+  claim can_be_blamed(plant.structure, result)
   claim every culprit in result { plant.has_job(culprit.part, culprit.reason) }
 
   // A set is always written in the same order, so the ledger has one entry for it.
@@ -320,8 +320,15 @@ fn find_cause(plant: Plant) -> Cause {
   jobs = plant.culprits()
   spec blamed = jobs
   cause = jobs.sorted_by(job => job.part).map(job => Culprit { part: job.part, reason: job.reason })
-  prove sound_without(plant.structure, cause) == plant.all_sound_except(blamed)
+  proof same_parts_out(plant, blamed, cause)
   cause
+}
+
+// A cause and a list of jobs that name the same parts leave the same parts sound.
+proof fn same_parts_out(plant: Plant, jobs: [Job], cause: Cause) {
+  require every job in jobs { cause.any(culprit => culprit.part == job.part) }
+  require every culprit in cause { jobs.any(job => job.part == culprit.part) }
+  claim sound_without(plant.structure, cause) == plant.all_sound_except(jobs)
 }
 
 // Records the state that the system is in for the time until the next event.
@@ -343,7 +350,7 @@ fn Run.record(edit self, elapsed: Int) {
   // gives, even if it was found at an earlier step.
   claim (@cause is not none) == is_down
   claim if @cause is some(blamed) {
-    is_minimal_cut(@plant.structure, blamed)
+    can_be_blamed(@plant.structure, blamed)
       and blamed.all(culprit => @plant.has_job(culprit.part, culprit.reason))
       and @tally.outages.downtime_of(blamed) == (old @tally.outages).downtime_of(blamed) + elapsed
   }

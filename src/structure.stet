@@ -10,7 +10,7 @@ pub data Group { need: Size, members: List<Size>, standby_count: Size = 0 }
 
 pub data Structure { part_count: Size, groups: List<Group> }
   where groups.size > 0 and every at, group in groups {
-    every member in group.members { member < part_count + at }
+    group.need <= group.members.size and every member in group.members { member < part_count + at }
   }
 
 // What it means for the parts, and the first `depth` groups, to work. `is_sound` says which parts
@@ -47,6 +47,14 @@ pub fn Structure.is_up(self, is_sound: [Bool]) -> Bool {
   claim result == @works(is_sound)
 
   @working_nodes(is_sound)[@part_count + @groups.size - 1]
+}
+
+// A system works when none of its parts is out.
+pub proof fn Structure.works_with_all(self, is_sound: [Bool]) {
+  require is_sound.size == @part_count and is_sound.all(each => each)
+  claim @works(is_sound)
+
+  @all_nodes_work(is_sound, @groups.size)
 }
 
 // A system that works with some parts also works with more.

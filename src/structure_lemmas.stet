@@ -52,3 +52,11 @@ proof fn Structure.group_works_by_its_members(self, is_sound: [Bool], at: Int, d
 
   if at < depth - 1 { @group_works_by_its_members(is_sound, at, depth - 1) }
 }
+
+// When every part is sound, every group works.
+proof fn Structure.all_nodes_work(self, is_sound: [Bool], depth: Int) {
+  require is_sound.size == @part_count and is_sound.all(each => each) and 0 <= depth <= @groups.size
+  claim @working(is_sound, depth).all(each => each)
+
+  if depth > 0 { @all_nodes_work(is_sound, depth - 1) }
+}

@@ -1,6 +1,6 @@
 // What happened in one run or more.
 import ./model { Model }
-import ./outages { Outages }
+import ./outages { Outages, can_be_blamed }
 import ./plant { Plant }
 
 pub data PartTally {
@@ -30,7 +30,7 @@ pub spec fn Tally.is_possible(self, model: Model, time: Int) -> Bool {
   @parts.size == model.parts.size
     and 0 <= @outages.downtime <= time
     and 0 <= @crew_time() <= model.crews * time
-    and @outages.blames_only_minimal_cuts(model.structure)
+    and every cause, _ in @outages.costs { can_be_blamed(model.structure, cause) }
 }
 
 // Counts a stretch of time for each part that's out, as time with a crew or as time waiting.
