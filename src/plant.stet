@@ -36,6 +36,9 @@ pub type Plant {
     not @is_sound[job.part] and every earlier in 0..at { @jobs[earlier].part != job.part }
   }
 
+  // A part is never out for maintenance with no crew on it, so only repairs wait.
+  claim every at, job in @jobs { at < @crews or job.reason is not :maintenance }
+
   // The parts that are in maintenance are never enough to stop the system.
   claim @structure.works(not_in_maintenance(@is_sound.size, @jobs))
 
@@ -195,6 +198,7 @@ pub fn Plant.finish_job(edit self) -> Job? {
 pub fn Plant.culprits(self) -> List<Job> {
   proved require not @structure.works(@is_sound)
   claim every job in result { @jobs.has(job) }
+  claim result.all_distinct(job => job.part)
   claim not @structure.works(@all_sound_except(result))
   claim every job in result {
     @structure.works(@all_sound_except(result).with_item_at(job.part, true))

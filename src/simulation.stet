@@ -314,8 +314,8 @@ fn find_cause(plant: Plant) -> Cause {
   claim can_be_blamed(plant.structure, result)
   claim every culprit in result { plant.has_job(culprit.part, culprit.reason) }
 
-  // A set is always written in the same order, so the ledger has one entry for it.
-  claim every at in 1..result.size { result[at - 1].part <= result[at].part }
+  // A set names each part once, and always in the same order, so the ledger has one entry for it.
+  claim every at in 1..result.size { result[at - 1].part < result[at].part }
 
   jobs = plant.culprits()
   spec blamed = jobs
