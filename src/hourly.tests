@@ -49,13 +49,14 @@ pub fn random_system(edit rng: Rng) -> System {
 
 fn names(nodes: [Int]) -> Text { nodes.map(node => "n{node}").join(" ") }
 
-pub fn System.model_file(self) -> Text {
+// `unit` follows the number in each time.
+pub fn System.model_file(self, unit: Str = "h") -> Text {
   var text = "crews {@crews}\n"
   for node, part in @parts {
-    text += "part n{node}\nlife {part.life}h\nrepair {part.repair}h\n"
+    text += "part n{node}\nlife {part.life}{unit}\nrepair {part.repair}{unit}\n"
     if part.never_starts { text += "start fails 100%\n" }
     if part.interval is some(hours) {
-      text += "maintenance every {hours}h takes {part.maintenance}h\n"
+      text += "maintenance every {hours}{unit} takes {part.maintenance}{unit}\n"
     }
   }
 

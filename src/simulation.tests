@@ -138,20 +138,21 @@ test "maintenance keeps its crew, but a repair gets one first" {
     == ["valve: 1 begun, 1h, 0h waiting"]
 }
 
-fn expect_same_history(tally: Tally, expected: hourly.History) {
+// `step` is the time that each of the plain simulator's hours stands for.
+fn expect_same_history(tally: Tally, expected: hourly.History, step: Int) {
   expect tally.outages.count == expected.outage_lengths.size
   lengths = expected.outage_lengths.sorted()
-  expect tally.outages.lengths.percentile(100) == lengths.last().map(hours => hours * hour)
+  expect tally.outages.lengths.percentile(100) == lengths.last().map(steps => steps * step)
   expect tally.outages.lengths.percentile(50)
-    == lengths.get((lengths.size - 1) / 2).map(hours => hours * hour)
+    == lengths.get((lengths.size - 1) / 2).map(steps => steps * step)
 
   expect tally.outages.costs.size == expected.charges.size
   for cause, cost in tally.outages.costs {
     expect expected.charges.get(cause.map(each => "{each.part} {each.reason.name}").join(", "))
       == hourly.Charge {
         outages_begun: cost.outages_begun,
-        downtime: cost.downtime / hour,
-        crew_wait: cost.crew_wait / hour,
+        downtime: cost.downtime / step,
+        crew_wait: cost.crew_wait / step,
       }
   }
 
@@ -164,8 +165,8 @@ fn expect_same_history(tally: Tally, expected: hourly.History) {
       part.failed_starts,
       part.maintenance_started,
       part.maintenance_postponed,
-      part.time_with_crew / hour,
-      part.time_waiting / hour,
+      part.time_with_crew / step,
+      part.time_waiting / step,
     ]
   }
 }
@@ -174,7 +175,14 @@ test "random systems have the same history as when they're simulated hour by hou
   var rng = random.new(each(0..2000))
   system = hourly.random_system(edit rng)
   (_, tally) = run_for(150, [system.model_file()])
-  expect_same_history(tally, system.history(150))
+  expect_same_history(tally, system.history(150), hour)
+}
+
+test "they have that history too when their events are only milliseconds apart" {
+  var rng = random.new(each(0..500))
+  system = hourly.random_system(edit rng)
+  tally = simulate_run(parser.parse(system.model_file(unit: "e-3s")), 150, edit rng)
+  expect_same_history(tally, system.history(150), 1)
 }
 
 test "with random times and starts, no outage is down to maintenance alone" {
