@@ -107,6 +107,16 @@ test "a missing file or a wrong option exits with 2" with scenarios {
   })
 }
 
+test "a study may cover 100,000,000 years, and no more" with scenarios {
+  with_tool(() => {
+    scenarios.write_file("slow", "crews 1\npart a\nlife 4e7y\nrepair 1e8y\nsystem needs all of a")
+    expect output_of("slow --years 50000000 --runs 2").contains("Availability  80.0% ")
+    too_long = run_command("slow --years 5882353 --runs 17")  // That makes 100,000,001.
+    expect too_long.exit_code == 2
+    expect too_long.stderr.contains("--years times --runs can be at most 100,000,000")
+  })
+}
+
 test "a reader that goes away ends the tool with 141" with scenarios {
   with_tool(() => {
     process = start_command("pumps")

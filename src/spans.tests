@@ -14,6 +14,12 @@ test "a time needs a unit, and a length that can be simulated" {
   expect parse("1e8y") == max_span
 }
 
+test "a time is rounded to the nearest millisecond" {
+  expect parse("0.0014s") == 1
+  expect parse("0.0016s") == 2
+  expect parse("1.001s") == 1001  // As floats, 1.001 times 1,000 is just under this.
+}
+
 test "numbers keep three digits" {
   expect three_digits(0.0) == "0"
   expect three_digits(0.0012345) == "0.00123"

@@ -117,6 +117,26 @@ test "maintenance of a wearing part matches the age replacement formula" {
   expect (F64(study.tally.parts[0].maintenance_started) / cycles - 0.3679).abs() < 0.005
 }
 
+test "each maintenance takes its own random time" {
+  // Part a is out for 10 hours on average, which one draw that's used each time would miss.
+  study = study_of(
+    [
+      "crews 1; part a; life 1y; repair 1h; maintenance every 10h takes exponential mean 10h",
+      "part b; life 1e6y; repair 1h; system needs any of a b",
+    ],
+    Plan { years: 200, runs: 1, seed: each(1, 2, 3) },
+  )
+  part = study.tally.parts[0]
+  mean = F64(part.time_with_crew) / F64(part.maintenance_started)
+  expect (mean / F64(10 * spans.hour) - 1.0).abs() < 0.02
+}
+
+test "crews that are never needed change nothing, not even the parts' luck" {
+  pair = "part a b; {markov}; system needs any of a b"
+  plan = Plan { years: 1, runs: 10, seed: 1 }
+  expect study_of(["crews 2", pair], plan) == study_of(["crews {each(3, 1000)}", pair], plan)
+}
+
 fn counts(part: PartTally) -> List<Int> {
   [
     part.failures,
