@@ -435,7 +435,16 @@ pub fn simulate_run(model: Model, horizon: Span, edit seeds: Rng) -> Tally {
   claim not result.outages.is_ongoing
 
   var run = Run(model, edit seeds)
+  spec var time_down = 0
+  spec var times_gone_down = 0
+  spec var was_down = false
   while run.now < horizon {
+    // The ledger has all the time for which the running parts weren't enough, and one outage for
+    // each unbroken stretch of it.
+    invariant run.tally.outages.downtime == time_down
+      and run.tally.outages.count == times_gone_down
+      and run.tally.outages.is_ongoing == was_down
+
     invariant run.now <= horizon and run.tally.is_possible(model, run.now)
     invariant run.plant.structure == model.structure and run.plant.crews == model.crews
     invariant if run.cause is some(blamed) {
@@ -444,8 +453,14 @@ pub fn simulate_run(model: Model, horizon: Span, edit seeds: Rng) -> Tally {
 
     run.handle_events()
     elapsed = run.time_to_next_event(horizon)
+    spec began = run.now
     run.record(elapsed)
     run.advance(elapsed)
+
+    spec is_down = not model.structure.works(run.plant.is_running)
+    spec time_down += if is_down { run.now - began } else { 0 }
+    spec times_gone_down += if is_down and not was_down { 1 } else { 0 }
+    spec was_down = is_down
   }
 
   if run.tally.outages.is_ongoing { run.tally.outages_cut_short += 1 }
