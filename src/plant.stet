@@ -93,7 +93,6 @@ pub fn Plant.break_down(edit self, part: Size, reason: Reason, repair_time: Int)
   @is_sound[part] = false
   @is_running[part] = false
   @jobs.push(Job { part, reason, work_left: repair_time })
-  prove not_in_maintenance(@is_sound.size, @jobs) == not_in_maintenance(@is_sound.size, old @jobs)
 }
 
 pub fn Plant.start(edit self, part: Size) {
@@ -164,7 +163,6 @@ pub fn Plant.work(edit self, elapsed: Int) {
   }
 
   for at in 0..min(@crews, @jobs.size) { @jobs[at].work_left -= elapsed }
-  prove not_in_maintenance(@is_sound.size, @jobs) == not_in_maintenance(@is_sound.size, old @jobs)
 }
 
 // If a job is done, puts its part back in service and returns it. The crew hands the part back

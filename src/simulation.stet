@@ -218,10 +218,8 @@ fn Run.maintain_due_parts(edit self, edit is_wanted: List<Bool>) {
   claim if (old self).is_nothing_worn() { @is_nothing_worn() }
   claim if (old self).is_no_job_done() { @is_no_job_done() }
 
-  proof @plant.structure.works_with_more(is_wanted, @plant.is_running)
   job_count = @plant.jobs.size
   for part in @parts_due() {
-    invariant @plant.structure == old @plant.structure and @plant.jobs.size >= job_count
     invariant if @plant.jobs.size == job_count { @plant == old @plant }
     invariant if (old @plant).structure.works((old @plant).is_sound) {
       @plant.structure.works(@plant.is_running)
@@ -279,6 +277,8 @@ fn Run.handle_events(edit self) {
   // Parts are stopped last, once it's known that their replacements have started.
   @plant.stop_all_except(is_wanted)
   prove @plant.is_running == is_wanted
+
+  // Only sound parts run, so if the running ones are enough, the system counts as up.
   proof @plant.structure.works_with_more(@plant.is_running, @plant.is_sound)
 }
 

@@ -63,7 +63,6 @@ pub fn simulate(model: Model, plan: Plan) -> Study uses nothing {
 
   var study = Study { plan, tally: Tally(model.parts.size) }
   for batch, later in take studies {
-    invariant study.plan == plan
     invariant study.tally.is_possible(model, plan.batch_start(batch) * plan.years * year)
 
     study.merge(later)

@@ -64,7 +64,6 @@ pub fn Tally.add_job_time(edit self, plant: Plant, elapsed: Int) {
 
   spec busy = min(plant.crews, plant.jobs.size)
   for done, job in plant.waiting_jobs() {
-    invariant @crew_time() == (old self).crew_time() + busy * elapsed
     invariant every at, each in plant.jobs {
       before = (old @parts)[each.part]
       @parts[each.part].time_with_crew
