@@ -93,24 +93,55 @@ needed 95 of 100 unreliable parts took 800 MB.
 
 ## What's proved, and what's only tested
 
-Proved, for every model:
+### Proved
 
-- In each step of time, as many jobs advance as there are crews, or all of them if there are fewer.
-  So repairs never outnumber the crews, and no crew is idle while a part waits.
-- A part is either sound or has exactly one job on it. The system counts as up exactly when its
-  groups have the members that they need, and once its standbys are started, the parts that are
-  running are enough.
-- Maintenance starts only with a free crew, and only if the system works on the other parts that
-  are already running. Trying to start it never takes a running system down, even if a standby fails
-  to start.
-- Each step of time is recorded as downtime exactly if the system is down, and begins an outage only
-  if none is going on. The sets' downtimes and outages add up to the totals.
-- The set that's found for an outage is out of service, is enough to stop the system, and has no
-  part to spare.
+These hold for every model, whatever times are drawn. The proofs begin with a model that has been
+read, and end with the study's totals in milliseconds. They don't say that a study finishes.
 
-Only tested: reading a model and matching its names to parts, the distributions, when events happen
-(including that maintenance does start once it can), which standbys and which set are chosen, how
-long a set keeps the blame, the statistics, the report, and that a seed repeats its report. The
-tests compare whole histories with a separate hour-by-hour simulator on 2,000 random systems, and
-estimates with the exact answers for Markov chains and renewal processes. Indexes and arithmetic
-that aren't proved safe are checked at run time.
+- **Crews.** In each step of time, as many jobs advance as there are crews, or all of them if there
+  are fewer. So repairs never outnumber the crews, and no crew is idle while a part waits. Each step
+  counts just that work as time with a crew, and the other jobs' time as waiting. Only repairs wait.
+- **Parts and groups.** A part is either sound or has exactly one job on it. The system counts as up
+  exactly when its groups have the members that they need. After each instant's events, that's also
+  exactly when the parts that are left running are enough. Which standbys are chosen is only tested.
+- **Maintenance** starts only with a free crew, and only if the system works on the other parts that
+  are already running. A whole round of it leaves an up system up, even if standbys fail to start,
+  and none starts while the system is down. A part that's tried is only postponed for want of a crew
+  or of a backup. Which parts are due, and the order in which they're tried, are only tested.
+- **Time.** Each step moves time on, but never past the end of a life, of a job or of the run, or
+  past maintenance coming due. A step wears only the parts that are running. That lives and jobs
+  start out with the model's times is only tested.
+- **Outages.** A run's downtime is all the time for which its running parts weren't enough, and each
+  unbroken stretch of that is one outage. The sets' downtimes and outages add up to the totals. The
+  lengths of single outages are only tested.
+- **Blame.** Each step of downtime is charged to one set. Even if that was found at an earlier step,
+  its parts are all out for the reasons that it gives, are enough to stop the system, and have none
+  to spare. They're never all in maintenance. A set keeps the blame while all its parts are out, and
+  the step counts as a crew wait exactly if one of them has no crew. Which set is chosen, when
+  several would do, is only tested.
+- **A whole study,** like each run, has no more downtime than the time that it covers, and no more
+  work than its crews could do in that time. Every set that it blames is enough to stop the system,
+  with no part to spare. That its totals are exactly the sums over its runs is only tested.
+- **No line's words crash the parser.** That doesn't cover splitting the file into words, or
+  building the model from its lines.
+
+The compiler also checks that parsing, simulating, summarizing and laying out the report use no
+clock, file or other outside input.
+
+### Only tested
+
+Besides what's named above: that a model is read as it was meant, with each name matched to one
+part, the distributions, the counts of failures and maintenance, every figure that's worked out from
+the totals, the report, and that a seed repeats its report. The tests compare:
+
+- whole histories with a separate hour-by-hour simulator's, on 2,000 random systems, and on 500 of
+  them again with milliseconds for hours
+- estimates with the exact answers for Markov chains and renewal processes
+- each figure of the summary with a study that was worked out by hand
+- the built program's report on one core with its report on all of them.
+
+### Checked at run time
+
+Indexes, arithmetic and preconditions that aren't proved safe are checked as the program runs. So
+is the shape of the groups that are built from a model: each comes after its members, and needs no
+more of them than it has.
