@@ -154,3 +154,9 @@ test "any word in place of any other is read, or refused for a line that the fil
     }
   }
 }
+
+test "numbered pumps aren't taken for one pump and a comment" {
+  text = "crews 1\npart pump#1 pump#2\nlife 1y\nrepair 1h\nsystem needs any of pump#1 pump#2"
+  expect mistake(text)
+    == "2: a name can't have a #, as 'pump#1' does; to begin a comment, put a space on each side"
+}
