@@ -160,3 +160,26 @@ test "numbered pumps aren't taken for one pump and a comment" {
   expect mistake(text)
     == "2: a name can't have a #, as 'pump#1' does; to begin a comment, put a space on each side"
 }
+
+test "a model is refused or has all the parts that it names, whatever symbols are in the names" {
+  symbol = Char(u8(each(33..127)))
+  names = each("p{symbol}1 p{symbol}2", "p {symbol}1 {symbol}2", "p{symbol} q", "p q{symbol}r")
+  model = parse("crews 1\npart {names}\nlife 1y\nrepair 1h\nsystem needs any of {names}") catch _ {
+    return
+  }
+
+  expect model.parts.map(part => part.name).join(" ") == names
+  expect model.structure.groups[0].members.size == model.parts.size
+}
+
+test "a comment changes nothing, and hides no other line, however its line ends" {
+  text = with_standby("start fails 2%\nmaintenance every 2d takes 1h")
+  commented = each(0..text.lines().size)
+  ending = each(" #", " # part #1", "\t## life 1h") + each("\n", "\r\n", "\r")
+  var changed = ""
+  for at, line in text.lines() {
+    changed += line + if at == commented { ending } else { "\n" }
+  }
+
+  expect parse(changed) == parse(text)
+}
