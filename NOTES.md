@@ -33,4 +33,5 @@
 - An outage that's going on when its run ends is counted, with its length so far.
 - A model is refused if a group names a member twice or contains itself, or if `start fails` is
   under a `part` line none of whose parts ever stands by.
+- A line of a model ends with LF, CR LF or CR.
 - No time may be over 100,000,000 years, and nor may `--years` times `--runs`.

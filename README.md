@@ -68,6 +68,9 @@ A group, and the system, needs `all`, `any` or a number of its members, as in `n
 are parts or other groups, defined in any order. Those after `standby` fill in for the others, so
 `all of a b standby c` needs two of the three. Every part and group has to be in the system.
 
+A name has letters, the digits 0 to 9, `_`, `-` and `.`. A comment begins with `#`. On a `part`,
+`group` or `system` line that needs a space on each side, so `pump#1` and `pump #1` are refused.
+
 A time is a number with `s`, `min`, `h`, `d`, `w` or `y` (365 days). A life, a repair or the time that
 maintenance takes is a fixed time, or one of the four distributions above. `sigma` is the standard
 deviation of the time's natural logarithm.

@@ -195,12 +195,28 @@ fn Draft.finish(self) -> Model {
   Model { crews, parts, structure }
 }
 
+// A list of names can end anywhere, so nothing else would notice if 'pump#1' or 'pump #1' were cut
+// short by a comment.
+fn check_comment_is_apart(line: Int, text: Str) {
+  word = text.words().first_where(each => each.has('#')) else return
+  if not word.trim_chars("#").is_empty() {
+    fail Mistake {
+      line,
+      message: "a name can't have a #, as '{word}' does; to begin a comment, put a space on each side",
+    }
+  }
+}
+
+const line_ends = ascii_set("\r\n")
+
 pub fn parse(text: Str) -> Model uses nothing {
   var draft = Draft {}
-  for index, line in text.trim_prefix("\u{FEFF}").lines() {
+  for index, line in text.trim_prefix("\u{FEFF}").replace("\r\n", "\n").split_in(line_ends) {
     (statement, _comment) = line.cut('#')
     words = statement.words().list()
-    if words.first() is some(keyword) { draft.add_line(index + 1, keyword, words[1..]) }
+    keyword = words.first() else continue
+    if keyword is "part" | "group" | "system" { check_comment_is_apart(index + 1, line) }
+    draft.add_line(index + 1, keyword, words[1..])
   }
 
   draft.finish()

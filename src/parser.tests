@@ -40,6 +40,7 @@ test "a model is read" {
 
 test "a file from Windows is read the same" {
   expect parse("\u{FEFF}" + sample.replace("\n", "\r\n")) == parse(sample)
+  expect mistake(sample.replace("8h", "8").replace("\n", "\r\n")).starts_with("7: ")
 }
 
 test "a group needs a number of members that it has" {
@@ -182,4 +183,10 @@ test "a comment changes nothing, and hides no other line, however its line ends"
   }
 
   expect parse(changed) == parse(text)
+}
+
+test "only a line that has names needs spaces around its comment's #" {
+  expect parse(sample.replace("8h", "8h#1 in the manual").replace("# Two", "#Two")) == parse(sample)
+  expect mistake_with("of left right", "of left right #2").starts_with("13: a name can't have a #")
+  expect mistake_with("valve pumps", "valve pumps#2").starts_with("3: a name can't have a #")
 }
