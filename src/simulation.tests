@@ -193,3 +193,9 @@ test "with random times and starts, no outage is down to maintenance alone" {
   for cause, _ in tally.outages.costs { expect cause.any(each => each.reason is not :maintenance) }
   expect tally.parts.sum(part => part.time_with_crew) <= system.crews * 1000 * hour
 }
+
+test "an outage that ends just as its run does isn't cut short" {
+  lone = "crews 1; part a; life 364d; repair 1d; system needs all of a"
+  expect run_for(365 * 24 - 1, [lone]).1.outages_cut_short == 1
+  expect run_for(365 * 24, [lone]).1.outages_cut_short == 0
+}
