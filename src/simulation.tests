@@ -199,3 +199,12 @@ test "an outage that ends just as its run does isn't cut short" {
   expect run_for(365 * 24 - 1, [lone]).1.outages_cut_short == 1
   expect run_for(365 * 24, [lone]).1.outages_cut_short == 0
 }
+
+test "an outage is cut short exactly if a longer run would have made it longer" {
+  var rng = random.new(each(0..500))
+  system = hourly.random_system(edit rng)
+  (_, tally) = run_for(40, [system.model_file()])
+  lengths = system.history(40).outage_lengths
+  is_cut_short = system.history(41).outage_lengths.first_items(lengths.size) != lengths
+  expect tally.outages_cut_short == if is_cut_short { 1 } else { 0 }
+}
