@@ -30,7 +30,8 @@
 - A failure cancels the part's overdue maintenance, since the repair renews it.
 - If several sets could be blamed, it's the one that has been complete for longest.
 - A part that failed, failed to start or is in maintenance makes three different sets in the report.
-- An outage that's going on when its run ends is counted, with its length so far.
+- An outage that's going on when its run ends is counted, with its length so far. It's reported as
+  cut short unless it would have ended at that very instant.
 - A model is refused if a group names a member twice or contains itself, or if `start fails` is
   under a `part` line none of whose parts ever stands by.
 - A line of a model ends with LF, CR LF or CR.

@@ -463,7 +463,13 @@ pub fn simulate_run(model: Model, horizon: Span, edit seeds: Rng) -> Tally {
     spec was_down = is_down
   }
 
-  if run.tally.outages.is_ongoing { run.tally.outages_cut_short += 1 }
-  run.tally.outages.close()
-  run.tally
+  // What happens at the run's last instant isn't counted, but it may end an outage just in time.
+  var tally = replace(edit run.tally, Tally(model.parts.size))
+  if tally.outages.is_ongoing {
+    run.handle_events()
+    if not run.plant.is_up() { tally.outages_cut_short += 1 }
+  }
+
+  tally.outages.close()
+  tally
 }
