@@ -30,3 +30,23 @@ awk 'BEGIN {
   for (i = 100000; i > 0; i--) print "group g" i, "needs all of g" (i - 1)
 }' | "$PROGRAM" - --runs 1 > out
 grep -q '^Outages       8.70 a year (87 in all)' out
+
+# Prints the names from PREFIX1 to PREFIX4000.
+names() { seq -f "$1%g" -s ' ' 4000; }
+
+# Simulates the model on standard input, in which thousands of parts are overdue for maintenance
+# while a crew is free. That takes a second or two, unless each is tried again at every event.
+expect_quick() {
+  timeout 20 "$PROGRAM" - --runs 1 > out || { echo "$1: too slow, or refused"; exit 1; }
+}
+
+overdue='life weibull shape 2 scale 20y
+repair 2d
+maintenance every 90d takes 1d'
+
+expect_quick 'a bank with one part to spare' <<END
+crews 2
+part $(names a)
+$overdue
+system needs 3999 of $(names a)
+END
