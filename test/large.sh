@@ -50,3 +50,32 @@ part $(names a)
 $overdue
 system needs 3999 of $(names a)
 END
+
+expect_quick 'a bank of trains, with one standing by' <<END
+crews 2
+part $(names a) spare
+$overdue
+$(seq 4000 | sed 's/.*/group train& needs all of a&/')
+system needs all of $(names train) standby spare
+END
+
+expect_quick 'a bank that two groups need' <<END
+crews 2
+part $(names a)
+$overdue
+group bank needs 3999 of $(names a)
+group left needs all of bank
+group right needs all of bank
+system needs all of left right
+END
+
+expect_quick 'a system that stays down' <<END
+crews 10
+part $(names a)
+$overdue
+part valve
+life 1d
+repair 10y
+group bank needs any of $(names a)
+system needs all of bank valve
+END
