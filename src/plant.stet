@@ -112,6 +112,30 @@ pub fn Plant.stop_all_except(edit self, is_wanted: [Bool]) {
 
 pub fn Plant.has_free_crew(self) -> Bool { @jobs.size < @crews }
 
+// Whether the part is in service, a crew is free, and the system can run without it.
+pub spec fn Plant.can_maintain(self, part: Int) -> Bool {
+  @is_sound.get(part) == true
+    and @jobs.size < @crews
+    and @structure.works(@is_sound.with_item_at(part, false))
+}
+
+// Taking more parts out never makes room for another part's maintenance.
+pub proof fn Plant.stays_blocked(self, earlier: Plant) {
+  require @structure == earlier.structure and @crews == earlier.crews
+  require earlier.jobs.is_prefix_of(@jobs)
+  claim every part: Int { earlier.can_maintain(part) or not @can_maintain(part) }
+
+  prove every part, is_sound in @is_sound { earlier.is_sound[part] or not is_sound }
+  prove every part in 0..@is_sound.size {
+    earlier.can_maintain(part) or not @can_maintain(part)
+  } by {
+    @structure.works_with_more(
+      @is_sound.with_item_at(part, false),
+      earlier.is_sound.with_item_at(part, false),
+    )
+  }
+}
+
 // Returns the parts that have to run if this one is taken out, or none if the system would be down.
 pub fn Plant.cover_for(self, part: Size) -> List<Bool>? {
   require part < @is_sound.size

@@ -167,6 +167,7 @@ fn Run.try_maintenance(edit self, part: Size) {
     or not @plant.structure.works(@plant.is_sound.with_item_at(part, false))
 
   claim @plant.structure == old @plant.structure and @plant.jobs.size >= (old @plant.jobs).size
+  claim (old @plant.jobs).is_prefix_of(@plant.jobs)
   claim if @plant.jobs.size == (old @plant.jobs).size { @plant == old @plant }
   claim if (old self).is_nothing_worn() { @is_nothing_worn() }
   claim if (old self).is_no_job_done() { @is_no_job_done() }
@@ -214,12 +215,22 @@ fn Run.maintain_due_parts(edit self, edit is_wanted: List<Bool>) {
     @plant == old @plant
   }
 
+  // No part is passed over: each one that's still in service lacks a crew or a backup.
+  claim every part in (old self).parts_due() { not @plant.can_maintain(part) }
+
   claim @plant.structure == old @plant.structure and @plant.is_served_by(is_wanted)
   claim if (old self).is_nothing_worn() { @is_nothing_worn() }
   claim if (old self).is_no_job_done() { @is_no_job_done() }
 
   job_count = @plant.jobs.size
-  for part in @parts_due() {
+  var is_needed = List<Bool>(), jobs_at_last_search = -1
+  due = @parts_due()
+  for at, part in due {
+    invariant every tried in due[..at] { not @plant.can_maintain(tried) }
+    invariant every other, needed in is_needed {
+      if needed { not @plant.can_maintain(other) }
+    }
+
     invariant if @plant.jobs.size == job_count { @plant == old @plant }
     invariant if (old @plant).structure.works((old @plant).is_sound) {
       @plant.structure.works(@plant.is_running)
@@ -228,11 +239,25 @@ fn Run.maintain_due_parts(edit self, edit is_wanted: List<Bool>) {
     }
 
     // A part that was due may just have failed to start for an earlier one.
-    if @plant.is_sound[part] { @try_maintenance(part) }
+    if not @plant.is_sound[part] or is_needed.get(part) == true { continue }
+    spec before = @plant
+    @try_maintenance(part)
+    proof @plant.stays_blocked(before)
+
+    // Each try looks at the whole system, and there may be a long backlog. So once a part is
+    // postponed for want of a backup, the others that have none are found together.
+    if @plant.is_sound[part]
+        and @plant.has_free_crew()
+        and @plant.jobs.size != jobs_at_last_search {
+      is_needed = @plant.structure.needed_parts(@plant.is_sound)
+      jobs_at_last_search = @plant.jobs.size
+    }
   }
 
   spec running = @plant.is_running
+  spec after_round = @plant
   if @plant.jobs.size > job_count { is_wanted = @call_standbys() }
+  proof @plant.stays_blocked(after_round)
   proof @plant.structure.works_with_more(running, @plant.is_sound)
 }
 

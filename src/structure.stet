@@ -17,6 +17,7 @@ pub data Structure { part_count: Size, groups: List<Group> }
 // are fit for service.
 spec fn Structure.working(self, is_sound: [Bool], depth: Int) -> [Bool] {
   claim if 0 <= depth <= @groups.size { result.size == is_sound.size + depth }
+  claim is_sound.is_prefix_of(result)
 
   if not 0 < depth <= @groups.size { return is_sound }
   earlier = @working(is_sound, depth - 1)
@@ -67,6 +68,55 @@ pub proof fn Structure.works_with_more(self, fewer: [Bool], more: [Bool]) {
   claim if @works(fewer) { @works(more) }
 
   @repairs_never_hurt(fewer, more, @groups.size)
+}
+
+// Finds, all at once, parts that the system can't run without: those that it reaches through groups
+// with no member to spare. It misses a part that's only needed because each of several alternatives
+// depends on it.
+pub fn Structure.needed_parts(self, is_sound: [Bool]) -> List<Bool> {
+  require is_sound.size == @part_count
+  claim result.size == @part_count
+  claim every part, is_needed in result {
+    if is_needed { not @works(is_sound.with_item_at(part, false)) }
+  }
+
+  working = @working_nodes(is_sound)
+  if not working[working.size - 1] {
+    prove every part in 0..@part_count { not @works(is_sound.with_item_at(part, false)) } by {
+      @works_with_more(is_sound.with_item_at(part, false), is_sound)
+    }
+
+    return List.filled(@part_count, true)
+  }
+
+  var is_needed = List.filled(working.size, false)
+  is_needed[working.size - 1] = true
+  for at, group in reverse @groups {
+    invariant is_needed.size == working.size
+    invariant every part in 0..@part_count {
+      @keeps_working(is_sound.with_item_at(part, false), is_needed)
+    }
+
+    if not is_needed[@part_count + at] { continue }
+    if group.members.count(member => working[member]) != group.need { continue }
+
+    spec before = is_needed
+    for member in group.members {
+      invariant every node, needed in is_needed {
+        if needed { before[node] or (working[node] and group.members.has(node)) }
+      }
+
+      if working[member] { is_needed[member] = true }
+    }
+
+    prove every part in 0..@part_count {
+      @keeps_working(is_sound.with_item_at(part, false), is_needed)
+    } by {
+      @no_member_to_spare(is_sound.with_item_at(part, false), is_sound, at)
+    }
+  }
+
+  is_needed[..@part_count]
 }
 
 // Whether the members that are called on and work are enough for the group.

@@ -61,3 +61,10 @@ test "a standby group runs only if it's called on and whole, but a part on duty 
   expect backed_up.parts_to_run([false, true, true]) == [false, true, true]
   expect backed_up.parts_to_run([false, true, false]) == [false, false, false]
 }
+
+test "the parts of a group with no member to spare are found to be needed" {
+  expect one_group(2).needed_parts([true, true, true]) == [false, false, false]
+  expect one_group(2).needed_parts([true, false, true]) == [true, false, true]
+  expect one_group(2).needed_parts([true, false, false]) == [true, true, true]
+  expect shared_supply().needed_parts([true, false, true]) == [true, false, true]
+}

@@ -60,3 +60,30 @@ proof fn Structure.all_nodes_work(self, is_sound: [Bool], depth: Int) {
 
   if depth > 0 { @all_nodes_work(is_sound, depth - 1) }
 }
+
+// Whether the nodes that are said to be needed all work, if the system does.
+spec fn Structure.keeps_working(self, is_sound: [Bool], is_needed: [Bool]) -> Bool {
+  not @works(is_sound) or every node, needed in is_needed {
+    if needed { @working(is_sound, @groups.size).get(node) == true }
+  }
+}
+
+// If a group that has just enough members still works with fewer parts, so does each of them.
+proof fn Structure.no_member_to_spare(self, fewer: [Bool], more: [Bool], at: Int) {
+  spec before = @working(more, @groups.size)
+  spec after = @working(fewer, @groups.size)
+
+  require fewer.size == more.size == @part_count and 0 <= at < @groups.size
+  require every part, is_sound in fewer {
+    if is_sound { more[part] }
+  }
+
+  require @groups[at].members.count(member => before.get(member) == true) == @groups[at].need
+
+  claim every member in @groups[at].members {
+    if after[@part_count + at] and before[member] { after[member] }
+  }
+
+  @repairs_never_hurt(fewer, more, @groups.size)
+  @group_works_by_its_members(fewer, at, @groups.size)
+}
