@@ -109,8 +109,8 @@ read, and end with the study's totals in milliseconds. They don't say that a stu
   exactly when the parts that are left running are enough. Which standbys are chosen is only tested.
 - **Maintenance** starts only with a free crew, and only if the system works on the other parts that
   are already running. A whole round of it leaves an up system up, even if standbys fail to start,
-  and none starts while the system is down. A part that's found to be due is only postponed for want
-  of a crew or of a backup. Which parts are due, and the order in which they go, are only tested.
+  and none starts while the system is down. Maintenance that's due is only postponed for want of a
+  crew or of a backup. When it comes due, and which part goes first, are only tested.
 - **Time.** Each step moves time on, but never past the end of a life, of a job or of the run, or
   past maintenance coming due. A step wears only the parts that are running. That lives and jobs
   start out with the model's times is only tested.

@@ -19,8 +19,15 @@ pub data Part {
 pub data Model { crews: Crews, parts: List<Part>, structure: Structure }
   where parts.size == structure.part_count
 
+// Says for each part whether it's sound, when just this one is out.
+pub spec fn Model.all_but(self, part: Int) -> [Bool] {
+  range_list(0, @parts.size).map(other => other != part)
+}
+
 // Whether the part has planned maintenance that can never start, as the system can't do without it.
 pub fn Model.is_never_maintained(self, part: Size) -> Bool {
+  claim if result { not @structure.works(@all_but(part)) }
+
   @parts[part].maintenance is not none
     and not @structure.is_up(List.filled_by(@parts.size, other => other != part))
 }

@@ -30,6 +30,9 @@ type Run {
   claim @plant.structure == @model.structure and @plant.crews == @model.crews
   claim @units.size == @model.parts.size and @tally.parts.size == @model.parts.size
   claim if @cause is some(blamed) { can_be_blamed(@plant.structure, blamed) }
+  claim every part, unit in @units {
+    if unit.is_never_maintained { not @model.structure.works(@model.all_but(part)) }
+  }
 
   // Time never passes the end of a life or of a job, and a part that's worn out is never left idle.
   claim every job in @plant.jobs { job.work_left >= 0 }
@@ -194,6 +197,25 @@ fn Unit.is_due(self, now: Int) -> Bool { @maintenance_due is some(due) and due <
 
 // The parts whose maintenance is worth trying now, with the longest overdue first.
 fn Run.parts_due(self) -> List<Size> {
+  claim every part in result {
+    part < @units.size and @units[part].maintenance_due is some(due) and due <= @now
+  }
+
+  claim every part, unit in @units {
+    if unit.maintenance_due is some(due) and due <= @now and @plant.can_maintain(part) {
+      result.has(part)
+    }
+  }
+
+  prove every part, unit in @units {
+    if unit.is_never_maintained { not @plant.can_maintain(part) }
+  } by {
+    @model.structure.works_with_more(
+      @plant.is_sound.with_item_at(part, false),
+      @model.all_but(part),
+    )
+  }
+
   var parts = List<Size>()
   for part, unit in @units {
     if unit.is_due(@now) and not unit.is_never_maintained { parts.push(part) }
@@ -215,8 +237,10 @@ fn Run.maintain_due_parts(edit self, edit is_wanted: List<Bool>) {
     @plant == old @plant
   }
 
-  // No part is passed over: each one that's still in service lacks a crew or a backup.
-  claim every part in (old self).parts_due() { not @plant.can_maintain(part) }
+  // No part is passed over: each that was due, and is still in service, lacks a crew or a backup.
+  claim every part, unit in old @units {
+    if unit.maintenance_due is some(time) and time <= @now { not @plant.can_maintain(part) }
+  }
 
   claim @plant.structure == old @plant.structure and @plant.is_served_by(is_wanted)
   claim if (old self).is_nothing_worn() { @is_nothing_worn() }
@@ -226,6 +250,7 @@ fn Run.maintain_due_parts(edit self, edit is_wanted: List<Bool>) {
   var is_needed = List<Bool>(), jobs_at_last_search = -1
   due = @parts_due()
   for at, part in due {
+    invariant (old @plant.jobs).is_prefix_of(@plant.jobs)
     invariant every tried in due[..at] { not @plant.can_maintain(tried) }
     invariant every other, needed in is_needed {
       if needed { not @plant.can_maintain(other) }
@@ -258,6 +283,7 @@ fn Run.maintain_due_parts(edit self, edit is_wanted: List<Bool>) {
   spec after_round = @plant
   if @plant.jobs.size > job_count { is_wanted = @call_standbys() }
   proof @plant.stays_blocked(after_round)
+  proof @plant.stays_blocked(old @plant)
   proof @plant.structure.works_with_more(running, @plant.is_sound)
 }
 
@@ -496,5 +522,9 @@ pub fn simulate_run(model: Model, horizon: Span, edit seeds: Rng) -> Tally {
   }
 
   tally.outages.close()
+
+  // These steps are the rule itself, and not hints: what's returned is the ledger of the whole run.
+  prove run.now == horizon
+  prove tally.outages.downtime == time_down and tally.outages.count == times_gone_down
   tally
 }
