@@ -125,7 +125,6 @@ pub proof fn Plant.stays_blocked(self, earlier: Plant) {
   require earlier.jobs.is_prefix_of(@jobs)
   claim every part: Int { earlier.can_maintain(part) or not @can_maintain(part) }
 
-  prove every part, is_sound in @is_sound { earlier.is_sound[part] or not is_sound }
   prove every part in 0..@is_sound.size {
     earlier.can_maintain(part) or not @can_maintain(part)
   } by {

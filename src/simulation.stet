@@ -97,6 +97,9 @@ fn Run.fail_worn_parts(edit self) {
   claim if (old self).is_no_job_done() { @is_no_job_done() }
 
   for part in 0..@units.size {
+    // Without this, the proof needs a long search.
+    invariant every other, unit in @units { unit.life_left == (old @units)[other].life_left }
+
     if @plant.is_running[part] and @units[part].life_left == 0 {
       @break_down(part, :failed)
       @tally.parts[part].failures += 1
@@ -250,7 +253,6 @@ fn Run.maintain_due_parts(edit self, edit is_wanted: List<Bool>) {
   var is_needed = List<Bool>(), jobs_at_last_search = -1
   due = @parts_due()
   for at, part in due {
-    invariant (old @plant.jobs).is_prefix_of(@plant.jobs)
     invariant every tried in due[..at] { not @plant.can_maintain(tried) }
     invariant every other, needed in is_needed {
       if needed { not @plant.can_maintain(other) }

@@ -81,18 +81,12 @@ pub fn Structure.needed_parts(self, is_sound: [Bool]) -> List<Bool> {
   }
 
   working = @working_nodes(is_sound)
-  if not working[working.size - 1] {
-    prove every part in 0..@part_count { not @works(is_sound.with_item_at(part, false)) } by {
-      @works_with_more(is_sound.with_item_at(part, false), is_sound)
-    }
-
-    return List.filled(@part_count, true)
-  }
+  if not working[working.size - 1] { return List.filled(@part_count, true) }
 
   var is_needed = List.filled(working.size, false)
   is_needed[working.size - 1] = true
   for at, group in reverse @groups {
-    invariant is_needed.size == working.size
+    // Whichever part is taken out, the system only works if all that's been marked still does.
     invariant every part in 0..@part_count {
       @keeps_working(is_sound.with_item_at(part, false), is_needed)
     }
