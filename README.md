@@ -40,7 +40,8 @@ Share  Down a year  Outages  Crew wait  Parts
 - **Postponed** counts maintenance that didn't start when it came due, whether for the system's sake
   or for want of a crew.
 - The confidence interval covers only the luck of the draw. It's given once 30 runs have had an
-  outage. Percentiles may be up to 0.1% high.
+  outage. If a few long outages make up much of the downtime, it's too narrow and too hopeful, so
+  use more `--runs`. Percentiles may be up to 0.1% high.
 - `--json` lists every set, with times in hours. It leaves out any figure that doesn't apply.
 - It exits with 1 for a mistake in the model, 2 for a wrong option or a file that can't be read, and
   3 if the report couldn't be written. A model named `-` is read from standard input.
@@ -91,8 +92,10 @@ deviation of the time's natural logarithm.
   and the system stays down, the rest of the downtime goes to the set that's then to blame.
 
 On four cores, the default study takes about a second for 100 parts that each fail yearly, and 80
-seconds for 1,000. Memory grows with the number of different sets that are blamed: a group that
-needed 95 of 100 unreliable parts took 800 MB.
+seconds for 1,000. It's slower if maintenance backs up in a large group that redundant branches
+share: 200 such parts took 30 seconds. Memory grows with the number of different sets that are
+blamed: a group that needed 80 of 100 unreliable parts took 800 MB, and one that needed 800 of 1,000
+took nearly as much for a tenth of the runs.
 
 ## What's proved, and what's only tested
 
