@@ -98,7 +98,13 @@ fn Run.fail_worn_parts(edit self) {
 
   for part in 0..@units.size {
     // Without this, the proof needs a long search.
-    invariant every other, unit in @units { unit.life_left == (old @units)[other].life_left }
+    invariant every other, is_sound in @plant.is_sound {
+      has_failed =
+        other < part and (old @plant.is_running)[other] and (old @units)[other].life_left == 0
+      is_sound == ((old @plant.is_sound)[other] and not has_failed)
+        and @plant.is_running[other] == ((old @plant.is_running)[other] and not has_failed)
+        and @units[other].life_left == (old @units)[other].life_left
+    }
 
     if @plant.is_running[part] and @units[part].life_left == 0 {
       @break_down(part, :failed)
