@@ -1,14 +1,14 @@
 // Which parts are running, which are out of service, and which of those have a crew.
 //
-// There's one list of jobs, oldest first, and the crews are on the jobs at its front. So a crew
-// stays with a job until it's done, and then takes the one that has waited longest.
+// There's one list of jobs, in the order that their parts went out of service, and each says
+// whether a crew is on it.
 import ./model { Crews }
 import ./structure { Structure }
 
 // Why a part is out of service.
 pub type Reason = failed | failed_to_start | maintenance
 
-pub data Job { part: Size, reason: Reason, work_left: Int }
+pub data Job { part: Size, reason: Reason, work_left: Int, has_crew: Bool }
 
 // Says for each part whether it would be sound if nothing had failed.
 spec fn not_in_maintenance(part_count: Int, jobs: [Job]) -> [Bool] {
@@ -36,8 +36,11 @@ pub type Plant {
     not @is_sound[job.part] and every earlier in 0..at { @jobs[earlier].part != job.part }
   }
 
+  // Jobs in progress never outnumber the crews.
+  claim @jobs.count(job => job.has_crew) <= @crews
+
   // A part is never out for maintenance with no crew on it, so only repairs wait.
-  claim every at, job in @jobs { at < @crews or job.reason is not :maintenance }
+  claim every job in @jobs { job.has_crew or job.reason is not :maintenance }
 
   // The parts that are in maintenance are never enough to stop the system.
   claim @structure.works(not_in_maintenance(@is_sound.size, @jobs))
@@ -71,28 +74,43 @@ pub spec fn Plant.is_served_by(self, is_wanted: [Bool]) -> Bool {
   @runs_all(is_wanted) and (@structure.works(is_wanted) or not @structure.works(@is_sound))
 }
 
-pub fn Plant.jobs_in_progress(self) -> [Job] {
-  claim result.size == min(@crews, @jobs.size) and result.is_prefix_of(@jobs)
-
-  @jobs.first_items(@crews)
+// Whether every crew has a job, or else every job has a crew.
+pub spec fn Plant.is_fully_staffed(self) -> Bool {
+  @jobs.count(job => job.has_crew) == min(@crews, @jobs.size)
 }
 
-pub fn Plant.waiting_jobs(self) -> [Job] {
-  // Each job is either in progress or waiting, and one only waits if every crew is busy.
-  claim @jobs_in_progress() + result == @jobs
-  claim result.is_empty() or @jobs_in_progress().size == @crews
-
-  @jobs[min(@crews, @jobs.size)..]
+// Whether the jobs are just as they were, with the same work left, apart from which have crews.
+pub spec fn Plant.has_same_work(self, earlier: [Job]) -> Bool {
+  @jobs.size == earlier.size and every at, job in @jobs {
+    job.part == earlier[at].part
+      and job.reason == earlier[at].reason
+      and job.work_left == earlier[at].work_left
+  }
 }
 
+// Gives each free crew the job that has waited longest.
+pub fn Plant.assign_crews(edit self) {
+  claim @is_fully_staffed() and @has_same_work(old @jobs)
+  claim every at, job in @jobs { job.has_crew or not (old @jobs)[at].has_crew }
+
+  var free = @crews - @jobs.count(job => job.has_crew)
+  for edit job in @jobs {
+    if free > 0 and not job.has_crew {
+      job.has_crew = true
+      free -= 1
+    }
+  }
+}
+
+// The repair waits until crews are next assigned.
 pub fn Plant.break_down(edit self, part: Size, reason: Reason, repair_time: Int) {
   require part < @is_sound.size and @is_sound[part]
   proved require reason is not :maintenance
-  claim @jobs == old @jobs + [Job { part, reason, work_left: repair_time }]
+  claim @jobs == old @jobs + [Job { part, reason, work_left: repair_time, has_crew: false }]
 
   @is_sound[part] = false
   @is_running[part] = false
-  @jobs.push(Job { part, reason, work_left: repair_time })
+  @jobs.push(Job { part, reason, work_left: repair_time, has_crew: false })
 }
 
 pub fn Plant.start(edit self, part: Size) {
@@ -110,6 +128,7 @@ pub fn Plant.stop_all_except(edit self, is_wanted: [Bool]) {
   for part, edit is_running in @is_running { is_running = is_running and is_wanted[part] }
 }
 
+// Whether there's a crew that no job has or wants.
 pub fn Plant.has_free_crew(self) -> Bool { @jobs.size < @crews }
 
 // Whether the part is in service, a crew is free, and the system can run without it.
@@ -155,22 +174,24 @@ pub fn Plant.start_maintenance(edit self, part: Size, duration: Int) {
   proved require @has_free_crew()
   proved require @structure.works(@is_running.with_item_at(part, false))
   claim @structure.works(@is_running) and @structure.works(@is_sound)
-  claim @jobs == old @jobs + [Job { part, reason: :maintenance, work_left: duration }]
+  claim @jobs
+    == old @jobs + [Job { part, reason: :maintenance, work_left: duration, has_crew: true }]
   claim @jobs.size <= @crews
 
   @is_sound[part] = false
   @is_running[part] = false
   proof @structure.works_with_more(@is_running, @is_sound)
-  @jobs.push(Job { part, reason: :maintenance, work_left: duration })
+  @jobs.push(Job { part, reason: :maintenance, work_left: duration, has_crew: true })
   proof @structure.works_with_more(@is_sound, not_in_maintenance(@is_sound.size, @jobs))
 }
 
 // Lets the crews work for a while. Nothing else brings a job nearer to its end.
 pub fn Plant.work(edit self, elapsed: Int) {
   require elapsed > 0
+  proved require @is_fully_staffed()
   claim @jobs.size == (old @jobs).size
   claim every at, job in @jobs {
-    job.work_left == (old @jobs)[at].work_left - if at < @crews { elapsed } else { 0 }
+    job.work_left == (old @jobs)[at].work_left - if job.has_crew { elapsed } else { 0 }
   }
 
   // No more gets done than the crews can do, and no crew is idle while a job waits.
@@ -182,10 +203,13 @@ pub fn Plant.work(edit self, elapsed: Int) {
     was = (old @jobs)[at]
     job.part == was.part
       and job.reason == was.reason
-      and (job.work_left < was.work_left) == (at < (old self).jobs_in_progress().size)
+      and job.has_crew == was.has_crew
+      and (job.work_left < was.work_left) == was.has_crew
   }
 
-  for at in 0..min(@crews, @jobs.size) { @jobs[at].work_left -= elapsed }
+  for edit job in @jobs {
+    if job.has_crew { job.work_left -= elapsed }
+  }
 }
 
 // If a job is done, puts its part back in service and returns it. The crew hands the part back
@@ -198,7 +222,7 @@ pub fn Plant.finish_job(edit self) -> Job? {
     @is_sound == old @is_sound
   }
 
-  // The other jobs keep their places, so none of them loses its crew.
+  // The other jobs keep their order, their crews and the work that they have left.
   claim if (old @jobs).find_where(job => job.work_left <= 0) is some(at) {
     @jobs == (old @jobs).without(at)
   } else {

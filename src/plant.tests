@@ -5,11 +5,12 @@ fn plant_with(crews: Crews) -> Plant {
   Plant(Structure { part_count: 3, groups: [Group { need: 1, members: [0, 1, 2] }] }, crews)
 }
 
-fn Plant.parts_in_hand(self) -> List<Int> { @jobs_in_progress().map(job => job.part) }
+fn Plant.parts_in_hand(self) -> List<Int> { @jobs.filter(job => job.has_crew).map(job => job.part) }
 
 test "one crew takes the repairs in the order that the parts failed" {
   var plant = plant_with(1)
   for part in [2, 0, 1] { plant.break_down(part, :failed, 5) }
+  plant.assign_crews()
   expect plant.parts_in_hand() == [2] and not plant.is_up()
 
   plant.work(4)
@@ -17,6 +18,7 @@ test "one crew takes the repairs in the order that the parts failed" {
   plant.work(1)
   expect plant.finish_job()?.part == 2
   expect plant.finish_job() is none
+  plant.assign_crews()
   expect plant.parts_in_hand() == [0] and plant.is_up()
 }
 
@@ -25,9 +27,11 @@ test "a second crew may finish first, and then takes the job that's waiting" {
   plant.break_down(0, :failed, 9)
   plant.break_down(1, :failed, 2)
   plant.break_down(2, :failed, 1)
+  plant.assign_crews()
   plant.work(2)
   expect plant.finish_job()?.part == 1
   expect plant.finish_job() is none
+  plant.assign_crews()
   expect plant.parts_in_hand() == [0, 2]
 }
 

@@ -327,7 +327,7 @@ fn Run.handle_events(edit self) {
   var is_wanted = @call_standbys()
   proof @plant.structure.works_with_more(running, @plant.is_sound)
 
-  // Repairs have had first call on the crews by now.
+  // Maintenance only gets a crew that none of the repairs so far will want.
   @maintain_due_parts(edit is_wanted)
   for part, unit in @units {
     if unit.maintenance_due == @now { @tally.parts[part].maintenance_postponed += 1 }
@@ -343,7 +343,7 @@ fn Run.handle_events(edit self) {
 
 // Whether no job is done, and no part wears out, in less than this time.
 spec fn Run.can_wait(self, time: Int) -> Bool {
-  @plant.jobs_in_progress().all(job => time <= job.work_left)
+  @plant.jobs.all(job => time <= job.work_left or not job.has_crew)
     and every part, is_running in @plant.is_running {
       if is_running { time <= @units[part].life_left }
     }
@@ -359,7 +359,10 @@ fn Run.time_to_next_event(self, horizon: Span) -> Int {
   }
 
   var wait = horizon - @now
-  for job in @plant.jobs_in_progress() { wait = min(wait, job.work_left) }
+  for job in @plant.jobs {
+    if job.has_crew { wait = min(wait, job.work_left) }
+  }
+
   for part, unit in @units {
     if @plant.is_running[part] { wait = min(wait, unit.life_left) }
     if unit.maintenance_due is some(due) and due > @now { wait = min(wait, due - @now) }
@@ -420,8 +423,8 @@ fn Run.record(edit self, elapsed: Int) {
 
   // It counts as a crew wait if one of those parts has no crew.
   claim if @cause is some(blamed) {
-    is_waiting = any at in @plant.crews..@plant.jobs.size {
-      blamed.any(culprit => culprit.part == @plant.jobs[at].part)
+    is_waiting = any job in @plant.jobs {
+      not job.has_crew and blamed.any(culprit => culprit.part == job.part)
     }
 
     @tally.outages.crew_wait_of(blamed)
@@ -449,13 +452,16 @@ fn Run.record(edit self, elapsed: Int) {
 
   cause = @cause else find_cause(@plant)
   is_waiting_for_crew =
-    @plant.waiting_jobs().any(job => cause.any(culprit => culprit.part == job.part))
+    @plant.jobs.any(job => not job.has_crew and cause.any(culprit => culprit.part == job.part))
   @tally.outages.record_down(elapsed, cause, is_waiting_for_crew)
   @cause = cause
 }
 
 fn Run.advance(edit self, elapsed: Int) {
   proved require elapsed > 0 and @can_wait(elapsed)
+
+  // No time passes with a crew idle while a job waits.
+  proved require @plant.is_fully_staffed()
   claim @now == old @now + elapsed
 
   // A part wears only while it runs.
@@ -511,6 +517,7 @@ pub fn simulate_run(model: Model, horizon: Span, edit seeds: Rng) -> Tally {
     }
 
     run.handle_events()
+    run.plant.assign_crews()
     elapsed = run.time_to_next_event(horizon)
     spec began = run.now
     run.record(elapsed)

@@ -35,11 +35,11 @@ pub spec fn Tally.is_possible(self, model: Model, time: Int) -> Bool {
 
 // Counts a stretch of time for each part that's out, as time with a crew or as time waiting.
 pub fn Tally.add_job_time(edit self, plant: Plant, elapsed: Int) {
-  proved require @parts.size == plant.is_sound.size
+  proved require @parts.size == plant.is_sound.size and plant.is_fully_staffed()
   claim @parts.size == (old @parts).size
-  claim every at, job in plant.jobs {
+  claim every job in plant.jobs {
     before = (old @parts)[job.part]
-    with_crew = if at < plant.crews { elapsed } else { 0 }
+    with_crew = if job.has_crew { elapsed } else { 0 }
     @parts[job.part].time_with_crew == before.time_with_crew + with_crew
       and @parts[job.part].time_waiting == before.time_waiting + elapsed - with_crew
   }
@@ -50,29 +50,12 @@ pub fn Tally.add_job_time(edit self, plant: Plant, elapsed: Int) {
 
   claim @crew_time() == (old self).crew_time() + min(plant.crews, plant.jobs.size) * elapsed
 
-  for done, job in plant.jobs_in_progress() {
-    invariant @crew_time() == (old self).crew_time() + done * elapsed
-    invariant every at, each in plant.jobs {
-      before = (old @parts)[each.part]
-      @parts[each.part].time_with_crew
-          == before.time_with_crew + if at < done { elapsed } else { 0 }
-        and @parts[each.part].time_waiting == before.time_waiting
+  for job in plant.jobs {
+    if job.has_crew {
+      @parts[job.part].time_with_crew += elapsed
+    } else {
+      @parts[job.part].time_waiting += elapsed
     }
-
-    @parts[job.part].time_with_crew += elapsed
-  }
-
-  spec busy = min(plant.crews, plant.jobs.size)
-  for done, job in plant.waiting_jobs() {
-    invariant every at, each in plant.jobs {
-      before = (old @parts)[each.part]
-      @parts[each.part].time_with_crew
-          == before.time_with_crew + if at < busy { elapsed } else { 0 }
-        and @parts[each.part].time_waiting
-          == before.time_waiting + if busy <= at < busy + done { elapsed } else { 0 }
-    }
-
-    @parts[job.part].time_waiting += elapsed
   }
 }
 
