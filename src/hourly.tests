@@ -3,7 +3,15 @@
 // numbers of hours, and a standby either always starts or never does.
 import random { Rng }
 
-data Part { life: Int, repair: Int, never_starts: Bool, interval: Int?, maintenance: Int }
+data Part {
+  life: Int,
+  repair: Int,
+  never_starts: Bool,
+  interval: Int?,
+  maintenance: Int,
+  priority: Int? = none,
+}
+
 data Group { need: Int, on_duty: List<Int>, standbys: List<Int> }
 
 // Members are numbered with the parts first, and the last group is the system.
@@ -47,6 +55,13 @@ pub fn random_system(edit rng: Rng) -> System {
   system
 }
 
+// Gives most of the parts a priority, with many ties.
+pub fn System.add_priorities(edit self, edit rng: Rng) {
+  for edit part in @parts {
+    if rng.chance(0.7) { part.priority = [1, 4, 5, 6, 9][rng.below(5)] }
+  }
+}
+
 fn names(nodes: [Int]) -> Text { nodes.map(node => "n{node}").join(" ") }
 
 // `unit` follows the number in each time.
@@ -55,6 +70,7 @@ pub fn System.model_file(self, unit: Str = "h") -> Text {
   for node, part in @parts {
     text += "part n{node}\nlife {part.life}{unit}\nrepair {part.repair}{unit}\n"
     if part.never_starts { text += "start fails 100%\n" }
+    if part.priority is some(priority) { text += "priority {priority}\n" }
     if part.interval is some(hours) {
       text += "maintenance every {hours}{unit} takes {part.maintenance}{unit}\n"
     }
@@ -122,7 +138,13 @@ fn World.take_out(edit self, part: Int, reason: Str) {
   @history.counts.increment("{part} {reason}")
 }
 
+// The best is the lowest.
+fn World.rank(self, part: Int) -> (Int, Int) {
+  (@system.parts[part].priority else 5, @out.find(part) else panic("it has a job"))
+}
+
 fn World.send_crews(edit self) {
+  @queue = @queue.sorted_by(part => @rank(part))
   while @crews.size < @system.crews and not @queue.is_empty() {
     part = @queue.remove(0)
     @crews.push((part, @hour + @system.parts[part].repair))
@@ -132,7 +154,6 @@ fn World.send_crews(edit self) {
 fn World.break_down(edit self, part: Int, reason: Str) {
   @take_out(part, reason)
   @queue.push(part)
-  @send_crews()
 }
 
 fn World.start_all(edit self, parts: [Int]) -> Bool {
@@ -156,7 +177,7 @@ fn World.due_at(self, part: Int) -> Int? {
 fn World.maintain(edit self, part: Int) {
   was_up = @system.is_up_without(@out)
   while not @out.has(part)
-      and @crews.size < @system.crews
+      and @crews.size + @queue.size < @system.crews
       and @system.is_up_without(@out + [part]) {
     if @start_all(@system.wanted(@out + [part])) {
       @take_out(part, "maintenance")
@@ -176,7 +197,6 @@ fn World.change(edit self) {
   }
 
   @crews.retain(((_, end)) => end > @hour)
-  @send_crews()
   all = List.filled_by(@wear.size, part => part)
   for part in all {
     if not @out.has(part) and @wear[part] == @system.parts[part].life {
@@ -223,6 +243,7 @@ pub fn System.history(self, hours: Int) -> History {
   var world = World { system: self, running: Set.of(@wanted([])), wear: zeros, renewed_at: zeros }
   while world.hour < hours {
     world.change()
+    world.send_crews()
     if @is_up_without(world.out) { world.blamed = [] } else { world.charge_downtime() }
     for part in world.running { world.wear[part] += 1 }
     for part in world.queue { world.history.counts.increment("{part} waiting") }

@@ -197,3 +197,114 @@ test "the example gives the availability that README.md shows" with scenarios {
     expect output_of("cooling").contains("Availability  99.9673% ")
   })
 }
+
+// Checks the whole report for one run of one year.
+fn expect_one_year(model: Str, options: Str, expected: Str) {
+  with_tool(() => {
+    scenarios.write_file("plant.uptime", model)
+    expect output_of("plant.uptime --years 1 --runs 1 {options}") == expected
+  })
+}
+
+// The controller stops the plant while one fan is being repaired and another is waiting.
+const fans_and_plc = """
+  crews 1
+  part fan_1
+    life 200d
+    repair 5d
+  part fan_2
+    life 201d
+    repair 5d
+  part fan_3
+    life 2y
+    repair 5d
+  part plc
+    life 202d
+    repair 2h
+    priority 1
+  group fans needs any of fan_1 fan_2 fan_3
+  system needs all of fans plc
+  """
+
+test "a repair with priority goes next, but waits for the crew to finish its job" with scenarios {
+  expect_one_year(
+    fans_and_plc,
+    "",
+    """
+      Simulated 1 run of 1 year with 1 crew (seed 1).
+
+      Availability  99.155% (rough, as fewer than 30 runs had an outage; try more --runs)
+      Downtime      74.0 h a year
+      Outages       1.00 a year (1 in all)
+      Crew load     2.76%
+
+      Outage lengths
+        Mean  Median  90% within  99% within  Longest
+      74.0 h  74.0 h      74.0 h      74.0 h   74.0 h
+
+      Costliest sets of failed parts
+       Share  Down a year  Outages  Crew wait  Parts
+      100.0%       74.0 h        1        97%  plc
+
+      Parts (counts are per year)
+      Part   Failures  Failed starts  Maintained  Postponed  Mean crew wait
+      fan_1      1.00              0           -          -               0
+      fan_2      1.00              0           -          -          4.08 d
+      fan_3         0              0           -          -               -
+      plc        1.00              0           -          -          72.0 h
+
+      """,
+  )
+}
+
+test "parts that fail and fail to start in one instant compete by rank" with scenarios {
+  model = """
+    crews 1
+    part fan_1
+      life 200d
+      repair 3d
+    part fan_2
+      life 2y
+      repair 3d
+    part pump_a
+      life 200d
+      repair 20h
+      priority 4
+    part pump_b
+      life 2y
+      repair 3h
+      start fails 100%
+      priority 2
+    group fans needs any of fan_1 fan_2
+    group pumps needs any of pump_a standby pump_b
+    system needs all of fans pumps
+    """
+  expect_one_year(
+    model,
+    "",
+    """
+      Simulated 1 run of 1 year with 1 crew (seed 1).
+
+      Availability  99.9658% (rough, as fewer than 30 runs had an outage; try more --runs)
+      Downtime      3.00 h a year
+      Outages       1.00 a year (1 in all)
+      Crew load     1.08%
+
+      Outage lengths
+        Mean  Median  90% within  99% within  Longest
+      3.00 h  3.00 h      3.00 h      3.00 h   3.00 h
+
+      Costliest sets of failed parts
+       Share  Down a year  Outages  Crew wait  Parts
+      100.0%       3.00 h        1       100%  pump_a + pump_b (failed to start)
+
+      Parts (counts are per year)
+      Part    Failures  Failed starts  Maintained  Postponed  Mean crew wait
+      fan_1       1.00              0           -          -          23.0 h
+      fan_2          0              0           -          -               -
+      pump_a      1.00              0           -          -          3.00 h
+      pump_b         0           1.00           -          -               0
+
+      """,
+  )
+}

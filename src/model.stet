@@ -5,6 +5,11 @@ import ./structure { Structure }
 
 pub type Crews = Int where it >= 1
 
+// The lower it is, the sooner a part's jobs get a crew.
+pub type Priority = Int where 1 <= it <= 9
+
+pub const default_priority = 5
+
 // It comes due when `interval` has passed since the part was last as good as new.
 pub data Maintenance { interval: Span, duration: Distribution }
 
@@ -14,6 +19,7 @@ pub data Part {
   repair: Distribution,
   start_failure_chance: F64,
   maintenance: Maintenance?,
+  priority: Priority,
 }
 
 pub data Model { crews: Crews, parts: List<Part>, structure: Structure }

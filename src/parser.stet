@@ -2,7 +2,7 @@
 import unicode
 import ./distribution { Distribution }
 import ./linking { NamedGroup, NamedPart, system_name }
-import ./model { Crews, Maintenance, Mistake, Model, Part }
+import ./model { Crews, Maintenance, Mistake, Model, Part, Priority, default_priority }
 import ./spans
 import ./structure { Structure }
 
@@ -14,6 +14,7 @@ type PartBlock {
   repair: Distribution? = none,
   start_failure_chance: F64? = none,
   maintenance: Maintenance? = none,
+  priority: Priority? = none,
 }
 
 type Draft {
@@ -92,6 +93,14 @@ fn parse_maintenance(line: Int, words: [Str]) -> Maintenance {
   fail Mistake { line, message: "expected a line such as 'maintenance every 180d takes 8h'" }
 }
 
+fn parse_priority(line: Int, words: [Str]) -> Priority {
+  if words is [word] and word.parse_digits(10) is some(number) and 1 <= number <= 9 {
+    return number
+  }
+
+  fail Mistake { line, message: "expected a priority from 1 to 9, as in 'priority 2'" }
+}
+
 fn set_once<T>(line: Int, keyword: Str, edit setting: T?, take value: T) {
   if setting is not none { fail Mistake { line, message: "'{keyword}' is given twice" } }
   setting = value
@@ -145,9 +154,13 @@ fn Draft.add_line(edit self, line: Int, keyword: Str, words: [Str]) {
       edit block = @open_block(line, keyword)
       set_once(line, keyword, edit block.maintenance, parse_maintenance(line, words))
     }
+    "priority" => {
+      edit block = @open_block(line, keyword)
+      set_once(line, keyword, edit block.priority, parse_priority(line, words))
+    }
     else => fail Mistake {
       line,
-      message: "expected crews, part, life, repair, start, maintenance, group or system, and not '{keyword}'",
+      message: "expected crews, part, life, repair, start, maintenance, priority, group or system, and not '{keyword}'",
     }
   }
 }
@@ -159,6 +172,7 @@ fn PartBlock.part_named(self, name: Str) -> Part {
     repair: @repair else fail Mistake { line: @line, message: "'{name}' has no 'repair' line" },
     start_failure_chance: @start_failure_chance else 0.0,
     maintenance: @maintenance,
+    priority: @priority else default_priority,
   }
 }
 

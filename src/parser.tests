@@ -70,7 +70,8 @@ test "a setting is given once, below its part" {
 }
 
 test "no setting silently replaces an earlier one" {
-  setting = each("life 1h", "repair 1h", "start fails 1%", "maintenance every 2d takes 1h")
+  setting =
+    each("life 1h", "repair 1h", "start fails 1%", "maintenance every 2d takes 1h", "priority 5")
   expect mistake("part a\n{setting}\n{setting}") == "3: '{setting.cut(' ').0}' is given twice"
 }
 
@@ -139,9 +140,23 @@ test "maintenance has an interval and a duration" {
     == "7: expected a line such as 'maintenance every 180d takes 8h'"
 }
 
+test "a priority is for all the parts on its part line, and is 5 if it isn't given" {
+  priority = each(1..=9)
+  model = parse(sample.replace("repair 8h", "repair 8h\npriority {priority}"))
+  expect model.parts.map(part => part.priority) == [priority, priority, 5]
+}
+
+test "a priority is one whole number from 1 to 9, below a part" {
+  wrong = each("", "0", "10", "-1", "+1", "1.5", "2.0", "high", "1 2", "99999999999999999999")
+  expect mistake_with("repair 8h", "repair 8h\npriority {wrong}")
+    == "8: expected a priority from 1 to 9, as in 'priority 2'"
+  expect mistake("priority 1") == "1: 'priority' has to follow a 'part' line"
+  expect mistake(sample + "\npriority 1") == "14: 'priority' has to follow a 'part' line"
+}
+
 // Damage to single bytes hardly ever puts a keyword where it doesn't belong.
 test "any word in place of any other is read, or refused for a line that the file has" {
-  text = with_standby("start fails 2%\nmaintenance every 2d takes 1h")
+  text = with_standby("start fails 2%\nmaintenance every 2d takes 1h\npriority 2")
   lines = text.lines().map(line => line.words().list())
   for at, words in lines {
     for position in 0..words.size {

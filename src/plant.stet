@@ -2,7 +2,7 @@
 //
 // There's one list of jobs, in the order that their parts went out of service, and each says
 // whether a crew is on it.
-import ./model { Crews }
+import ./model { Crews, Priority }
 import ./structure { Structure }
 
 // Why a part is out of service.
@@ -19,11 +19,13 @@ spec fn not_in_maintenance(part_count: Int, jobs: [Job]) -> [Bool] {
 pub type Plant {
   pub readonly structure: Structure,
   pub readonly crews: Crews,
+  pub readonly priorities: List<Priority>,  // There's one for each part.
   pub readonly jobs: List<Job>,
   pub readonly is_sound: List<Bool>,
   pub readonly is_running: List<Bool>,
 }
   claim @is_sound.size == @structure.part_count and @is_running.size == @is_sound.size
+  claim @priorities.size == @is_sound.size
   claim every part, is_running in @is_running { @is_sound[part] or not is_running }
   claim every job in @jobs { job.part < @is_sound.size }
 
@@ -45,12 +47,17 @@ pub type Plant {
   // The parts that are in maintenance are never enough to stop the system.
   claim @structure.works(not_in_maintenance(@is_sound.size, @jobs))
 
-pub fn Plant.new(take structure: Structure, crews: Crews) -> Plant {
+pub fn Plant.new(
+  take structure: Structure,
+  crews: Crews,
+  take priorities: List<Priority>,
+) -> Plant {
+  require priorities.size == structure.part_count
   claim result.crews == crews and result.jobs.is_empty()
 
   is_sound = List.filled(structure.part_count, true)
   proof structure.works_with_all(not_in_maintenance(is_sound.size, []))
-  Plant { structure, crews, jobs: [], is_sound, is_running: is_sound }
+  Plant { structure, crews, priorities, jobs: [], is_sound, is_running: is_sound }
 }
 
 pub fn Plant.is_up(self) -> Bool {
@@ -88,16 +95,51 @@ pub spec fn Plant.has_same_work(self, earlier: [Job]) -> Bool {
   }
 }
 
-// Gives each free crew the job that has waited longest.
+// Whether the job at one place in the list ranks above the job at another.
+pub spec fn Plant.outranks(self, at: Int, other: Int) -> Bool {
+  @jobs.get(at) is some(job)
+    and @jobs.get(other) is some(rival)
+    and @priorities.get(job.part) is some(priority)
+    and @priorities.get(rival.part) is some(rival_priority)
+    and (priority < rival_priority or (priority == rival_priority and at < other))
+}
+
+// Returns the place of the best-ranked job that's wanted.
+fn Plant.find_best(self, is_wanted: fn(Job) -> Bool) -> Size? {
+  var best: Size? = none
+  for at, job in @jobs {
+    if not is_wanted(job) { continue }
+    if best is some(other) and @priorities[@jobs[other].part] <= @priorities[job.part] { continue }
+    best = at
+  }
+
+  best
+}
+
+// Gives each free crew the best-ranked job that's waiting.
 pub fn Plant.assign_crews(edit self) {
   claim @is_fully_staffed() and @has_same_work(old @jobs)
+
+  // Priority alone never takes a crew off a job.
   claim every at, job in @jobs { job.has_crew or not (old @jobs)[at].has_crew }
 
+  // No job is passed over for one of a lower rank.
+  claim every at, job in @jobs {
+    if job.has_crew and not (old @jobs)[at].has_crew {
+      every other, rival in @jobs { rival.has_crew or @outranks(at, other) }
+    }
+  }
+
   var free = @crews - @jobs.count(job => job.has_crew)
-  for edit job in @jobs {
-    if free > 0 and not job.has_crew {
-      job.has_crew = true
-      free -= 1
+  while free > 0 and @find_best(job => not job.has_crew) is some(best) {
+    // The jobs of one priority are served in one pass, as thousands of crews may be free at once.
+    priority = @priorities[@jobs[best].part]
+    for at in best..@jobs.size {
+      if free == 0 { break }
+      if not @jobs[at].has_crew and @priorities[@jobs[at].part] == priority {
+        @jobs[at].has_crew = true
+        free -= 1
+      }
     }
   }
 }

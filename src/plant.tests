@@ -1,8 +1,9 @@
 import ./structure { Group }
 
 // Three parts, of which the system needs any one.
-fn plant_with(crews: Crews) -> Plant {
-  Plant(Structure { part_count: 3, groups: [Group { need: 1, members: [0, 1, 2] }] }, crews)
+fn plant_with(crews: Crews, take priorities: List<Priority> = [5, 5, 5]) -> Plant {
+  structure = Structure { part_count: 3, groups: [Group { need: 1, members: [0, 1, 2] }] }
+  Plant(structure, crews, priorities)
 }
 
 fn Plant.parts_in_hand(self) -> List<Int> { @jobs.filter(job => job.has_crew).map(job => job.part) }
@@ -36,7 +37,28 @@ test "a second crew may finish first, and then takes the job that's waiting" {
 }
 
 test "only the parts that it takes to stop the system are blamed" {
-  var plant = Plant(Structure { part_count: 3, groups: [Group { need: 2, members: [0, 1, 2] }] }, 1)
+  var plant = Plant(
+    Structure { part_count: 3, groups: [Group { need: 2, members: [0, 1, 2] }] },
+    1,
+    [1, 1, 9],
+  )
   for part in [2, 0, 1] { plant.break_down(part, :failed, 5) }
   expect plant.culprits().map(job => job.part) == [2, 0]
+}
+
+test "free crews take the jobs by priority, and then by which part went out first" {
+  var plant = plant_with(2, [1, 7, 7])
+  for part in [2, 1, 0] { plant.break_down(part, :failed, 5) }
+  plant.assign_crews()
+  expect plant.parts_in_hand() == [2, 0]
+}
+
+test "priority alone never takes a crew off a job" {
+  var plant = plant_with(1, [1, 9, 9])
+  for part in [2, 1, 0] {
+    plant.break_down(part, :failed, 5)
+    plant.assign_crews()
+  }
+
+  expect plant.parts_in_hand() == [2]
 }

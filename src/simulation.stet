@@ -28,6 +28,7 @@ type Run {
   cause: Cause? = none,  // This is what the latest outage is blamed on, while it lasts.
 }
   claim @plant.structure == @model.structure and @plant.crews == @model.crews
+  claim @plant.priorities == @model.parts.map(part => part.priority)
   claim @units.size == @model.parts.size and @tally.parts.size == @model.parts.size
   claim if @cause is some(blamed) { can_be_blamed(@plant.structure, blamed) }
   claim every part, unit in @units {
@@ -53,7 +54,8 @@ fn Run.new(model: Model, edit seeds: Rng) -> Run {
     unit
   })
 
-  Run { model, plant: Plant(model.structure, model.crews), units, tally: Tally(units.size) }
+  plant = Plant(model.structure, model.crews, model.parts.map(part => part.priority))
+  Run { model, plant, units, tally: Tally(units.size) }
 }
 
 fn Run.break_down(edit self, part: Size, reason: Reason) {

@@ -208,3 +208,24 @@ test "an outage is cut short exactly if a longer run would have made it longer" 
   is_cut_short = system.history(41).outage_lengths.first_items(lengths.size) != lengths
   expect tally.outages_cut_short == if is_cut_short { 1 } else { 0 }
 }
+
+test "random systems with priorities have the same history as when they're simulated hour by hour" {
+  var rng = random.new(each(0..2000))
+  var system = hourly.random_system(edit rng)
+  system.add_priorities(edit rng)
+  (_, tally) = run_for(150, [system.model_file()])
+  expect_same_history(tally, system.history(150), hour)
+}
+
+test "maintenance keeps its crew when standbys fail to start later in the same instant" {
+  // At hour 50, a's maintenance starts, and then both of the standbys for b fail.
+  (_, tally) = run_for(54, [
+    "crews 2; part a; life 1y; repair 1h; maintenance every 50h takes 4h; priority 9",
+    "part b; life 1y; repair 1h; maintenance every 50h takes 4h; part spare; life 1y; repair 1h",
+    "part first; life 1y; repair 9h; start fails 100%; priority 2",
+    "part second; life 1y; repair 9h; start fails 100%; priority 1",
+    "group left needs any of a spare; group pair needs all of first second",
+    "group right needs any of b standby pair; system needs all of left right",
+  ])
+  expect tally.parts.map(part => part.time_with_crew / hour) == [4, 0, 0, 0, 4]
+}
