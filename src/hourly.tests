@@ -15,7 +15,7 @@ data Part {
 data Group { need: Int, on_duty: List<Int>, standbys: List<Int> }
 
 // Members are numbered with the parts first, and the last group is the system.
-pub data System { crews: Int, parts: List<Part>, groups: List<Group> }
+pub data System { crews: Int, parts: List<Part>, groups: List<Group>, interrupts: Bool = false }
 
 // Makes up a small, busy system, with many shared members and many ties.
 pub fn random_system(edit rng: Rng) -> System {
@@ -67,6 +67,7 @@ fn names(nodes: [Int]) -> Text { nodes.map(node => "n{node}").join(" ") }
 // `unit` follows the number in each time.
 pub fn System.model_file(self, unit: Str = "h") -> Text {
   var text = "crews {@crews}\n"
+  if @interrupts { text += "interrupt for outages\n" }
   for node, part in @parts {
     text += "part n{node}\nlife {part.life}{unit}\nrepair {part.repair}{unit}\n"
     if part.never_starts { text += "start fails 100%\n" }
@@ -123,7 +124,8 @@ type World {
   out: List<Int> = [],  // The oldest comes first.
   reasons: Map<Int, Text> = Map(),
   queue: List<Int> = [],
-  crews: List<(Int, Int)> = [],  // Each busy crew has a part, and the hour when it'll be done.
+  hours_done: Map<Int, Int> = Map(),  // This is the work so far on each part's job.
+  crews: List<Int> = [],              // Each busy crew has a part.
   running: Set<Int>,
   wear: List<Int>,
   renewed_at: List<Int>,
@@ -134,6 +136,7 @@ type World {
 fn World.take_out(edit self, part: Int, reason: Str) {
   @out.push(part)
   @reasons[part] = reason
+  @hours_done[part] = 0
   @running.swap_remove(part)
   @history.counts.increment("{part} {reason}")
 }
@@ -144,11 +147,29 @@ fn World.rank(self, part: Int) -> (Int, Int) {
 }
 
 fn World.send_crews(edit self) {
-  @queue = @queue.sorted_by(part => @rank(part))
-  while @crews.size < @system.crews and not @queue.is_empty() {
-    part = @queue.remove(0)
-    @crews.push((part, @hour + @system.parts[part].repair))
+  urgent = if @system.interrupts { @blamed } else { List<Int>() }
+  for part in @queue.sorted_by(each => (not urgent.has(each), @rank(each))) {
+    if @crews.size == @system.crews and urgent.has(part) {
+      others = @crews.filter(each => not urgent.has(each)).sorted_by(each => @rank(each))
+      if others.last() is some(dropped) {
+        @crews.retain(each => each != dropped)
+        @queue.push(dropped)
+        @history.counts.increment("{dropped} interrupted")
+      }
+    }
+
+    if @crews.size < @system.crews {
+      @queue.retain(each => each != part)
+      @crews.push(part)
+    }
   }
+}
+
+fn World.is_in_maintenance(self, part: Int) -> Bool { @reasons.get(part) == "maintenance" }
+
+fn World.is_done(self, part: Int) -> Bool {
+  times = @system.parts[part]
+  @hours_done.get(part) == if @is_in_maintenance(part) { times.maintenance } else { times.repair }
 }
 
 fn World.break_down(edit self, part: Int, reason: Str) {
@@ -181,7 +202,7 @@ fn World.maintain(edit self, part: Int) {
       and @system.is_up_without(@out + [part]) {
     if @start_all(@system.wanted(@out + [part])) {
       @take_out(part, "maintenance")
-      @crews.push((part, @hour + @system.parts[part].maintenance))
+      @crews.push(part)
     }
   }
 
@@ -189,14 +210,14 @@ fn World.maintain(edit self, part: Int) {
 }
 
 fn World.change(edit self) {
-  for (part, _) in @crews.filter(((_, end)) => end == @hour) {
+  for part in @crews.filter(each => @is_done(each)) {
+    @crews.retain(other => other != part)
     @out.retain(other => other != part)
     @running.add(part)
     @wear[part] = 0
     @renewed_at[part] = @hour
   }
 
-  @crews.retain(((_, end)) => end > @hour)
   all = List.filled_by(@wear.size, part => part)
   for part in all {
     if not @out.has(part) and @wear[part] == @system.parts[part].life {
@@ -219,17 +240,21 @@ fn World.change(edit self) {
   @running = wanted
 }
 
-fn World.charge_downtime(edit self) {
-  is_new = @blamed.is_empty()
-  if is_new { @history.outage_lengths.push(0) }
-  @history.outage_lengths[@history.outage_lengths.size - 1] += 1
-  if is_new or not @blamed.all(part => @out.has(part)) {
+fn World.blame(edit self) {
+  if @system.is_up_without(@out) {
+    @blamed = []
+  } else if @blamed.is_empty() or not @blamed.all(part => @out.has(part)) {
     @blamed = @out.sorted()
     for newest in @out.reversed() {
       others = @blamed.filter(part => part != newest)
       if not @system.is_up_without(others) { @blamed = others }
     }
   }
+}
+
+fn World.charge_downtime(edit self, is_new: Bool) {
+  if is_new { @history.outage_lengths.push(0) }
+  @history.outage_lengths[@history.outage_lengths.size - 1] += 1
 
   cause = @blamed.map(part => "{part} {@reasons.get(part) else panic("it's out")}").join(", ")
   edit charge = @history.charges.get_or_insert(cause, Charge {})
@@ -242,12 +267,21 @@ pub fn System.history(self, hours: Int) -> History {
   zeros = List.filled(@parts.size, 0)
   var world = World { system: self, running: Set.of(@wanted([])), wear: zeros, renewed_at: zeros }
   while world.hour < hours {
+    was_up = world.blamed.is_empty()
     world.change()
+    world.blame()
     world.send_crews()
-    if @is_up_without(world.out) { world.blamed = [] } else { world.charge_downtime() }
+    if not world.blamed.is_empty() { world.charge_downtime(was_up) }
     for part in world.running { world.wear[part] += 1 }
-    for part in world.queue { world.history.counts.increment("{part} waiting") }
-    for (part, _) in world.crews { world.history.counts.increment("{part} with a crew") }
+    for part in world.queue {
+      if not world.is_in_maintenance(part) { world.history.counts.increment("{part} waiting") }
+    }
+
+    for part in world.crews {
+      world.hours_done.increment(part)
+      world.history.counts.increment("{part} with a crew")
+    }
+
     world.hour += 1
   }
 

@@ -22,8 +22,12 @@ pub data Part {
   priority: Priority,
 }
 
-pub data Model { crews: Crews, parts: List<Part>, structure: Structure }
-  where parts.size == structure.part_count
+pub data Model {
+  crews: Crews,
+  interrupts_for_outages: Bool,  // Crews drop other work for the parts that an outage is blamed on.
+  parts: List<Part>,
+  structure: Structure,
+} where parts.size == structure.part_count
 
 // Says for each part whether it's sound, when just this one is out.
 pub spec fn Model.all_but(self, part: Int) -> [Bool] {

@@ -19,6 +19,7 @@ type PartBlock {
 
 type Draft {
   crews: Crews? = none,
+  interrupt_line: Int? = none,
   blocks: List<PartBlock> = [],
   groups: List<NamedGroup> = [],
   is_in_block: Bool = false,
@@ -124,6 +125,14 @@ fn Draft.add_line(edit self, line: Int, keyword: Str, words: [Str]) {
       set_once(line, keyword, edit @crews, parse_crews(line, words))
       @is_in_block = false
     }
+    "interrupt" => {
+      if words is not ["for", "outages"] {
+        fail Mistake { line, message: "expected 'interrupt for outages'" }
+      }
+
+      set_once(line, keyword, edit @interrupt_line, line)
+      @is_in_block = false
+    }
     "part" => {
       if words.is_empty() { fail Mistake { line, message: "expected the part's name" } }
       @blocks.push(PartBlock { line, names: words.map(word => checked_name(line, word)) })
@@ -160,7 +169,7 @@ fn Draft.add_line(edit self, line: Int, keyword: Str, words: [Str]) {
     }
     else => fail Mistake {
       line,
-      message: "expected crews, part, life, repair, start, maintenance, priority, group or system, and not '{keyword}'",
+      message: "expected crews, interrupt, part, life, repair, start, maintenance, priority, group or system, and not '{keyword}'",
     }
   }
 }
@@ -206,7 +215,7 @@ fn Draft.finish(self) -> Model {
   structure = linking.link(names, @groups)
   @check_start_failures(structure)
   crews = @crews else fail Mistake { message: "there's no line such as 'crews 1'" }
-  Model { crews, parts, structure }
+  Model { crews, interrupts_for_outages: @interrupt_line is not none, parts, structure }
 }
 
 // A list of names can end anywhere, so nothing else would notice if 'pump#1' or 'pump #1' were cut

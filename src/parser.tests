@@ -76,7 +76,8 @@ test "no setting silently replaces an earlier one" {
 }
 
 test "any other kind of line ends a part's settings" {
-  other = each("crews 1", "group g needs all of a", "system needs all of a")
+  other =
+    each("crews 1", "interrupt for outages", "group g needs all of a", "system needs all of a")
   expect mistake("part a\n{other}\nlife 1h") == "3: 'life' has to follow a 'part' line"
 }
 
@@ -154,9 +155,23 @@ test "a priority is one whole number from 1 to 9, below a part" {
   expect mistake(sample + "\npriority 1") == "14: 'priority' has to follow a 'part' line"
 }
 
+test "'interrupt for outages' has one form, and is given at most once" {
+  line = "interrupt for outages"
+  expect not parse(sample).interrupts_for_outages
+  expect parse(each("{line}\n{sample}", "{sample}\n{line}")).interrupts_for_outages
+  expect mistake("{line}\n{sample}\n{line}") == "15: 'interrupt' is given twice"
+  wrong = each("", "for", "outages", "for outage", "for Outages", "on outages", "for outages too")
+  expect mistake("{sample}\ninterrupt {wrong}") == "14: expected 'interrupt for outages'"
+}
+
+test "a part may still be named priority or interrupt" {
+  expect mistake_with("valve", each("priority", "interrupt")) == "none"
+}
+
 // Damage to single bytes hardly ever puts a keyword where it doesn't belong.
 test "any word in place of any other is read, or refused for a line that the file has" {
-  text = with_standby("start fails 2%\nmaintenance every 2d takes 1h\npriority 2")
+  text =
+    with_standby("start fails 2%\nmaintenance every 2d takes 1h\npriority 2\ninterrupt for outages")
   lines = text.lines().map(line => line.words().list())
   for at, words in lines {
     for position in 0..words.size {

@@ -20,6 +20,7 @@ pub type Plant {
   pub readonly structure: Structure,
   pub readonly crews: Crews,
   pub readonly priorities: List<Priority>,  // There's one for each part.
+  pub readonly can_interrupt: Bool,
   pub readonly jobs: List<Job>,
   pub readonly is_sound: List<Bool>,
   pub readonly is_running: List<Bool>,
@@ -41,8 +42,10 @@ pub type Plant {
   // Jobs in progress never outnumber the crews.
   claim @jobs.count(job => job.has_crew) <= @crews
 
-  // A part is never out for maintenance with no crew on it, so only repairs wait.
-  claim every job in @jobs { job.has_crew or job.reason is not :maintenance }
+  // Unless jobs can be interrupted, a part is never out for maintenance with no crew on it.
+  claim every job in @jobs {
+    @can_interrupt or job.has_crew or job.reason is not :maintenance
+  }
 
   // The parts that are in maintenance are never enough to stop the system.
   claim @structure.works(not_in_maintenance(@is_sound.size, @jobs))
@@ -51,13 +54,14 @@ pub fn Plant.new(
   take structure: Structure,
   crews: Crews,
   take priorities: List<Priority>,
+  can_interrupt: Bool = false,
 ) -> Plant {
   require priorities.size == structure.part_count
   claim result.crews == crews and result.jobs.is_empty()
 
   is_sound = List.filled(structure.part_count, true)
   proof structure.works_with_all(not_in_maintenance(is_sound.size, []))
-  Plant { structure, crews, priorities, jobs: [], is_sound, is_running: is_sound }
+  Plant { structure, crews, priorities, can_interrupt, jobs: [], is_sound, is_running: is_sound }
 }
 
 pub fn Plant.is_up(self) -> Bool {
@@ -116,6 +120,40 @@ fn Plant.find_best(self, is_wanted: fn(Job) -> Bool) -> Size? {
   best
 }
 
+// Returns the place of the worst-ranked job that's wanted.
+fn Plant.find_worst(self, is_wanted: fn(Job) -> Bool) -> Size? {
+  var worst: Size? = none
+  for at, job in @jobs {
+    if not is_wanted(job) { continue }
+    if worst is some(other) and @priorities[@jobs[other].part] > @priorities[job.part] { continue }
+    worst = at
+  }
+
+  worst
+}
+
+fn Plant.idle_crews(self) -> Int { @crews - @jobs.count(job => job.has_crew) }
+
+// Finds crews for the jobs on the urgent parts, in order of rank. Each takes a free crew, or else
+// that of the worst-ranked job that isn't urgent. Returns the parts whose jobs were interrupted.
+pub fn Plant.serve_urgent(edit self, is_urgent: [Bool]) -> List<Size> {
+  require is_urgent.size == @is_sound.size
+  proved require @can_interrupt
+
+  var interrupted = List<Size>()
+  while @find_best(job => is_urgent[job.part] and not job.has_crew) is some(best) {
+    if @idle_crews() == 0 {
+      worst = @find_worst(job => job.has_crew and not is_urgent[job.part]) else break
+      @jobs[worst].has_crew = false
+      interrupted.push(@jobs[worst].part)
+    }
+
+    @jobs[best].has_crew = true
+  }
+
+  interrupted
+}
+
 // Gives each free crew the best-ranked job that's waiting.
 pub fn Plant.assign_crews(edit self) {
   claim @is_fully_staffed() and @has_same_work(old @jobs)
@@ -130,7 +168,7 @@ pub fn Plant.assign_crews(edit self) {
     }
   }
 
-  var free = @crews - @jobs.count(job => job.has_crew)
+  var free = @idle_crews()
   while free > 0 and @find_best(job => not job.has_crew) is some(best) {
     // The jobs of one priority are served in one pass, as thousands of crews may be free at once.
     priority = @priorities[@jobs[best].part]

@@ -29,6 +29,7 @@ type Run {
 }
   claim @plant.structure == @model.structure and @plant.crews == @model.crews
   claim @plant.priorities == @model.parts.map(part => part.priority)
+  claim @plant.can_interrupt == @model.interrupts_for_outages
   claim @units.size == @model.parts.size and @tally.parts.size == @model.parts.size
   claim if @cause is some(blamed) { can_be_blamed(@plant.structure, blamed) }
   claim every part, unit in @units {
@@ -54,7 +55,8 @@ fn Run.new(model: Model, edit seeds: Rng) -> Run {
     unit
   })
 
-  plant = Plant(model.structure, model.crews, model.parts.map(part => part.priority))
+  priorities = model.parts.map(part => part.priority)
+  plant = Plant(model.structure, model.crews, priorities, model.interrupts_for_outages)
   Run { model, plant, units, tally: Tally(units.size) }
 }
 
@@ -309,7 +311,7 @@ fn Run.handle_events(edit self) {
   }
 
   // A part that comes back isn't out again at the same instant, unless the system is up. So
-  // `record` can't miss its return.
+  // `settle_blame` can't miss its return.
   claim if not @plant.structure.works(@plant.is_sound) {
     every job in old @plant.jobs { @plant.is_sound[job.part] or @plant.jobs.has(job) }
   }
@@ -395,15 +397,61 @@ proof fn same_parts_out(plant: Plant, jobs: [Job], cause: Cause) {
   claim sound_without(plant.structure, cause) == plant.all_sound_except(jobs)
 }
 
-// Records the state that the system is in for the time until the next event.
-fn Run.record(edit self, elapsed: Int) {
+// Whether there's a cause just if the system is down, and its parts are all out for the reasons
+// that it gives.
+spec fn Run.is_blame_settled(self) -> Bool {
+  if @cause is some(blamed) {
+    not @plant.structure.works(@plant.is_sound)
+      and blamed.all(culprit => @plant.has_job(culprit.part, culprit.reason))
+  } else {
+    @plant.structure.works(@plant.is_sound)
+  }
+}
+
+// Decides which set, if any, is to blame until the next event.
+fn Run.settle_blame(edit self) {
   spec is_down = not (old @plant).structure.works((old @plant).is_sound)
-  proved require elapsed > 0
   proved require if is_down and @cause is some(blamed) {
     every culprit in blamed {
       @plant.is_sound[culprit.part] or @plant.has_job(culprit.part, culprit.reason)
     }
   }
+
+  claim @is_blame_settled()
+
+  // A set keeps the blame for as long as all its parts are out.
+  claim if is_down
+      and old @cause is some(blamed)
+      and blamed.all(culprit => not @plant.is_sound[culprit.part]) {
+    @cause == blamed
+  }
+
+  if @plant.is_up() {
+    @cause = none
+    return
+  }
+
+  // A cause keeps the blame until one of its parts is back. Searching again at each event would be
+  // slow when there's a long backlog.
+  if @cause is some(blamed) and blamed.all(culprit => not @plant.is_sound[culprit.part]) { return }
+  @cause = find_cause(@plant)
+}
+
+// Decides which jobs the crews work on until the next event.
+fn Run.dispatch(edit self) {
+  if @model.interrupts_for_outages and @cause is some(blamed) {
+    var is_urgent = List.filled(@units.size, false)
+    for culprit in blamed { is_urgent[culprit.part] = true }
+    for part in @plant.serve_urgent(is_urgent) { @tally.parts[part].interruptions += 1 }
+  }
+
+  @plant.assign_crews()
+}
+
+// Records the state that the system is in for the time until the next event.
+fn Run.record(edit self, elapsed: Int) {
+  spec is_down = not (old @plant).structure.works((old @plant).is_sound)
+  proved require elapsed > 0 and @is_blame_settled()
 
   claim @tally.outages.downtime == old @tally.outages.downtime + if is_down { elapsed } else { 0 }
   claim @tally.outages.is_ongoing == is_down
@@ -433,30 +481,13 @@ fn Run.record(edit self, elapsed: Int) {
       == (old @tally.outages).crew_wait_of(blamed) + if is_waiting { elapsed } else { 0 }
   }
 
-  // A set keeps the blame for as long as all its parts are out.
-  claim if is_down
-      and old @cause is some(blamed)
-      and blamed.all(culprit => not @plant.is_sound[culprit.part]) {
-    @cause == blamed
-  }
-
-  if @plant.is_up() {
-    @cause = none
+  if @cause is some(blamed) {
+    is_waiting_for_crew =
+      @plant.jobs.any(job => not job.has_crew and blamed.any(culprit => culprit.part == job.part))
+    @tally.outages.record_down(elapsed, blamed, is_waiting_for_crew)
+  } else {
     @tally.outages.close()
-    return
   }
-
-  // A cause keeps the blame until one of its parts is back. Searching again at each event would be
-  // slow when there's a long backlog.
-  if @cause is some(blamed) and blamed.any(culprit => @plant.is_sound[culprit.part]) {
-    @cause = none
-  }
-
-  cause = @cause else find_cause(@plant)
-  is_waiting_for_crew =
-    @plant.jobs.any(job => not job.has_crew and cause.any(culprit => culprit.part == job.part))
-  @tally.outages.record_down(elapsed, cause, is_waiting_for_crew)
-  @cause = cause
 }
 
 fn Run.advance(edit self, elapsed: Int) {
@@ -473,12 +504,13 @@ fn Run.advance(edit self, elapsed: Int) {
   }
 
   // A part's time with a crew is the work that was really done on it, and the rest of its time out
-  // of service is waiting.
+  // for a repair is waiting.
   claim every at, job in @plant.jobs {
     worked = (old @plant.jobs)[at].work_left - job.work_left
+    waited = if job.reason is :maintenance { 0 } else { elapsed - worked }
     before = (old @tally.parts)[job.part]
     @tally.parts[job.part].time_with_crew == before.time_with_crew + worked
-      and @tally.parts[job.part].time_waiting == before.time_waiting + elapsed - worked
+      and @tally.parts[job.part].time_waiting == before.time_waiting + waited
   }
 
   claim every part, is_sound in @plant.is_sound {
@@ -519,7 +551,8 @@ pub fn simulate_run(model: Model, horizon: Span, edit seeds: Rng) -> Tally {
     }
 
     run.handle_events()
-    run.plant.assign_crews()
+    run.settle_blame()
+    run.dispatch()
     elapsed = run.time_to_next_event(horizon)
     spec began = run.now
     run.record(elapsed)

@@ -158,13 +158,15 @@ fn expect_same_history(tally: Tally, expected: hourly.History, step: Int) {
 
   for at, part in tally.parts {
     counts = [
-      "failed", "failed_to_start", "maintenance", "postponed", "with a crew", "waiting",
+      "failed", "failed_to_start", "maintenance", "postponed", "interrupted", "with a crew",
+      "waiting",
     ].map(what => expected.counts.get("{at} {what}") else 0)
     expect counts == [
       part.failures,
       part.failed_starts,
       part.maintenance_started,
       part.maintenance_postponed,
+      part.interruptions,
       part.time_with_crew / step,
       part.time_waiting / step,
     ]
@@ -209,9 +211,10 @@ test "an outage is cut short exactly if a longer run would have made it longer" 
   expect tally.outages_cut_short == if is_cut_short { 1 } else { 0 }
 }
 
-test "random systems with priorities have the same history as when they're simulated hour by hour" {
+test "random systems with priorities and interruptions have the hour-by-hour history too" {
   var rng = random.new(each(0..2000))
   var system = hourly.random_system(edit rng)
+  system.interrupts = each(false, true)
   system.add_priorities(edit rng)
   (_, tally) = run_for(150, [system.model_file()])
   expect_same_history(tally, system.history(150), hour)
@@ -228,4 +231,27 @@ test "maintenance keeps its crew when standbys fail to start later in the same i
     "group right needs any of b standby pair; system needs all of left right",
   ])
   expect tally.parts.map(part => part.time_with_crew / hour) == [4, 0, 0, 0, 4]
+}
+
+test "a job that's interrupted again and again ends after exactly its own length of work" {
+  // The fan fails at hour 101. The valve takes the crew for the last 2 hours of every 10, so the
+  // fan's 30 hours of work are done at 137.
+  lines = [
+    "crews 1; interrupt for outages; part fan; life 101h; repair 30h; priority 1",
+    "part spare; life 1y; repair 1h; part valve; life 8h; repair 2h; priority 9",
+    "group fans needs any of fan spare; system needs all of fans valve",
+  ]
+  expect run_for(136, lines).1.parts[0].time_with_crew == 29 * hour
+  fan = run_for(each(137, 200), lines).1.parts[0]
+  expect (fan.time_with_crew, fan.time_waiting, fan.interruptions) == (30 * hour, 6 * hour, 3)
+}
+
+test "a crew that comes free as an outage begins goes to it, and nothing is interrupted" {
+  // At hour 100, a is mended with b waiting, and the valve fails.
+  (_, tally) = run_for(120, [
+    "crews 1; interrupt for outages; part a; life 90h; repair 10h; part b; life 95h; repair 5h",
+    "priority 1; part spare; life 1y; repair 1h; part valve; life 100h; repair 2h",
+    "group fans needs any of a b spare; system needs all of fans valve",
+  ])
+  expect tally.outages.downtime == 2 * hour and tally.parts.all(part => part.interruptions == 0)
 }

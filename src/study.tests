@@ -143,6 +143,7 @@ fn counts(part: PartTally) -> List<Int> {
     part.failed_starts,
     part.maintenance_started,
     part.maintenance_postponed,
+    part.interruptions,
     part.time_with_crew,
     part.time_waiting,
   ]
@@ -150,7 +151,7 @@ fn counts(part: PartTally) -> List<Int> {
 
 test "a study is the sum of its runs, however they're split into batches" {
   // Some of its runs have no outage, some have one, and some end during one.
-  model = parser.parse("""
+  pair = """
     crews 1
     part a b
       life exponential mean 300d
@@ -158,7 +159,10 @@ test "a study is the sum of its runs, however they're split into batches" {
       start fails 10%
       maintenance every 100d takes 5d
     system needs any of a standby b
-    """)
+    """
+  with_valve = pair.replace("system", "group pair")
+    + "\npart valve\nlife 200d\nrepair 1d\nsystem needs all of pair valve\ninterrupt for outages"
+  model = parser.parse(each(pair, with_valve))
   plan = Plan { years: 1, runs: each(1, 63, 64, 65, 300), seed: 3 }
   runs = List.filled_by(plan.runs, index => {
     var seeds = random.stream(plan.seed, index)

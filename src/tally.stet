@@ -8,8 +8,9 @@ pub data PartTally {
   failed_starts: Int = 0,
   maintenance_started: Int = 0,
   maintenance_postponed: Int = 0,  // This counts the jobs that didn't start when they came due.
+  interruptions: Int = 0,
   time_with_crew: Int = 0,
-  time_waiting: Int = 0,
+  time_waiting: Int = 0,  // This is for repairs, and leaves out pauses in maintenance.
 }
 
 pub data Tally {
@@ -40,8 +41,9 @@ pub fn Tally.add_job_time(edit self, plant: Plant, elapsed: Int) {
   claim every job in plant.jobs {
     before = (old @parts)[job.part]
     with_crew = if job.has_crew { elapsed } else { 0 }
+    waiting = if job.reason is :maintenance { 0 } else { elapsed - with_crew }
     @parts[job.part].time_with_crew == before.time_with_crew + with_crew
-      and @parts[job.part].time_waiting == before.time_waiting + elapsed - with_crew
+      and @parts[job.part].time_waiting == before.time_waiting + waiting
   }
 
   claim every part, is_sound in plant.is_sound {
@@ -53,7 +55,7 @@ pub fn Tally.add_job_time(edit self, plant: Plant, elapsed: Int) {
   for job in plant.jobs {
     if job.has_crew {
       @parts[job.part].time_with_crew += elapsed
-    } else {
+    } else if job.reason is not :maintenance {
       @parts[job.part].time_waiting += elapsed
     }
   }
@@ -64,6 +66,7 @@ fn PartTally.merge(edit self, other: PartTally) {
   @failed_starts += other.failed_starts
   @maintenance_started += other.maintenance_started
   @maintenance_postponed += other.maintenance_postponed
+  @interruptions += other.interruptions
   @time_with_crew += other.time_with_crew
   @time_waiting += other.time_waiting
 }
