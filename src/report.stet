@@ -101,19 +101,22 @@ fn part_table(parts: [PartSummary]) -> Text {
   var rows: List<List<Text>> = [
     ["Part", "Failures", "Failed starts", "Maintained", "Postponed", "Mean crew wait"],
   ]
+  if parts.any(part => part.interruptions_per_year is not none) { rows[0].push("Interrupted") }
   for part in parts {
-    rows.push([
+    var row: List<Text> = [
       part.name,
       three_digits(part.failures_per_year),
       three_digits(part.failed_starts_per_year),
       part.maintenance.map(plan => three_digits(plan.started_per_year)) else "-",
       part.maintenance.map(plan => three_digits(plan.postponed_per_year)) else "-",
       part.mean_crew_wait_hours.map(time) else "-",
-    ])
+    ]
+    if part.interruptions_per_year is some(count) { row.push(three_digits(count)) }
+    rows.push(row)
   }
 
   var text = "Parts (counts are per year)\n"
-    + unicode.format_table(rows, [:left, :right, :right, :right, :right, :right])
+    + unicode.format_table(rows, [:left, :right, :right, :right, :right, :right, :right])
   for part in parts {
     if part.maintenance?.is_impossible == true {
       text += "{part.name} is never maintained, as the system can't run without it.\n"

@@ -26,6 +26,7 @@ pub data PartSummary {
   failed_starts_per_year: F64,
   mean_crew_wait_hours: F64?,  // This is none if the part never needed a repair.
   maintenance: MaintenanceSummary?,
+  interruptions_per_year: F64? = none,  // This is none unless the model interrupts for outages.
 }
 
 pub data MaintenanceSummary { started_per_year: F64, postponed_per_year: F64, is_impossible: Bool }
@@ -88,6 +89,11 @@ fn summarize_part(model: Model, study: Study, part: Size) -> PartSummary {
       postponed_per_year: per_year(F64(tally.maintenance_postponed), study),
       is_impossible: model.is_never_maintained(part),
     }),
+    interruptions_per_year: if model.interrupts_for_outages {
+      per_year(F64(tally.interruptions), study)
+    } else {
+      none
+    },
   }
 }
 

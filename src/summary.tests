@@ -128,6 +128,13 @@ test "maintenance is counted by the year" {
   ]
 }
 
+test "interruptions are counted by the year, if the model has them" {
+  var model = pumps_and_valve(), study = sample_study()
+  model.interrupts_for_outages = true
+  study.tally.parts[1].interruptions = 35
+  expect summarize(model, study).parts.map(part => part.interruptions_per_year) == [0.0, 3.5, 0.0]
+}
+
 // The interval, to six places, for runs of two years that were down for these shares of their time.
 fn interval_for(shares: [F64]) -> Text {
   var study = Study { plan: Plan { years: 2, runs: shares.size, seed: 1 }, tally: Tally(3) }
