@@ -16,6 +16,7 @@ data Options {
   years: Count = 10,      // the length of each run, which starts with new parts
   runs: Count = 1000,     // how many independent runs to simulate
   crews: Crews?,          // use this many crews, whatever the model says
+  first_come: Bool,       // ignore the model's priority and interrupt lines
   seed: Int = 1,          // another seed gives other random numbers
   top: Size = 10,         // how many sets of failed parts to list
   json: Bool,             // print JSON, with every set of failed parts
@@ -47,6 +48,7 @@ fn read_model(file: cli.FileOrDash) -> Model {
 fn run(options: Options) {
   var model = read_model(options.model)
   if options.crews is some(crews) { model.crews = crews }
+  if options.first_come { model.serve_first_come() }
 
   plan = Plan { years: options.years, runs: options.runs, seed: options.seed }
   figures = summary.summarize(model, study.simulate(model, plan))

@@ -557,3 +557,65 @@ test "interruptions are a part's last field, and only there if the model has the
     expect figures.words().list().join("").ends_with(`true},"interruptions_per_year":0}]}`)
   })
 }
+
+test "--first-come ignores priorities and interruptions" with scenarios {
+  expect_one_year(
+    interrupting,
+    "--first-come",
+    """
+      Simulated 1 run of 1 year with 1 crew (seed 1).
+
+      Availability  97.79% (rough, as fewer than 30 runs had an outage; try more --runs)
+      Downtime      8.08 d a year
+      Outages       1.00 a year (1 in all)
+      Crew load     2.76%
+
+      Outage lengths
+        Mean  Median  90% within  99% within  Longest
+      8.08 d  8.08 d      8.08 d      8.08 d   8.08 d
+
+      Costliest sets of failed parts
+       Share  Down a year  Outages  Crew wait  Parts
+      100.0%       8.08 d        1        99%  plc
+
+      Parts (counts are per year)
+      Part   Failures  Failed starts  Maintained  Postponed  Mean crew wait
+      fan_1      1.00              0           -          -               0
+      fan_2      1.00              0           -          -          4.00 d
+      fan_3         0              0           -          -               -
+      plc        1.00              0           -          -          8.00 d
+
+      """,
+  )
+}
+
+test "--first-come gives the report of the model without those lines" with scenarios {
+  with_tool(() => {
+    // The fans take long enough to mend that several jobs often wait together.
+    plain = cooling.utf8_lossy().replace("1d to 4d", "10d to 40d")
+    ranked =
+      plain.replace("repair 6h", "repair 6h\npriority 1").replace("to 40d", "to 40d\npriority 8")
+    scenarios.write_file("plain", plain)
+    scenarios.write_file("ranked", ranked + each("", "interrupt for outages"))
+    options = "--runs 100 " + each("", "--json")
+    expected = output_of("plain {options}")
+    expect output_of("ranked {options} --first-come") == expected
+    expect output_of("ranked {options}") != expected
+  })
+}
+
+test "--first-come still refuses mistakes in the lines that it ignores" with scenarios {
+  with_tool(() => {
+    model = "crews 1\npart plc\n  life 202d\n  repair 2h\n  priority 10\nsystem needs all of plc\n"
+    expect run_command("- --first-come", input: model) == CommandResult {
+      exit_code: 1,
+      stderr: "uptime: standard input:5: expected a priority from 1 to 9, as in 'priority 2'\n",
+    }
+
+    expect run_command("- --first-come", input: model.replace("priority 10", "interrupt"))
+      == CommandResult {
+        exit_code: 1,
+        stderr: "uptime: standard input:5: expected 'interrupt for outages'\n",
+      }
+  })
+}

@@ -42,5 +42,11 @@ pub fn Model.is_never_maintained(self, part: Size) -> Bool {
     and not @structure.is_up(List.filled_by(@parts.size, other => other != part))
 }
 
+// Makes it the model that it would be without its `priority` and `interrupt` lines.
+pub fn Model.serve_first_come(edit self) {
+  @interrupts_for_outages = false
+  for edit part in @parts { part.priority = default_priority }
+}
+
 // Says what's wrong with a description. It has no line if something is missing from the whole file.
 pub data Mistake { line: Int? = none, message: Text }
