@@ -24,9 +24,12 @@ pub type Plant {
   pub readonly jobs: List<Job>,
   pub readonly is_sound: List<Bool>,
   pub readonly is_running: List<Bool>,
+  top_priority: Priority,
+  busy_crews: Size = 0,
+  front_size: Size = 0,
 }
   claim @is_sound.size == @structure.part_count and @is_running.size == @is_sound.size
-  claim @priorities.size == @is_sound.size
+  claim @priorities.size == @is_sound.size and @priorities.all(each => each >= @top_priority)
   claim every part, is_running in @is_running { @is_sound[part] or not is_running }
   claim every job in @jobs { job.part < @is_sound.size }
 
@@ -39,8 +42,12 @@ pub type Plant {
     not @is_sound[job.part] and every earlier in 0..at { @jobs[earlier].part != job.part }
   }
 
+  // No job behind the front has a crew.
+  claim @front_size <= @jobs.size
+    and every at, job in @jobs { at < @front_size or not job.has_crew }
+
   // Jobs in progress never outnumber the crews.
-  claim @jobs.count(job => job.has_crew) <= @crews
+  claim @busy_crews == @jobs.count(job => job.has_crew) and @busy_crews <= @crews
 
   // Unless jobs can be interrupted, a part is never out for maintenance with no crew on it.
   claim every job in @jobs {
@@ -61,7 +68,17 @@ pub fn Plant.new(
 
   is_sound = List.filled(structure.part_count, true)
   proof structure.works_with_all(not_in_maintenance(is_sound.size, []))
-  Plant { structure, crews, priorities, can_interrupt, jobs: [], is_sound, is_running: is_sound }
+  top_priority = priorities.min() else panic("a system has a part")
+  Plant {
+    structure,
+    crews,
+    priorities,
+    top_priority,
+    can_interrupt,
+    jobs: [],
+    is_sound,
+    is_running: is_sound,
+  }
 }
 
 pub fn Plant.is_up(self) -> Bool {
@@ -83,6 +100,15 @@ pub spec fn Plant.runs_all(self, is_wanted: [Bool]) -> Bool {
 // Whether these parts are all running, and are enough for the system if it's up.
 pub spec fn Plant.is_served_by(self, is_wanted: [Bool]) -> Bool {
   @runs_all(is_wanted) and (@structure.works(is_wanted) or not @structure.works(@is_sound))
+}
+
+// The oldest jobs, which include all that have a crew. Looking only at these saves a search of the
+// whole backlog at each event.
+pub fn Plant.front(self) -> [Job] {
+  claim result.is_prefix_of(@jobs)
+  claim every at, job in @jobs { at < result.size or not job.has_crew }
+
+  @jobs[..@front_size]
 }
 
 // Whether every crew has a job, or else every job has a crew.
@@ -113,6 +139,7 @@ fn Plant.find_best(self, is_wanted: fn(Job) -> Bool) -> Size? {
   var best: Size? = none
   for at, job in @jobs {
     if not is_wanted(job) { continue }
+    if @priorities[job.part] == @top_priority { return at }  // No later job can outrank it.
     if best is some(other) and @priorities[@jobs[other].part] <= @priorities[job.part] { continue }
     best = at
   }
@@ -132,7 +159,14 @@ fn Plant.find_worst(self, is_wanted: fn(Job) -> Bool) -> Size? {
   worst
 }
 
-fn Plant.idle_crews(self) -> Int { @crews - @jobs.count(job => job.has_crew) }
+fn Plant.give_crew(edit self, at: Size) {
+  require at < @jobs.size
+  proved require not @jobs[at].has_crew and @busy_crews < @crews
+
+  @jobs[at].has_crew = true
+  @busy_crews += 1
+  @front_size = max(@front_size, at + 1)
+}
 
 // Finds crews for the jobs on the urgent parts, in order of rank. Each takes a free crew, or else
 // that of the worst-ranked job that isn't urgent. Returns the parts whose jobs were interrupted.
@@ -142,13 +176,14 @@ pub fn Plant.serve_urgent(edit self, is_urgent: [Bool]) -> List<Size> {
 
   var interrupted = List<Size>()
   while @find_best(job => is_urgent[job.part] and not job.has_crew) is some(best) {
-    if @idle_crews() == 0 {
+    if @busy_crews == @crews {
       worst = @find_worst(job => job.has_crew and not is_urgent[job.part]) else break
       @jobs[worst].has_crew = false
+      @busy_crews -= 1
       interrupted.push(@jobs[worst].part)
     }
 
-    @jobs[best].has_crew = true
+    @give_crew(best)
   }
 
   interrupted
@@ -168,16 +203,13 @@ pub fn Plant.assign_crews(edit self) {
     }
   }
 
-  var free = @idle_crews()
-  while free > 0 and @find_best(job => not job.has_crew) is some(best) {
+  while @busy_crews < min(@crews, @jobs.size)
+      and @find_best(job => not job.has_crew) is some(best) {
     // The jobs of one priority are served in one pass, as thousands of crews may be free at once.
     priority = @priorities[@jobs[best].part]
     for at in best..@jobs.size {
-      if free == 0 { break }
-      if not @jobs[at].has_crew and @priorities[@jobs[at].part] == priority {
-        @jobs[at].has_crew = true
-        free -= 1
-      }
+      if @busy_crews == @crews { break }
+      if not @jobs[at].has_crew and @priorities[@jobs[at].part] == priority { @give_crew(at) }
     }
   }
 }
@@ -262,6 +294,8 @@ pub fn Plant.start_maintenance(edit self, part: Size, duration: Int) {
   @is_running[part] = false
   proof @structure.works_with_more(@is_running, @is_sound)
   @jobs.push(Job { part, reason: :maintenance, work_left: duration, has_crew: true })
+  @busy_crews += 1
+  @front_size = @jobs.size
   proof @structure.works_with_more(@is_sound, not_in_maintenance(@is_sound.size, @jobs))
 }
 
@@ -287,8 +321,8 @@ pub fn Plant.work(edit self, elapsed: Int) {
       and (job.work_left < was.work_left) == was.has_crew
   }
 
-  for edit job in @jobs {
-    if job.has_crew { job.work_left -= elapsed }
+  for at in 0..@front_size {
+    if @jobs[at].has_crew { @jobs[at].work_left -= elapsed }
   }
 }
 
@@ -309,7 +343,10 @@ pub fn Plant.finish_job(edit self) -> Job? {
     @jobs == old @jobs
   }
 
-  done = @jobs.remove(try @jobs.find_where(job => job.work_left <= 0))
+  place = try @jobs.find_where(job => job.work_left <= 0)
+  done = @jobs.remove(place)
+  if done.has_crew { @busy_crews -= 1 }
+  if place < @front_size { @front_size -= 1 }
   @is_sound[done.part] = true
   @is_running[done.part] = true
   proof @structure.works_with_more(

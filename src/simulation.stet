@@ -363,7 +363,7 @@ fn Run.time_to_next_event(self, horizon: Span) -> Int {
   }
 
   var wait = horizon - @now
-  for job in @plant.jobs {
+  for job in @plant.front() {
     if job.has_crew { wait = min(wait, job.work_left) }
   }
 
