@@ -134,10 +134,51 @@ pub spec fn Plant.outranks(self, at: Int, other: Int) -> Bool {
     and (priority < rival_priority or (priority == rival_priority and at < other))
 }
 
+// Whether each job that has gained a crew is urgent, and outranks the urgent jobs that still wait.
+spec fn Plant.has_given_by_rank(self, earlier: [Job], is_urgent: [Bool]) -> Bool {
+  @jobs.size == earlier.size and every at, job in @jobs {
+    if job.has_crew and not earlier[at].has_crew {
+      is_urgent.get(job.part) == true and every other, rival in @jobs {
+        rival.has_crew or is_urgent.get(rival.part) != true or @outranks(at, other)
+      }
+    }
+  }
+}
+
+// Whether a job has only lost its crew when none was free, and only if it isn't urgent and is
+// outranked by the other such jobs that have kept theirs.
+spec fn Plant.has_taken_by_rank(self, earlier: [Job], is_urgent: [Bool]) -> Bool {
+  @jobs.size == earlier.size and every at, job in @jobs {
+    if earlier[at].has_crew and not job.has_crew {
+      @busy_crews == @crews and is_urgent.get(job.part) != true and every other, rival in @jobs {
+        not rival.has_crew or is_urgent.get(rival.part) == true or @outranks(other, at)
+      }
+    }
+  }
+}
+
 // Returns the place of the best-ranked job that's wanted.
 fn Plant.find_best(self, is_wanted: fn(Job) -> Bool) -> Size? {
+  claim if result is some(best) {
+    best < @jobs.size
+      and is_wanted(@jobs[best])
+      and every at, job in @jobs { at == best or @outranks(best, at) or not is_wanted(job) }
+  } else {
+    not @jobs.any(job => is_wanted(job))
+  }
+
   var best: Size? = none
   for at, job in @jobs {
+    invariant if best is some(found) {
+      found < at and is_wanted(@jobs[found]) and every other in 0..at {
+        other == found or @outranks(found, other) or not is_wanted(@jobs[other])
+      }
+    } else {
+      every other in 0..at { not is_wanted(@jobs[other]) }
+    }
+
+    invariant if best is some(found) { @priorities[@jobs[found].part] > @top_priority }
+
     if not is_wanted(job) { continue }
     if @priorities[job.part] == @top_priority { return at }  // No later job can outrank it.
     if best is some(other) and @priorities[@jobs[other].part] <= @priorities[job.part] { continue }
@@ -149,8 +190,24 @@ fn Plant.find_best(self, is_wanted: fn(Job) -> Bool) -> Size? {
 
 // Returns the place of the worst-ranked job that's wanted.
 fn Plant.find_worst(self, is_wanted: fn(Job) -> Bool) -> Size? {
+  claim if result is some(worst) {
+    worst < @jobs.size
+      and is_wanted(@jobs[worst])
+      and every at, job in @jobs { at == worst or @outranks(at, worst) or not is_wanted(job) }
+  } else {
+    not @jobs.any(job => is_wanted(job))
+  }
+
   var worst: Size? = none
   for at, job in @jobs {
+    invariant if worst is some(found) {
+      found < at and is_wanted(@jobs[found]) and every other in 0..at {
+        other == found or @outranks(other, found) or not is_wanted(@jobs[other])
+      }
+    } else {
+      every other in 0..at { not is_wanted(@jobs[other]) }
+    }
+
     if not is_wanted(job) { continue }
     if worst is some(other) and @priorities[@jobs[other].part] > @priorities[job.part] { continue }
     worst = at
@@ -162,10 +219,22 @@ fn Plant.find_worst(self, is_wanted: fn(Job) -> Bool) -> Size? {
 fn Plant.give_crew(edit self, at: Size) {
   require at < @jobs.size
   proved require not @jobs[at].has_crew and @busy_crews < @crews
+  claim @jobs == (old @jobs).with_item_at(at, Job { ..(old @jobs)[at], has_crew: true })
+  claim @busy_crews == old @busy_crews + 1
 
   @jobs[at].has_crew = true
   @busy_crews += 1
   @front_size = max(@front_size, at + 1)
+}
+
+fn Plant.take_crew(edit self, at: Size) {
+  require at < @jobs.size
+  proved require @jobs[at].has_crew and @can_interrupt
+  claim @jobs == (old @jobs).with_item_at(at, Job { ..(old @jobs)[at], has_crew: false })
+  claim @busy_crews == old @busy_crews - 1
+
+  @jobs[at].has_crew = false
+  @busy_crews -= 1
 }
 
 // Finds crews for the jobs on the urgent parts, in order of rank. Each takes a free crew, or else
@@ -173,13 +242,35 @@ fn Plant.give_crew(edit self, at: Size) {
 pub fn Plant.serve_urgent(edit self, is_urgent: [Bool]) -> List<Size> {
   require is_urgent.size == @is_sound.size
   proved require @can_interrupt
+  claim @has_same_work(old @jobs)
+
+  // An urgent job only waits if every crew is on an urgent job.
+  claim if @jobs.any(job => is_urgent[job.part] and not job.has_crew) {
+    @jobs.count(job => job.has_crew) == @crews
+      and @jobs.all(job => is_urgent[job.part] or not job.has_crew)
+  }
+
+  claim @has_given_by_rank(old @jobs, is_urgent) and @has_taken_by_rank(old @jobs, is_urgent)
+  claim every at, job in @jobs {
+    result.count_of(job.part) == if (old @jobs)[at].has_crew and not job.has_crew { 1 } else { 0 }
+  }
+
+  claim every part in result { part < @is_sound.size and not @is_sound[part] }
 
   var interrupted = List<Size>()
   while @find_best(job => is_urgent[job.part] and not job.has_crew) is some(best) {
+    invariant @has_same_work(old @jobs)
+    invariant @has_given_by_rank(old @jobs, is_urgent) and @has_taken_by_rank(old @jobs, is_urgent)
+    invariant every at, job in @jobs {
+      interrupted.count_of(job.part)
+        == if (old @jobs)[at].has_crew and not job.has_crew { 1 } else { 0 }
+    }
+
+    invariant every part in interrupted { part < @is_sound.size and not @is_sound[part] }
+
     if @busy_crews == @crews {
       worst = @find_worst(job => job.has_crew and not is_urgent[job.part]) else break
-      @jobs[worst].has_crew = false
-      @busy_crews -= 1
+      @take_crew(worst)
       interrupted.push(@jobs[worst].part)
     }
 
@@ -189,25 +280,39 @@ pub fn Plant.serve_urgent(edit self, is_urgent: [Bool]) -> List<Size> {
   interrupted
 }
 
+// Whether no job has lost its crew, and each that has gained one outranks all that still wait.
+spec fn Plant.has_assigned_by_rank(self, earlier: [Job]) -> Bool {
+  @jobs.size == earlier.size and every at, job in @jobs {
+    if earlier[at].has_crew {
+      job.has_crew
+    } else if job.has_crew {
+      every other, rival in @jobs { rival.has_crew or @outranks(at, other) }
+    }
+  }
+}
+
 // Gives each free crew the best-ranked job that's waiting.
 pub fn Plant.assign_crews(edit self) {
   claim @is_fully_staffed() and @has_same_work(old @jobs)
 
-  // Priority alone never takes a crew off a job.
-  claim every at, job in @jobs { job.has_crew or not (old @jobs)[at].has_crew }
-
-  // No job is passed over for one of a lower rank.
-  claim every at, job in @jobs {
-    if job.has_crew and not (old @jobs)[at].has_crew {
-      every other, rival in @jobs { rival.has_crew or @outranks(at, other) }
-    }
-  }
+  claim @has_assigned_by_rank(old @jobs)
+  claim if (old self).is_fully_staffed() { @jobs == old @jobs }
 
   while @busy_crews < min(@crews, @jobs.size)
       and @find_best(job => not job.has_crew) is some(best) {
+    invariant @has_same_work(old @jobs) and @has_assigned_by_rank(old @jobs)
+    invariant if (old self).is_fully_staffed() { @jobs == old @jobs }
+
     // The jobs of one priority are served in one pass, as thousands of crews may be free at once.
     priority = @priorities[@jobs[best].part]
     for at in best..@jobs.size {
+      invariant @has_same_work(old @jobs) and @has_assigned_by_rank(old @jobs)
+      invariant every other, job in @jobs {
+        job.has_crew
+          or @priorities[job.part] > priority
+          or (@priorities[job.part] == priority and other >= at)
+      }
+
       if @busy_crews == @crews { break }
       if not @jobs[at].has_crew and @priorities[@jobs[at].part] == priority { @give_crew(at) }
     }
@@ -321,7 +426,12 @@ pub fn Plant.work(edit self, elapsed: Int) {
       and (job.work_left < was.work_left) == was.has_crew
   }
 
+  proof count_join(@jobs[..@front_size], @jobs[@front_size..], job => job.has_crew)
+  prove @jobs[..@front_size].count(job => job.has_crew) == @busy_crews
   for at in 0..@front_size {
+    invariant (old @jobs).sum(job => job.work_left) - @jobs.sum(job => job.work_left)
+      == (old @jobs)[..at].count(job => job.has_crew) * elapsed
+
     if @jobs[at].has_crew { @jobs[at].work_left -= elapsed }
   }
 }

@@ -55,6 +55,10 @@ fn Run.new(model: Model, edit seeds: Rng) -> Run {
     unit
   })
 
+  prove every part, unit in units {
+    if unit.is_never_maintained { not model.structure.works(model.all_but(part)) }
+  }
+
   priorities = model.parts.map(part => part.priority)
   plant = Plant(model.structure, model.crews, priorities, model.interrupts_for_outages)
   Run { model, plant, units, tally: Tally(units.size) }
@@ -82,7 +86,8 @@ fn Run.finish_jobs(edit self) {
   claim @plant.structure == old @plant.structure and @plant.runs_all(old @plant.is_running)
   claim if (old self).is_nothing_worn() { @is_nothing_worn() }
   claim every job in old @plant.jobs {
-    @plant.jobs.has(job) or (@plant.is_running[job.part] and @units[job.part].life_left > 0)
+    @plant.jobs.has(job)
+      or (job.work_left == 0 and @plant.is_running[job.part] and @units[job.part].life_left > 0)
   }
 
   while @plant.finish_job() is some(done) { @units[done.part].renew(@model.parts[done.part], @now) }
@@ -256,6 +261,7 @@ fn Run.maintain_due_parts(edit self, edit is_wanted: List<Bool>) {
   }
 
   claim @plant.structure == old @plant.structure and @plant.is_served_by(is_wanted)
+  claim (old @plant.jobs).is_prefix_of(@plant.jobs)
   claim if (old self).is_nothing_worn() { @is_nothing_worn() }
   claim if (old self).is_no_job_done() { @is_no_job_done() }
 
@@ -315,6 +321,9 @@ fn Run.handle_events(edit self) {
   claim if not @plant.structure.works(@plant.is_sound) {
     every job in old @plant.jobs { @plant.is_sound[job.part] or @plant.jobs.has(job) }
   }
+
+  // A job that has work left goes on as it was.
+  claim every job in old @plant.jobs { job.work_left == 0 or @plant.jobs.has(job) }
 
   // Nothing that's due at this instant is left over.
   claim @is_nothing_worn() and @is_no_job_done()
@@ -437,14 +446,50 @@ fn Run.settle_blame(edit self) {
   @cause = find_cause(@plant)
 }
 
+// Whether no job on a blamed part waits while a crew works on a part outside that set.
+spec fn Run.is_outage_served_first(self) -> Bool {
+  if @cause is some(blamed) {
+    @plant.jobs.all(job => job.has_crew or not is_among(blamed, job.part))
+      or @plant.jobs.all(job => is_among(blamed, job.part) or not job.has_crew)
+  } else {
+    true
+  }
+}
+
+spec fn is_among(cause: Cause, part: Int) -> Bool { cause.any(culprit => culprit.part == part) }
+
 // Decides which jobs the crews work on until the next event.
 fn Run.dispatch(edit self) {
+  claim @plant.is_fully_staffed()
+  claim if @model.interrupts_for_outages { @is_outage_served_first() }
+
+  // Moving crews neither loses work nor does any.
+  claim @plant.has_same_work(old @plant.jobs)
+
+  // A crew only leaves a job for an outage, in a model that asks for it, and never a blamed part's.
+  claim every at, job in @plant.jobs {
+    if (old @plant.jobs)[at].has_crew and not job.has_crew {
+      @model.interrupts_for_outages and @cause is some(blamed) and not is_among(blamed, job.part)
+    }
+  }
+
+  claim @tally.crew_time() == (old @tally).crew_time()
+
   if @model.interrupts_for_outages and @cause is some(blamed) {
     var is_urgent = List.filled(@units.size, false)
-    for culprit in blamed { is_urgent[culprit.part] = true }
+    for at, culprit in blamed {
+      invariant is_urgent.size == @units.size and every part, urgent in is_urgent {
+        urgent == any earlier in 0..at { blamed[earlier].part == part }
+      }
+
+      is_urgent[culprit.part] = true
+    }
+
+    prove every part, urgent in is_urgent { urgent == is_among(blamed, part) }
     for part in @plant.serve_urgent(is_urgent) { @tally.parts[part].interruptions += 1 }
   }
 
+  prove if @model.interrupts_for_outages { @is_outage_served_first() }
   @plant.assign_crews()
 }
 
@@ -495,7 +540,16 @@ fn Run.advance(edit self, elapsed: Int) {
 
   // No time passes with a crew idle while a job waits.
   proved require @plant.is_fully_staffed()
+
+  // Nor, if the model interrupts, with a blamed part waiting for a crew that's on another.
+  proved require if @model.interrupts_for_outages { @is_outage_served_first() }
   claim @now == old @now + elapsed
+
+  // A job comes nearer to its end by just the time for which it has a crew.
+  claim @plant.jobs.size == (old @plant.jobs).size and every at, job in @plant.jobs {
+    was = (old @plant.jobs)[at]
+    job.part == was.part and job.work_left == was.work_left - if was.has_crew { elapsed } else { 0 }
+  }
 
   // A part wears only while it runs.
   claim every part, unit in @units {

@@ -52,7 +52,17 @@ pub fn Tally.add_job_time(edit self, plant: Plant, elapsed: Int) {
 
   claim @crew_time() == (old self).crew_time() + min(plant.crews, plant.jobs.size) * elapsed
 
-  for job in plant.jobs {
+  for done, job in plant.jobs {
+    invariant @crew_time()
+      == (old self).crew_time() + plant.jobs[..done].count(each => each.has_crew) * elapsed
+    invariant every at, each in plant.jobs {
+      before = (old @parts)[each.part]
+      with_crew = if at < done and each.has_crew { elapsed } else { 0 }
+      waiting = if at < done and each.reason is not :maintenance { elapsed - with_crew } else { 0 }
+      @parts[each.part].time_with_crew == before.time_with_crew + with_crew
+        and @parts[each.part].time_waiting == before.time_waiting + waiting
+    }
+
     if job.has_crew {
       @parts[job.part].time_with_crew += elapsed
     } else if job.reason is not :maintenance {
