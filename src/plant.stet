@@ -24,6 +24,8 @@ pub type Plant {
   pub readonly jobs: List<Job>,
   pub readonly is_sound: List<Bool>,
   pub readonly is_running: List<Bool>,
+
+  // These only save searches of the jobs.
   top_priority: Priority,
   busy_crews: Size = 0,
   front_size: Size = 0,
@@ -294,7 +296,6 @@ spec fn Plant.has_assigned_by_rank(self, earlier: [Job]) -> Bool {
 // Gives each free crew the best-ranked job that's waiting.
 pub fn Plant.assign_crews(edit self) {
   claim @is_fully_staffed() and @has_same_work(old @jobs)
-
   claim @has_assigned_by_rank(old @jobs)
   claim if (old self).is_fully_staffed() { @jobs == old @jobs }
 

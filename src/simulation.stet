@@ -446,31 +446,59 @@ fn Run.settle_blame(edit self) {
   @cause = find_cause(@plant)
 }
 
-// Whether no job on a blamed part waits while a crew works on a part outside that set.
-spec fn Run.is_outage_served_first(self) -> Bool {
-  if @cause is some(blamed) {
-    @plant.jobs.all(job => job.has_crew or not is_among(blamed, job.part))
-      or @plant.jobs.all(job => is_among(blamed, job.part) or not job.has_crew)
-  } else {
-    true
-  }
+spec fn Run.is_urgent(self, part: Int) -> Bool {
+  @model.interrupts_for_outages
+    and @cause is some(blamed)
+    and blamed.any(culprit => culprit.part == part)
 }
 
-spec fn is_among(cause: Cause, part: Int) -> Bool { cause.any(culprit => culprit.part == part) }
+// Whether no urgent job waits while a crew works on one that isn't urgent.
+spec fn Run.is_outage_served_first(self) -> Bool {
+  @plant.jobs.all(job => job.has_crew or not @is_urgent(job.part))
+    or @plant.jobs.all(job => @is_urgent(job.part) or not job.has_crew)
+}
 
 // Decides which jobs the crews work on until the next event.
 fn Run.dispatch(edit self) {
-  claim @plant.is_fully_staffed()
-  claim if @model.interrupts_for_outages { @is_outage_served_first() }
+  claim @plant.is_fully_staffed() and @is_outage_served_first()
 
   // Moving crews neither loses work nor does any.
   claim @plant.has_same_work(old @plant.jobs)
 
-  // A crew only leaves a job for an outage, in a model that asks for it, and never a blamed part's.
+  // A job that gains a crew outranks all that wait, except that urgent ones go before the others.
+  claim every at, job in @plant.jobs {
+    if job.has_crew and not (old @plant.jobs)[at].has_crew {
+      every other, rival in @plant.jobs {
+        rival.has_crew
+          or (@is_urgent(job.part) and not @is_urgent(rival.part))
+          or @plant.outranks(at, other)
+      }
+    }
+  }
+
+  // A job only loses its crew to an urgent one, and only if it's the worst-ranked of the others.
   claim every at, job in @plant.jobs {
     if (old @plant.jobs)[at].has_crew and not job.has_crew {
-      @model.interrupts_for_outages and @cause is some(blamed) and not is_among(blamed, job.part)
+      @model.interrupts_for_outages
+        and @cause is not none
+        and not @is_urgent(job.part)
+        and every other, rival in @plant.jobs {
+          not rival.has_crew
+            or @is_urgent(rival.part)
+            or ((old @plant.jobs)[other].has_crew and @plant.outranks(other, at))
+        }
     }
+  }
+
+  // Each crew that's taken off a job counts as one interruption.
+  claim every at, job in @plant.jobs {
+    has_lost_crew = (old @plant.jobs)[at].has_crew and not job.has_crew
+    @tally.parts[job.part].interruptions
+      == (old @tally.parts)[job.part].interruptions + if has_lost_crew { 1 } else { 0 }
+  }
+
+  claim every part, is_sound in @plant.is_sound {
+    if is_sound { @tally.parts[part] == (old @tally.parts)[part] }
   }
 
   claim @tally.crew_time() == (old @tally).crew_time()
@@ -485,11 +513,19 @@ fn Run.dispatch(edit self) {
       is_urgent[culprit.part] = true
     }
 
-    prove every part, urgent in is_urgent { urgent == is_among(blamed, part) }
-    for part in @plant.serve_urgent(is_urgent) { @tally.parts[part].interruptions += 1 }
+    prove every part, urgent in is_urgent { urgent == @is_urgent(part) }
+    interrupted = @plant.serve_urgent(is_urgent)
+    for at, part in interrupted {
+      invariant every other, counts in @tally.parts {
+        counts.interruptions
+          == (old @tally.parts)[other].interruptions + interrupted[..at].count_of(other)
+      }
+
+      @tally.parts[part].interruptions += 1
+    }
   }
 
-  prove if @model.interrupts_for_outages { @is_outage_served_first() }
+  prove @is_outage_served_first()
   @plant.assign_crews()
 }
 
@@ -538,11 +574,8 @@ fn Run.record(edit self, elapsed: Int) {
 fn Run.advance(edit self, elapsed: Int) {
   proved require elapsed > 0 and @can_wait(elapsed)
 
-  // No time passes with a crew idle while a job waits.
-  proved require @plant.is_fully_staffed()
-
-  // Nor, if the model interrupts, with a blamed part waiting for a crew that's on another.
-  proved require if @model.interrupts_for_outages { @is_outage_served_first() }
+  // No time passes with a crew idle while a job waits, or on other work while an urgent job does.
+  proved require @plant.is_fully_staffed() and @is_blame_settled() and @is_outage_served_first()
   claim @now == old @now + elapsed
 
   // A job comes nearer to its end by just the time for which it has a crew.
