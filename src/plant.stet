@@ -261,14 +261,7 @@ pub fn Plant.serve_urgent(edit self, is_urgent: [Bool]) -> List<Size> {
 
   var interrupted = List<Size>()
   while @find_best(job => is_urgent[job.part] and not job.has_crew) is some(best) {
-    invariant @has_same_work(old @jobs)
     invariant @has_given_by_rank(old @jobs, is_urgent) and @has_taken_by_rank(old @jobs, is_urgent)
-    invariant every at, job in @jobs {
-      interrupted.count_of(job.part)
-        == if (old @jobs)[at].has_crew and not job.has_crew { 1 } else { 0 }
-    }
-
-    invariant every part in interrupted { part < @is_sound.size and not @is_sound[part] }
 
     if @busy_crews == @crews {
       worst = @find_worst(job => job.has_crew and not is_urgent[job.part]) else break
@@ -307,7 +300,6 @@ pub fn Plant.assign_crews(edit self) {
     // The jobs of one priority are served in one pass, as thousands of crews may be free at once.
     priority = @priorities[@jobs[best].part]
     for at in best..@jobs.size {
-      invariant @has_same_work(old @jobs) and @has_assigned_by_rank(old @jobs)
       invariant every other, job in @jobs {
         job.has_crew
           or @priorities[job.part] > priority

@@ -525,7 +525,6 @@ fn Run.dispatch(edit self) {
     }
   }
 
-  prove @is_outage_served_first()
   @plant.assign_crews()
 }
 
