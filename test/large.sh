@@ -24,6 +24,13 @@ grep -q '^Availability  99\.[2-6]' out
 pairs 1 3d | "$PROGRAM" - --runs 4 > out
 grep -q '^4 outages were cut short' out
 
+# It falls as far behind with priorities, while it drops one job after another for the outages.
+{
+  echo 'interrupt for outages'
+  pairs 1 3d | awk '{ print } /^part/ { print "priority", NR % 9 + 1 }'
+} | "$PROGRAM" - --runs 1 > out
+grep -q 'Mean crew wait  Interrupted$' out
+
 # Groups nest 100,000 deep around a part that's down for 1 hour in 1,001.
 awk 'BEGIN {
   print "crews 1\npart g0\nlife 1000h\nrepair 1h\nsystem needs all of g100000"
@@ -79,3 +86,25 @@ repair 10y
 group bank needs any of $(names a)
 system needs all of bank valve
 END
+
+# Three times a year, each of 2,000 crews is taken off a fan, so the pumps are back in an hour.
+timeout 20 "$PROGRAM" - --runs 1 --years 1 > out <<END
+crews 2000
+interrupt for outages
+part $(names fan)
+life 2400h
+repair 1y
+priority 1
+part spare
+life 2y
+repair 1h
+part $(seq -f 'pump%g' -s ' ' 2000)
+life 2401h
+repair 1h
+group fans needs any of $(names fan) spare
+group pumps needs any of $(seq -f 'pump%g' -s ' ' 2000)
+system needs all of fans pumps
+END
+grep -q '^Downtime      3.00 h a year' out
+grep -q '^fan2000 .* 3.00$' out
+grep -q '^fan2001 .* 0$' out
