@@ -7,6 +7,7 @@ Build it with `stet build`, which writes tmp/main. Then:
 
     tmp/main examples/cooling.uptime --top 5
     tmp/main examples/cooling.uptime --crews 2     # Would a second mechanic help?
+    tmp/main plant.uptime --first-come             # What do its priorities and interruptions save?
     tmp/main examples/cooling.uptime --years 30 --runs 10000 --seed 7 --json
 
 The first of those prints this, and then a table of each part's failures, maintenance and waits:
@@ -39,6 +40,12 @@ Share  Down a year  Outages  Crew wait  Parts
   `--crews`.
 - **Postponed** counts maintenance that didn't start when it came due, whether for the system's sake
   or for want of a crew.
+- A part's **Mean crew wait** includes the pauses in its repairs, but not those in its maintenance. A
+  set's crew wait includes both.
+- **Interrupted**, or `interruptions_per_year` in JSON, is how often a crew was taken off the part's
+  job. It's only there if the model has `interrupt for outages`.
+- `--first-come` gives the report of the model without its `priority` and `interrupt` lines. Mistakes
+  in them are still refused.
 - The confidence interval covers only the luck of the draw. It's given once 30 runs have had an
   outage. If a few long outages make up much of the downtime, it's too narrow and too hopeful, so
   use more `--runs`. Percentiles may be up to 0.1% high.
@@ -50,6 +57,7 @@ Share  Down a year  Outages  Crew wait  Parts
 
 ```text
 crews 1
+interrupt for outages               # optional
 
 part pump_a pump_b                  # two parts that are alike
   life weibull shape 2 scale 6000h  # running time until it fails
@@ -60,6 +68,7 @@ part pump_a pump_b                  # two parts that are alike
 part valve
   life exponential mean 15y
   repair uniform 2h to 6h
+  priority 1                        # optional, from 1 (most urgent) to 9, and otherwise 5
 
 group pumps needs any of pump_a standby pump_b
 system needs all of pumps valve
@@ -83,19 +92,30 @@ deviation of the time's natural logarithm.
 - **Standbys** are called on in the order that they're named, and stop when they're no longer
   needed. Each start may fail, and then the part needs a repair and the next standby is tried. A
   standby that two groups name can cover for both at once.
-- **Crews** take repairs in the order that the parts failed, and stay with a job until it's done.
-- **Maintenance** comes due a fixed calendar time after the part was last as good as new. It needs a
-  crew that no repair wants, and waits until the system can run without the part. The standbys that
-  cover for it are started first. A part with no backup is never maintained, and the report says so.
+- **Crews.** A job is a repair, or maintenance that has begun. Jobs rank by their part's priority,
+  and then by which part went out first. A free crew takes the best-ranked job that's waiting, so
+  while the crews can't keep up, one of low priority may never get its turn. Priority alone never
+  takes a crew off a job.
+- **Interruptions.** With `interrupt for outages`, the jobs on the set that's being blamed for an
+  outage are urgent, and get crews first, in order of rank. If none is free, each takes the crew of
+  the worst-ranked job that isn't urgent, whatever its priority. That job keeps its rank and the work
+  done so far, and any crew may resume it. Resumed maintenance counts neither as a new start nor as
+  postponed. When the outage ends, the crews stay with the jobs that they have.
+- **Maintenance** comes due a fixed calendar time after the part was last as good as new. Whatever its
+  priority, it needs a crew that no waiting job wants, and waits until the system can run without the
+  part. The standbys that cover for it are started first. A part with no backup is never maintained,
+  and the report says so.
 - **An outage** lasts from when the system goes down until it's up again. It's blamed on a minimal
   cut set: parts that are enough to stop the system, with none to spare. If one of them comes back
   and the system stays down, the rest of the downtime goes to the set that's then to blame.
 
 On four cores, the default study takes about a second for 100 parts that each fail yearly, and 80
 seconds for 1,000. It's slower if maintenance backs up in a large group that redundant branches
-share: 200 such parts took 30 seconds. Memory grows with the number of different sets that are
-blamed: a group that needed 80 of 100 unreliable parts took 800 MB, and one that needed 800 of 1,000
-took nearly as much for a tenth of the runs.
+share: 200 such parts took 30 seconds. It's also slower when interruptions keep passing the blame on
+in a long backlog: 1,000 parts that one crew couldn't keep up with took 7 times as long as with
+`--first-come`. Memory grows with the number of different sets that are blamed: a group that needed
+80 of 100 unreliable parts took 800 MB, and one that needed 800 of 1,000 took nearly as much for a
+tenth of the runs.
 
 ## What's proved, and what's only tested
 
@@ -105,8 +125,17 @@ These hold for every model, whatever times are drawn. The proofs begin with a mo
 read, and end with the study's totals in milliseconds. They don't say that a study finishes.
 
 - **Crews.** In each step of time, as many jobs advance as there are crews, or all of them if there
-  are fewer. So repairs never outnumber the crews, and no crew is idle while a part waits. Each step
-  counts just that work as time with a crew, and the other jobs' time as waiting. Only repairs wait.
+  are fewer. So jobs in progress never outnumber the crews, and no crew is idle while a job waits.
+  Each step counts just that work as time with a crew, and the other repairs' time as waiting.
+  Without `interrupt for outages`, only repairs wait.
+- **Rank.** When crews are handed out, no job gets one ahead of a better-ranked job that waits,
+  unless it's urgent and that one isn't. The order of parts that go out in one instant is only tested.
+- **Interruptions.** With `interrupt for outages`, no time passes with a job on a blamed part waiting
+  while a crew works outside that set. A job only loses its crew in such a model, during an outage,
+  when no crew is free, and if it isn't urgent and ranks below the other such jobs that keep theirs.
+  Each loss is counted once in its run.
+- **Work.** Moving crews leaves every job's remaining work as it was, and a step reduces it by just
+  the time for which the job has a crew. A job ends when none is left, and neither before nor after.
 - **Parts and groups.** A part is either sound or has exactly one job on it. The system counts as up
   exactly when its groups have the members that they need. After each instant's events, that's also
   exactly when the parts that are left running are enough. Which standbys are chosen is only tested.
@@ -138,10 +167,10 @@ clock, file or other outside input.
 
 Besides what's named above: that a model is read as it was meant, with each name matched to one
 part, the distributions, the counts of failures and maintenance, every figure that's worked out from
-the totals, the report, and that a seed repeats its report. The tests compare:
+the totals, the report, `--first-come`, and that a seed repeats its report. The tests compare:
 
-- whole histories with a separate hour-by-hour simulator's, on 2,000 random systems, and on 500 of
-  them again with milliseconds for hours
+- whole histories with a separate hour-by-hour simulator's, on 2,000 random systems, on each again
+  with priorities, with and without interruptions, and on 500 with milliseconds for hours
 - estimates with the exact answers for Markov chains and renewal processes
 - each figure of the summary with a study that was worked out by hand
 - the built program's report on one core with its report on all of them.
