@@ -1,12 +1,7 @@
 # Notes
 
 ## Open questions about the spec
-- **Does maintenance keep its crew if standbys fail to start later in the instant that it began?**
-  Yes, whatever their priority, since no waiting job wanted that crew when it started. The repairs
-  of that instant compete for the other crews.
-- **May `interrupt for outages` stand among a part's settings?** No. Like `crews`, it ends them, so a
-  setting after it is refused. That's so with `--first-come` too, though deleting the line would
-  mend the model.
+None.
 
 ## Rules that must always hold
 1. Jobs in progress, both repairs and maintenance, never outnumber the crews.
@@ -22,17 +17,29 @@
    that set.
 9. However often a job is interrupted, it ends after exactly its own length of work: none is lost,
    and none is done twice.
+10. Until its grace runs out, maintenance never starts with a crew that a waiting job wants. With no
+    `grace`, it never does.
+11. Maintenance never takes a crew off a job.
+12. Grace costs a model that doesn't use it nothing: its report for a seed, and its speed, are as if
+    there were no such setting.
 
 ## Other rules
 - Time is in whole milliseconds, and every life and job takes at least one.
 - At one instant, jobs end first, then parts wear out, then standbys start, and then maintenance
-  does, the longest overdue first. Ties go by the parts' order in the model. Only the state after all
-  that counts, so no outage, and no gap between outages, has a length of zero.
+  does: first that whose grace has run out, and then the rest, each with the longest overdue first.
+  Ties go by the parts' order in the model. Only the state after all that counts, so no outage, and no
+  gap between outages, has a length of zero.
 - Waiting jobs get crews last of all, once the instant's blame is settled. So a job never gains a
   crew and loses it in one instant. Parts of one priority that went out together rank in the order
   above.
 - Maintenance takes one of the same crews that make repairs, and never starts while the system is
   down, since it could keep it down.
+- Maintenance whose grace has run out takes the next free crew, ahead of every waiting job. That
+  includes an interrupted job, and the repair of a standby that has just failed to start for it.
+- It still waits for a backup, and for the system to be up (rule 3). No crew is held for it meanwhile
+  (rule 2).
+- Maintenance keeps its crew if standbys fail to start later in the instant that it began, whatever
+  their priority. The repairs of that instant compete for the other crews.
 - If a standby that has to cover for maintenance fails to start, the part stays in service, and its
   maintenance is postponed until it has other cover.
 - A standby that's wanted just as its own repair or maintenance ends can't fail to start, as the crew
@@ -49,6 +56,8 @@
   cut short unless it would have ended at that very instant.
 - A model is refused if a group names a member twice or contains itself, or if `start fails` is
   under a `part` line none of whose parts ever stands by.
+- `interrupt for outages` ends a part's settings, as `crews` does, so a setting after it is refused,
+  even with `--first-come`.
 - A priority is written in digits alone, so `priority +1` is refused.
 - A name can't have combining marks, or digits other than 0 to 9. That rules out many words in Hindi,
   Tamil and Thai.
