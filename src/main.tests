@@ -619,3 +619,38 @@ test "--first-come still refuses mistakes in the lines that it ignores" with sce
       }
   })
 }
+
+// The crew mends one fan from day 200 to 210, and another is waiting when the pump comes due.
+const fans_and_pumps = """
+  crews 1
+  part fan_1
+    life 200d
+    repair 10d
+  part fan_2
+    life 201d
+    repair 10d
+  part fan_3
+    life 2y
+    repair 10d
+  part pump_a
+    life 215d
+    repair 3d
+    maintenance every 203d takes 1d grace 5d
+  part pump_b
+    life 216d
+    repair 3d
+  group fans needs any of fan_1 fan_2 fan_3
+  group pumps needs any of pump_a pump_b
+  system needs all of fans pumps
+  """
+
+test "a grace that isn't one fixed time is a mistake in the model" with scenarios {
+  with_tool(() => {
+    model = fans_and_pumps.replace("grace 5d", each("grace", "grace uniform 2d to 5d"))
+    scenarios.write_file("plant.uptime", model)
+    expect run_command("plant.uptime") == CommandResult {
+      exit_code: 1,
+      stderr: "uptime: plant.uptime:14: expected the line to end with one fixed time above zero, as in 'grace 7d'\n",
+    }
+  })
+}

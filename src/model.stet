@@ -10,8 +10,9 @@ pub type Priority = Int where 1 <= it <= 9
 
 pub const default_priority = 5
 
-// It comes due when `interval` has passed since the part was last as good as new.
-pub data Maintenance { interval: Span, duration: Distribution }
+// It comes due when `interval` has passed since the part was last as good as new. Once `grace` has
+// passed as well, it's late, and stops giving way to the jobs that are waiting.
+pub data Maintenance { interval: Span, duration: Distribution, grace: Span? = none }
 
 pub data Part {
   name: Text,

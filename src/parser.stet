@@ -3,7 +3,7 @@ import unicode
 import ./distribution { Distribution }
 import ./linking { NamedGroup, NamedPart, system_name }
 import ./model { Crews, Maintenance, Mistake, Model, Part, Priority, default_priority }
-import ./spans
+import ./spans { Span }
 import ./structure { Structure }
 
 // A `part` line, with the settings that have followed it so far.
@@ -86,9 +86,22 @@ fn parse_start_failure(line: Int, words: [Str]) -> F64 {
   fail Mistake { line, message: "expected a chance from 0% to 100%, as in 'start fails 2%'" }
 }
 
+// `words` is the rest of the line from the word 'grace' on, and is empty if the line has none.
+fn parse_grace(line: Int, words: [Str]) -> Span? {
+  if words.is_empty() { return none }
+  if words is ["grace", time] and spans.parse(time) is some(grace) { return grace }
+  fail Mistake {
+    line,
+    message: "expected the line to end with one fixed time above zero, as in 'grace 7d'",
+  }
+}
+
 fn parse_maintenance(line: Int, words: [Str]) -> Maintenance {
-  if words is ["every", time, "takes", ..] and spans.parse(time) is some(interval) {
-    return Maintenance { interval, duration: parse_distribution(line, words[3..]) }
+  plan_end = words.find("grace") else words.size
+  grace = parse_grace(line, words[plan_end..])
+  plan = words[..plan_end]
+  if plan is ["every", time, "takes", ..] and spans.parse(time) is some(interval) {
+    return Maintenance { interval, duration: parse_distribution(line, plan[3..]), grace }
   }
 
   fail Mistake { line, message: "expected a line such as 'maintenance every 180d takes 8h'" }

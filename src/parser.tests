@@ -141,6 +141,41 @@ test "maintenance has an interval and a duration" {
     == "7: expected a line such as 'maintenance every 180d takes 8h'"
 }
 
+test "maintenance may end with a grace, whatever form its duration has" {
+  duration = each("1h", "uniform 1h to 2h", "lognormal median 1h sigma 0.5")
+  text = sample.replace("repair 8h", "repair 8h\nmaintenance every 2d takes {duration}")
+  plan = parse(text).parts[1].maintenance else panic("it has a plan")
+  expect plan.grace is none
+  expect parse(text.replace("takes {duration}", "takes {duration} grace 1.5d")).parts[1].maintenance
+    == Maintenance { ..plan, grace: 36 * hour }
+}
+
+test "a grace is one fixed time above zero, at the end of its line" {
+  refusal = "7: expected the line to end with one fixed time above zero, as in 'grace 7d'"
+  wrong = each(
+    "",
+    "7",
+    "7 d",
+    "0d",
+    "-1d",
+    "0.0001s",
+    "1e9y",
+    "7d 8d",
+    "7d grace 7d",
+    "uniform 2d to 5d",
+    "exponential mean 7d",
+  )
+  expect mistake_with("repair 8h", "maintenance every 2d takes 1h grace {wrong}") == refusal
+  expect mistake_with("repair 8h", "maintenance every 2d grace 7d takes 1h") == refusal
+}
+
+test "a grace doesn't stand in for the rest of the line, or on a line of its own" {
+  expect mistake_with("repair 8h", "maintenance every 2d takes grace 7d")
+    .starts_with("7: expected a time such as 8h, ")
+  expect mistake_with("repair 8h", "maintenance grace 7d").starts_with("7: expected a line such as")
+  expect mistake_with("repair 8h", "grace 7d").ends_with("and not 'grace'")
+}
+
 test "a priority is for all the parts on its part line, and is 5 if it isn't given" {
   priority = each(1..=9)
   model = parse(sample.replace("repair 8h", "repair 8h\npriority {priority}"))
@@ -164,14 +199,15 @@ test "'interrupt for outages' has one form, and is given at most once" {
   expect mistake("{sample}\ninterrupt {wrong}") == "14: expected 'interrupt for outages'"
 }
 
-test "a part may still be named priority or interrupt" {
-  expect mistake_with("valve", each("priority", "interrupt")) == "none"
+test "a part may still be named priority, interrupt or grace" {
+  expect mistake_with("valve", each("priority", "interrupt", "grace")) == "none"
 }
 
 // Damage to single bytes hardly ever puts a keyword where it doesn't belong.
 test "any word in place of any other is read, or refused for a line that the file has" {
-  text =
-    with_standby("start fails 2%\nmaintenance every 2d takes 1h\npriority 2\ninterrupt for outages")
+  text = with_standby(
+    "start fails 2%\nmaintenance every 2d takes 1h grace 1d\npriority 2\ninterrupt for outages"
+  )
   lines = text.lines().map(line => line.words().list())
   for at, words in lines {
     for position in 0..words.size {
