@@ -10,6 +10,7 @@ data Part {
   interval: Int?,
   maintenance: Int,
   priority: Int? = none,
+  grace: Int? = none,
 }
 
 data Group { need: Int, on_duty: List<Int>, standbys: List<Int> }
@@ -62,6 +63,13 @@ pub fn System.add_priorities(edit self, edit rng: Rng) {
   }
 }
 
+// Gives most of the maintenance a grace, which is short enough that it often runs out.
+pub fn System.add_graces(edit self, edit rng: Rng) {
+  for edit part in @parts {
+    if part.interval is not none and rng.chance(0.7) { part.grace = rng.between(1, 6) }
+  }
+}
+
 fn names(nodes: [Int]) -> Text { nodes.map(node => "n{node}").join(" ") }
 
 // `unit` follows the number in each time.
@@ -73,7 +81,8 @@ pub fn System.model_file(self, unit: Str = "h") -> Text {
     if part.never_starts { text += "start fails 100%\n" }
     if part.priority is some(priority) { text += "priority {priority}\n" }
     if part.interval is some(hours) {
-      text += "maintenance every {hours}{unit} takes {part.maintenance}{unit}\n"
+      text += "maintenance every {hours}{unit} takes {part.maintenance}{unit}"
+      text += if part.grace is some(grace) { " grace {grace}{unit}\n" } else { "\n" }
     }
   }
 
@@ -195,10 +204,14 @@ fn World.due_at(self, part: Int) -> Int? {
   if @out.has(part) { none } else { @renewed_at[part] + try @system.parts[part].interval }
 }
 
-fn World.maintain(edit self, part: Int) {
+fn World.has_grace_run_out(self, part: Int) -> Bool {
+  @due_at(part) is some(due) and @system.parts[part].grace is some(grace) and due + grace <= @hour
+}
+
+fn World.maintain(edit self, part: Int, gives_way: Bool) {
   was_up = @system.is_up_without(@out)
   while not @out.has(part)
-      and @crews.size + @queue.size < @system.crews
+      and @crews.size + (if gives_way { @queue.size } else { 0 }) < @system.crews
       and @system.is_up_without(@out + [part]) {
     if @start_all(@system.wanted(@out + [part])) {
       @take_out(part, "maintenance")
@@ -226,8 +239,13 @@ fn World.change(edit self) {
   }
 
   while not @start_all(@system.wanted(@out)) {}
-  for (due, part) in all.filter_map(part => (try @due_at(part), part)).sorted() {
-    if due <= @hour { @maintain(part) }
+  by_due_time = all.filter_map(part => (try @due_at(part), part)).sorted()
+  for (_, part) in by_due_time {
+    if @has_grace_run_out(part) { @maintain(part, gives_way: false) }
+  }
+
+  for (due, part) in by_due_time {
+    if due <= @hour and not @has_grace_run_out(part) { @maintain(part, gives_way: true) }
   }
 
   for part in all {

@@ -338,13 +338,16 @@ pub fn Plant.stop_all_except(edit self, is_wanted: [Bool]) {
   for part, edit is_running in @is_running { is_running = is_running and is_wanted[part] }
 }
 
-// Whether there's a crew that no job has or wants.
-pub fn Plant.has_free_crew(self) -> Bool { @jobs.size < @crews }
+// Whether maintenance can have a crew. It needs one that no job has, and unless it's late, that no
+// job wants either.
+pub fn Plant.has_free_crew(self, is_late: Bool) -> Bool {
+  if is_late { @busy_crews < @crews } else { @jobs.size < @crews }
+}
 
-// Whether the part is in service, a crew is free, and the system can run without it.
-pub spec fn Plant.can_maintain(self, part: Int) -> Bool {
+// Whether the part is in service, a crew is free for it, and the system can run without it.
+pub spec fn Plant.can_maintain(self, part: Int, is_late: Bool) -> Bool {
   @is_sound.get(part) == true
-    and @jobs.size < @crews
+    and @jobs.count(job => job.has_crew or not is_late) < @crews
     and @structure.works(@is_sound.with_item_at(part, false))
 }
 
@@ -352,10 +355,14 @@ pub spec fn Plant.can_maintain(self, part: Int) -> Bool {
 pub proof fn Plant.stays_blocked(self, earlier: Plant) {
   require @structure == earlier.structure and @crews == earlier.crews
   require earlier.jobs.is_prefix_of(@jobs)
-  claim every part: Int { earlier.can_maintain(part) or not @can_maintain(part) }
+  claim every part: Int, is_late: Bool {
+    earlier.can_maintain(part, is_late) or not @can_maintain(part, is_late)
+  }
 
   prove every part in 0..@is_sound.size {
-    earlier.can_maintain(part) or not @can_maintain(part)
+    every is_late: Bool {
+      earlier.can_maintain(part, is_late) or not @can_maintain(part, is_late)
+    }
   } by {
     @structure.works_with_more(
       @is_sound.with_item_at(part, false),
@@ -379,14 +386,14 @@ pub fn Plant.cover_for(self, part: Size) -> List<Bool>? {
 
 // This is the only way into maintenance. It's not enough for a standby to be sound, since it may
 // fail to start: the system has to work on the other parts that are already running.
-pub fn Plant.start_maintenance(edit self, part: Size, duration: Int) {
+pub fn Plant.start_maintenance(edit self, part: Size, duration: Int, is_late: Bool) {
   require part < @is_sound.size and @is_sound[part]
-  proved require @has_free_crew()
+  proved require @has_free_crew(is_late)
   proved require @structure.works(@is_running.with_item_at(part, false))
   claim @structure.works(@is_running) and @structure.works(@is_sound)
   claim @jobs
     == old @jobs + [Job { part, reason: :maintenance, work_left: duration, has_crew: true }]
-  claim @jobs.size <= @crews
+  claim is_late or @jobs.size <= @crews
 
   @is_sound[part] = false
   @is_running[part] = false

@@ -173,7 +173,7 @@ fn Run.call_standbys(edit self) -> List<Bool> {
 
 // Starts a part's maintenance if it can. Its standbys are started first, and if one fails, the part
 // stays in service while that's seen to.
-fn Run.try_maintenance(edit self, part: Size) {
+fn Run.try_maintenance(edit self, part: Size, is_late: Bool) {
   // Not even a standby that fails to start lets maintenance take the system down.
   claim if (old @plant).structure.works((old @plant).is_running) {
     @plant.structure.works(@plant.is_sound) and @plant.structure.works(@plant.is_running)
@@ -184,7 +184,7 @@ fn Run.try_maintenance(edit self, part: Size) {
 
   // It's only postponed if it has no crew, or the system can't do without the part.
   claim @plant.has_job(part, :maintenance)
-    or not @plant.has_free_crew()
+    or not @plant.has_free_crew(is_late)
     or not @plant.structure.works(@plant.is_sound.with_item_at(part, false))
 
   claim @plant.structure == old @plant.structure and @plant.jobs.size >= (old @plant.jobs).size
@@ -195,7 +195,7 @@ fn Run.try_maintenance(edit self, part: Size) {
 
   plan = @model.parts[part].maintenance else panic("only a part with a plan comes due")
   proof @plant.structure.works_with_more(@plant.is_sound.with_item_at(part, false), @plant.is_sound)
-  while @plant.has_free_crew() and @plant.cover_for(part) is some(cover) {
+  while @plant.has_free_crew(is_late) and @plant.cover_for(part) is some(cover) {
     spec before = @plant.is_running
     have_all_started = @start(cover)
     proof @plant.structure.works_with_more(before, @plant.is_running)
@@ -204,7 +204,7 @@ fn Run.try_maintenance(edit self, part: Size) {
       proof @plant.structure.works_with_more(cover, @plant.is_running.with_item_at(part, false))
       edit unit = @units[part]
       unit.maintenance_due = none
-      @plant.start_maintenance(part, plan.duration.draw(edit unit.rng))
+      @plant.start_maintenance(part, plan.duration.draw(edit unit.rng), is_late)
       @tally.parts[part].maintenance_started += 1
       return
     }
@@ -213,20 +213,32 @@ fn Run.try_maintenance(edit self, part: Size) {
 
 fn Unit.is_due(self, now: Int) -> Bool { @maintenance_due is some(due) and due <= now }
 
-// The parts whose maintenance is worth trying now, with the longest overdue first.
+// Whether the part's maintenance has come due, and its grace has run out since. That instant needs
+// no event of its own: a crew that's idle then is one that no job wants.
+fn Run.is_late(self, part: Size) -> Bool {
+  // The end of the grace may be too far off to fit in an Int.
+  @model.parts[part].maintenance?.grace is some(grace)
+    and @units[part].maintenance_due is some(due)
+    and @now - due >= grace
+}
+
+// The parts whose maintenance is worth trying now: the late ones and then the rest, each with the
+// longest overdue first.
 fn Run.parts_due(self) -> List<Size> {
   claim every part in result {
     part < @units.size and @units[part].maintenance_due is some(due) and due <= @now
   }
 
   claim every part, unit in @units {
-    if unit.maintenance_due is some(due) and due <= @now and @plant.can_maintain(part) {
+    if unit.maintenance_due is some(due)
+        and due <= @now
+        and @plant.can_maintain(part, @is_late(part)) {
       result.has(part)
     }
   }
 
   prove every part, unit in @units {
-    if unit.is_never_maintained { not @plant.can_maintain(part) }
+    if unit.is_never_maintained { not @plant.can_maintain(part, @is_late(part)) }
   } by {
     @model.structure.works_with_more(
       @plant.is_sound.with_item_at(part, false),
@@ -239,7 +251,7 @@ fn Run.parts_due(self) -> List<Size> {
     if unit.is_due(@now) and not unit.is_never_maintained { parts.push(part) }
   }
 
-  parts.sort_by(part => @units[part].maintenance_due else panic("it's due"))
+  parts.sort_by(part => (not @is_late(part), @units[part].maintenance_due else panic("it's due")))
   parts
 }
 
@@ -257,7 +269,9 @@ fn Run.maintain_due_parts(edit self, edit is_wanted: List<Bool>) {
 
   // No part is passed over: each that was due, and is still in service, lacks a crew or a backup.
   claim every part, unit in old @units {
-    if unit.maintenance_due is some(time) and time <= @now { not @plant.can_maintain(part) }
+    if unit.maintenance_due is some(time) and time <= @now {
+      not @plant.can_maintain(part, (old self).is_late(part))
+    }
   }
 
   claim @plant.structure == old @plant.structure and @plant.is_served_by(is_wanted)
@@ -269,9 +283,9 @@ fn Run.maintain_due_parts(edit self, edit is_wanted: List<Bool>) {
   var is_needed = List<Bool>(), jobs_at_last_search = -1
   due = @parts_due()
   for at, part in due {
-    invariant every tried in due[..at] { not @plant.can_maintain(tried) }
+    invariant every tried in due[..at] { not @plant.can_maintain(tried, (old self).is_late(tried)) }
     invariant every other, needed in is_needed {
-      if needed { not @plant.can_maintain(other) }
+      if needed { not @plant.can_maintain(other, (old self).is_late(other)) }
     }
 
     invariant if @plant.jobs.size == job_count { @plant == old @plant }
@@ -283,14 +297,15 @@ fn Run.maintain_due_parts(edit self, edit is_wanted: List<Bool>) {
 
     // A part that was due may just have failed to start for an earlier one.
     if not @plant.is_sound[part] or is_needed.get(part) == true { continue }
+    is_late = @is_late(part)
     spec before = @plant
-    @try_maintenance(part)
+    @try_maintenance(part, is_late)
     proof @plant.stays_blocked(before)
 
     // Each try looks at the whole system, and there may be a long backlog. So once a part is
     // postponed for want of a backup, the others that have none are found together.
     if @plant.is_sound[part]
-        and @plant.has_free_crew()
+        and @plant.has_free_crew(is_late)
         and @plant.jobs.size != jobs_at_last_search {
       is_needed = @plant.structure.needed_parts(@plant.is_sound)
       jobs_at_last_search = @plant.jobs.size
@@ -340,7 +355,7 @@ fn Run.handle_events(edit self) {
   var is_wanted = @call_standbys()
   proof @plant.structure.works_with_more(running, @plant.is_sound)
 
-  // Maintenance only gets a crew that none of the repairs so far will want.
+  // Unless it's late, maintenance only gets a crew that none of the repairs so far will want.
   @maintain_due_parts(edit is_wanted)
   for part, unit in @units {
     if unit.maintenance_due == @now { @tally.parts[part].maintenance_postponed += 1 }

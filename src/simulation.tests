@@ -1,7 +1,7 @@
 // Histories with fixed times, which were worked out by hand or by the hourly simulator.
 import ./hourly
 import ./parser
-import ./spans { hour }
+import ./spans { hour, max_span }
 
 fn run_for(hours: Int, lines: [Str]) -> (Model, Tally) {
   model = parser.parse(lines.join("\n").replace(";", "\n"))
@@ -254,4 +254,72 @@ test "a crew that comes free as an outage begins goes to it, and nothing is inte
     "group fans needs any of a b spare; system needs all of fans valve",
   ])
   expect tally.outages.downtime == 2 * hour and tally.parts.all(part => part.interruptions == 0)
+}
+
+test "random systems with graces have the hour-by-hour history too" {
+  var rng = random.new(each(0..2000))
+  var system = hourly.random_system(edit rng)
+  system.add_graces(edit rng)
+  if each(false, true) {
+    system.interrupts = rng.chance(0.5)
+    system.add_priorities(edit rng)
+  }
+
+  (_, tally) = run_for(150, [system.model_file()])
+  expect_same_history(tally, system.history(150), hour)
+}
+
+// The crew mends a from hour 40 to 60 while b waits, and the pump comes due at 50.
+const busy_site =
+  "crews 1; part a b; life 40h; repair 20h; priority 1; part c; life 1y; repair 1h; "
+    + "part pump; life 1y; repair 1h; maintenance every 50h takes 4h grace 10h; priority 9; "
+    + "group fans needs any of a b c; system needs all of fans pumps"
+
+// How long each part has had a crew, in hours.
+fn hours_with_crew(hours: Int, lines: [Str]) -> List<Int> {
+  run_for(hours, lines).1.parts.map(part => part.time_with_crew / hour)
+}
+
+test "maintenance gives way until the instant that its grace runs out, and never takes a job's crew" {
+  spare = "part spare; life 1y; repair 1h; group pumps needs any of pump spare"
+  late = busy_site.replace("grace 10h", each("grace 1h", "grace 10h"))
+  expect hours_with_crew(66, [late, spare]) == [20, 2, 0, 4, 0]
+  not_yet = busy_site.replace("grace 10h", "grace 36000.001s")
+  expect hours_with_crew(66, [not_yet, spare]) == [20, 6, 0, 0, 0]
+}
+
+test "late maintenance waits for its backup, and no crew is held for it" {
+  // The spare fails at hour 55, and is mended after b, from 80 to 81.
+  spare = "part spare; life 55h; repair 1h; group pumps needs any of pump spare"
+  expect hours_with_crew(83, [busy_site, spare]) == [20, 20, 0, 2, 1]
+  expect causes(100, [busy_site, spare]).is_empty()
+}
+
+test "late maintenance doesn't start while the system is down" {
+  // The valve fails at hour 55, and is mended after b, from 80 to 81.
+  rest = "part spare; life 1y; repair 1h; part valve; life 55h; repair 1h"
+  groups = "group pair needs any of pump spare; group pumps needs all of pair valve"
+  expect hours_with_crew(83, [busy_site, rest, groups]) == [20, 20, 0, 2, 0, 1]
+}
+
+test "late maintenance goes ahead of a standby that has just failed to start for it" {
+  expect hours_with_crew(62, [
+    busy_site,
+    "part first; life 1y; repair 1h; start fails 100%; priority 1; part second; life 1y; repair 1h",
+    "group pumps needs any of pump standby first second",
+  ]) == [20, 0, 0, 2, 0, 0]
+}
+
+test "the longest grace after the longest interval doesn't overflow" {
+  text = """
+    crews 1
+    part a b
+    life 95000000y
+    repair 1h
+    maintenance every 100000000y takes 1h grace 100000000y
+    system needs any of a b
+    """
+  var seeds = random.new(1)
+  tally = simulate_run(parser.parse(text), max_span, edit seeds)
+  expect tally.parts.map(part => (part.failures, part.maintenance_started)) == [(1, 0), (1, 0)]
 }
