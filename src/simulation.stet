@@ -24,12 +24,14 @@ type Run {
   plant: Plant,
   units: List<Unit>,
   tally: Tally,
+  has_grace: Bool,  // This only saves looking for late maintenance in a model that can't have any.
   now: Int = 0,
   cause: Cause? = none,  // This is what the latest outage is blamed on, while it lasts.
 }
   claim @plant.structure == @model.structure and @plant.crews == @model.crews
   claim @plant.priorities == @model.parts.map(part => part.priority)
   claim @plant.can_interrupt == @model.interrupts_for_outages
+  claim @has_grace == @model.parts.any(part => part.maintenance?.grace is not none)
   claim @units.size == @model.parts.size and @tally.parts.size == @model.parts.size
   claim if @cause is some(blamed) { can_be_blamed(@plant.structure, blamed) }
   claim every part, unit in @units {
@@ -61,7 +63,8 @@ fn Run.new(model: Model, edit seeds: Rng) -> Run {
 
   priorities = model.parts.map(part => part.priority)
   plant = Plant(model.structure, model.crews, priorities, model.interrupts_for_outages)
-  Run { model, plant, units, tally: Tally(units.size) }
+  has_grace = model.parts.any(part => part.maintenance?.grace is not none)
+  Run { model, plant, units, tally: Tally(units.size), has_grace }
 }
 
 fn Run.break_down(edit self, part: Size, reason: Reason) {
@@ -217,7 +220,8 @@ fn Unit.is_due(self, now: Int) -> Bool { @maintenance_due is some(due) and due <
 // no event of its own: a crew that's idle then is one that no job wants.
 fn Run.is_late(self, part: Size) -> Bool {
   // The end of the grace may be too far off to fit in an Int.
-  @model.parts[part].maintenance?.grace is some(grace)
+  @has_grace
+    and @model.parts[part].maintenance?.grace is some(grace)
     and @units[part].maintenance_due is some(due)
     and @now - due >= grace
 }
@@ -251,7 +255,8 @@ fn Run.parts_due(self) -> List<Size> {
     if unit.is_due(@now) and not unit.is_never_maintained { parts.push(part) }
   }
 
-  parts.sort_by(part => (not @is_late(part), @units[part].maintenance_due else panic("it's due")))
+  parts.sort_by(part => @units[part].maintenance_due else panic("it's due"))
+  if @has_grace { parts.sort_by(part => not @is_late(part)) }
   parts
 }
 
@@ -297,7 +302,11 @@ fn Run.maintain_due_parts(edit self, edit is_wanted: List<Bool>) {
 
     // A part that was due may just have failed to start for an earlier one.
     if not @plant.is_sound[part] or is_needed.get(part) == true { continue }
+
+    // The late parts come first, so if there's no crew for this one, there's none for the rest.
     is_late = @is_late(part)
+    if not @plant.has_free_crew(is_late) { break }
+
     spec before = @plant
     @try_maintenance(part, is_late)
     proof @plant.stays_blocked(before)
