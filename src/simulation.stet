@@ -84,6 +84,19 @@ spec fn Run.is_nothing_worn(self) -> Bool {
 
 spec fn Run.is_no_job_done(self) -> Bool { @plant.jobs.all(job => job.work_left > 0) }
 
+// Whether each job that has been added since then is a repair, and the maintenance of the parts
+// that are still in service is due when it was.
+spec fn Run.has_only_broken_down(self, earlier: Run) -> Bool {
+  (every at, job in @plant.jobs {
+    at < earlier.plant.jobs.size or job.reason is not :maintenance
+  })
+    and every part, is_sound in @plant.is_sound {
+      if is_sound {
+        @units[part].maintenance_due == earlier.units.get(part)?.maintenance_due
+      }
+    }
+}
+
 fn Run.finish_jobs(edit self) {
   claim @is_no_job_done()
   claim @plant.structure == old @plant.structure and @plant.runs_all(old @plant.is_running)
@@ -91,6 +104,10 @@ fn Run.finish_jobs(edit self) {
   claim every job in old @plant.jobs {
     @plant.jobs.has(job)
       or (job.work_left == 0 and @plant.is_running[job.part] and @units[job.part].life_left > 0)
+  }
+
+  claim every part, was_sound in old @plant.is_sound {
+    if was_sound { @plant.is_sound[part] and @units[part] == (old @units)[part] }
   }
 
   while @plant.finish_job() is some(done) { @units[done.part].renew(@model.parts[done.part], @now) }
@@ -105,7 +122,7 @@ fn Run.fail_worn_parts(edit self) {
   }
 
   claim @plant.structure == old @plant.structure and (old @plant.jobs).is_prefix_of(@plant.jobs)
-  claim @is_nothing_worn()
+  claim @is_nothing_worn() and @has_only_broken_down(old self)
   claim if (old self).is_no_job_done() { @is_no_job_done() }
 
   for part in 0..@units.size {
@@ -131,6 +148,7 @@ fn Run.start(edit self, is_wanted: [Bool]) -> Bool {
   claim @plant.structure == old @plant.structure and @plant.crews == old @plant.crews
   claim @plant.runs_all(old @plant.is_running) and (old @plant.jobs).is_prefix_of(@plant.jobs)
   claim result == (@plant.jobs == old @plant.jobs)
+  claim @has_only_broken_down(old self)
   claim if result {
     @plant.runs_all(is_wanted) and @plant.is_sound == old @plant.is_sound
   }
@@ -161,7 +179,7 @@ fn Run.call_standbys(edit self) -> List<Bool> {
   claim if @plant.structure.works(@plant.is_sound) { @plant.structure.works(@plant.is_running) }
   claim @plant.is_served_by(result)
   claim @plant.structure == old @plant.structure and @plant.runs_all(old @plant.is_running)
-  claim (old @plant.jobs).is_prefix_of(@plant.jobs)
+  claim (old @plant.jobs).is_prefix_of(@plant.jobs) and @has_only_broken_down(old self)
   claim if (old self).is_nothing_worn() { @is_nothing_worn() }
   claim if (old self).is_no_job_done() { @is_no_job_done() }
 
@@ -170,6 +188,24 @@ fn Run.call_standbys(edit self) -> List<Bool> {
     if @start(is_wanted) {
       proof @plant.structure.works_with_more(is_wanted, @plant.is_running)
       return is_wanted
+    }
+  }
+}
+
+// Whether the part's maintenance came due at least as long ago as its grace.
+spec fn Run.is_past_grace(self, part: Int) -> Bool {
+  @model.parts.get(part)?.maintenance is some(plan)
+    and plan.grace is some(grace)
+    and @units.get(part)?.maintenance_due is some(due)
+    and due + grace <= @now
+}
+
+// Whether all the maintenance that has begun since then was either past its grace, or left a crew
+// for each of the jobs that are before it in the list.
+spec fn Run.has_given_way(self, earlier: Run) -> Bool {
+  every at, job in @plant.jobs {
+    if job.reason is :maintenance and earlier.plant.is_sound.get(job.part) == true {
+      at < @plant.crews or earlier.is_past_grace(job.part)
     }
   }
 }
@@ -190,6 +226,19 @@ fn Run.try_maintenance(edit self, part: Size, is_late: Bool) {
     or not @plant.has_free_crew(is_late)
     or not @plant.structure.works(@plant.is_sound.with_item_at(part, false))
 
+  // Unless it's late, it leaves a crew for every other job.
+  claim every at, job in @plant.jobs {
+    if at >= (old @plant.jobs).size and job.reason is :maintenance {
+      job.part == part and (is_late or @plant.jobs.size <= @plant.crews)
+    }
+  }
+
+  claim every other, is_sound in @plant.is_sound {
+    if is_sound {
+      @units[other].maintenance_due == (old @units)[other].maintenance_due
+    }
+  }
+
   claim @plant.structure == old @plant.structure and @plant.jobs.size >= (old @plant.jobs).size
   claim (old @plant.jobs).is_prefix_of(@plant.jobs)
   claim if @plant.jobs.size == (old @plant.jobs).size { @plant == old @plant }
@@ -199,6 +248,8 @@ fn Run.try_maintenance(edit self, part: Size, is_late: Bool) {
   plan = @model.parts[part].maintenance else panic("only a part with a plan comes due")
   proof @plant.structure.works_with_more(@plant.is_sound.with_item_at(part, false), @plant.is_sound)
   while @plant.has_free_crew(is_late) and @plant.cover_for(part) is some(cover) {
+    invariant @has_only_broken_down(old self)
+
     spec before = @plant.is_running
     have_all_started = @start(cover)
     proof @plant.structure.works_with_more(before, @plant.is_running)
@@ -219,6 +270,8 @@ fn Unit.is_due(self, now: Int) -> Bool { @maintenance_due is some(due) and due <
 // Whether the part's maintenance has come due, and its grace has run out since. That instant needs
 // no event of its own: a crew that's idle then is one that no job wants.
 fn Run.is_late(self, part: Size) -> Bool {
+  claim result == @is_past_grace(part)
+
   // The end of the grace may be too far off to fit in an Int.
   @has_grace
     and @model.parts[part].maintenance?.grace is some(grace)
@@ -236,13 +289,19 @@ fn Run.parts_due(self) -> List<Size> {
   claim every part, unit in @units {
     if unit.maintenance_due is some(due)
         and due <= @now
-        and @plant.can_maintain(part, @is_late(part)) {
+        and @plant.can_maintain(part, @is_past_grace(part)) {
       result.has(part)
     }
   }
 
+  claim every at, part in result {
+    if @is_past_grace(part) {
+      every earlier in 0..at { @is_past_grace(result[earlier]) }
+    }
+  }
+
   prove every part, unit in @units {
-    if unit.is_never_maintained { not @plant.can_maintain(part, @is_late(part)) }
+    if unit.is_never_maintained { not @plant.can_maintain(part, @is_past_grace(part)) }
   } by {
     @model.structure.works_with_more(
       @plant.is_sound.with_item_at(part, false),
@@ -275,7 +334,15 @@ fn Run.maintain_due_parts(edit self, edit is_wanted: List<Bool>) {
   // No part is passed over: each that was due, and is still in service, lacks a crew or a backup.
   claim every part, unit in old @units {
     if unit.maintenance_due is some(time) and time <= @now {
-      not @plant.can_maintain(part, (old self).is_late(part))
+      not @plant.can_maintain(part, (old self).is_past_grace(part))
+    }
+  }
+
+  // Until its grace runs out, maintenance never starts with a crew that a waiting job wants.
+  claim @has_given_way(old self)
+  claim every part, is_sound in @plant.is_sound {
+    if is_sound {
+      @units[part].maintenance_due == (old @units)[part].maintenance_due
     }
   }
 
@@ -288,9 +355,20 @@ fn Run.maintain_due_parts(edit self, edit is_wanted: List<Bool>) {
   var is_needed = List<Bool>(), jobs_at_last_search = -1
   due = @parts_due()
   for at, part in due {
-    invariant every tried in due[..at] { not @plant.can_maintain(tried, (old self).is_late(tried)) }
+    invariant every tried in due[..at] {
+      not @plant.can_maintain(tried, (old self).is_past_grace(tried))
+    }
+
     invariant every other, needed in is_needed {
-      if needed { not @plant.can_maintain(other, (old self).is_late(other)) }
+      if needed {
+        not @plant.can_maintain(other, (old self).is_past_grace(other))
+      }
+    }
+
+    invariant @has_given_way(old self) and every other, is_sound in @plant.is_sound {
+      if is_sound {
+        @units[other].maintenance_due == (old @units)[other].maintenance_due
+      }
     }
 
     invariant if @plant.jobs.size == job_count { @plant == old @plant }
@@ -305,11 +383,13 @@ fn Run.maintain_due_parts(edit self, edit is_wanted: List<Bool>) {
 
     // The late parts come first, so if there's no crew for this one, there's none for the rest.
     is_late = @is_late(part)
+    prove is_late == (old self).is_past_grace(part)
     if not @plant.has_free_crew(is_late) { break }
 
     spec before = @plant
     @try_maintenance(part, is_late)
     proof @plant.stays_blocked(before)
+    prove not @plant.can_maintain(part, is_late)
 
     // Each try looks at the whole system, and there may be a long backlog. So once a part is
     // postponed for want of a backup, the others that have none are found together.
@@ -349,6 +429,13 @@ fn Run.handle_events(edit self) {
   // A job that has work left goes on as it was.
   claim every job in old @plant.jobs { job.work_left == 0 or @plant.jobs.has(job) }
 
+  // Maintenance gives way until its grace runs out. After that, if the system can do without the
+  // part, no crew is left for `dispatch` to give to a waiting job.
+  claim @has_given_way(old self)
+  claim every part in 0..@units.size {
+    if @is_past_grace(part) { not @plant.can_maintain(part, is_late: true) }
+  }
+
   // Nothing that's due at this instant is left over.
   claim @is_nothing_worn() and @is_no_job_done()
 
@@ -365,7 +452,26 @@ fn Run.handle_events(edit self) {
   proof @plant.structure.works_with_more(running, @plant.is_sound)
 
   // Unless it's late, maintenance only gets a crew that none of the repairs so far will want.
+  prove every part, is_sound in @plant.is_sound {
+    if is_sound and (old @plant.is_sound)[part] {
+      @is_past_grace(part) == (old self).is_past_grace(part)
+    }
+  }
+
+  prove every job in @plant.jobs {
+    job.reason is not :maintenance or not (old @plant.is_sound)[job.part]
+  }
+
+  spec before = @plant
   @maintain_due_parts(edit is_wanted)
+  prove every job in before.jobs { @plant.jobs.has(job) }
+  prove every at, job in @plant.jobs { at < before.jobs.size or before.is_sound[job.part] }
+  prove every at, job in @plant.jobs {
+    if job.reason is :maintenance and (old @plant.is_sound)[job.part] {
+      at >= before.jobs.size and before.is_sound[job.part]
+    }
+  }
+
   for part, unit in @units {
     if unit.maintenance_due == @now { @tally.parts[part].maintenance_postponed += 1 }
   }
