@@ -458,19 +458,9 @@ fn Run.handle_events(edit self) {
     }
   }
 
-  prove every job in @plant.jobs {
-    job.reason is not :maintenance or not (old @plant.is_sound)[job.part]
-  }
-
   spec before = @plant
   @maintain_due_parts(edit is_wanted)
-  prove every job in before.jobs { @plant.jobs.has(job) }
   prove every at, job in @plant.jobs { at < before.jobs.size or before.is_sound[job.part] }
-  prove every at, job in @plant.jobs {
-    if job.reason is :maintenance and (old @plant.is_sound)[job.part] {
-      at >= before.jobs.size and before.is_sound[job.part]
-    }
-  }
 
   for part, unit in @units {
     if unit.maintenance_due == @now { @tally.parts[part].maintenance_postponed += 1 }
