@@ -87,6 +87,54 @@ group bank needs any of $(names a)
 system needs all of bank valve
 END
 
+# The crew comes free thousands of times while the whole bank is late, but has no part to spare.
+expect_quick 'a late bank whose spare waits behind other repairs' <<END
+crews 1
+part $(names a)
+life 20y
+repair 2d
+maintenance every 90d takes 1d grace 7d
+part spare
+life 30d
+repair 2d
+priority 9
+part fan1 fan2 fan3
+life 1h
+repair 1d
+part fan4
+life 20y
+repair 1d
+group bank needs 4000 of $(names a) spare
+group fans needs any of fan1 fan2 fan3 fan4
+system needs all of bank fans
+END
+grep -q '^a4000  *0  *0  *0  *0.100 ' out
+
+# The fans always have a repair waiting, so it takes a grace to get the pumps maintained.
+busy_site() {
+  cat <<END
+crews 1
+part $(names pump)
+life 20y
+repair 2d
+maintenance every 1y takes 1h $1
+part fan1 fan2 fan3
+life 1h
+repair 1d
+part fan4
+life 20y
+repair 1d
+group pumps needs 3999 of $(names pump)
+group fans needs any of fan1 fan2 fan3 fan4
+system needs all of pumps fans
+END
+}
+
+busy_site '' | timeout 20 "$PROGRAM" - --runs 1 --years 2 > out
+grep -q '^pump4000  *0  *0  *0  *0.500 ' out
+busy_site 'grace 7d' | timeout 20 "$PROGRAM" - --runs 1 --years 2 > out
+grep -q '^pump4000  *0  *0  *0.500  *0.500 ' out
+
 # Three times a year, each of 2,000 crews is taken off a fan, so the pumps are back in an hour.
 timeout 20 "$PROGRAM" - --runs 1 --years 1 > out <<END
 crews 2000
