@@ -45,7 +45,7 @@ Share  Down a year  Outages  Crew wait  Parts
 - **Interrupted**, or `interruptions_per_year` in JSON, is how often a crew was taken off the part's
   job. It's only there if the model has `interrupt for outages`.
 - `--first-come` gives the report of the model without its `priority` and `interrupt` lines. Mistakes
-  in them are still refused.
+  in them are still refused, and any grace stays in force.
 - The confidence interval covers only the luck of the draw. It's given once 30 runs have had an
   outage. If a few long outages make up much of the downtime, it's too narrow and too hopeful, so
   use more `--runs`. Percentiles may be up to 0.1% high.
@@ -63,7 +63,7 @@ part pump_a pump_b                  # two parts that are alike
   life weibull shape 2 scale 6000h  # running time until it fails
   repair lognormal median 36h sigma 0.6
   start fails 3%                    # optional, for a standby
-  maintenance every 120d takes 8h   # optional
+  maintenance every 120d takes 8h   # optional, and may end with a grace, as in `grace 7d`
 
 part valve
   life exponential mean 15y
@@ -83,7 +83,8 @@ A name has letters, the digits 0 to 9, `_`, `-` and `.`. A comment begins with `
 
 A time is a number with `s`, `min`, `h`, `d`, `w` or `y` (365 days). A life, a repair or the time that
 maintenance takes is a fixed time, or one of the four distributions above. `sigma` is the standard
-deviation of the time's natural logarithm.
+deviation of the time's natural logarithm. The interval of maintenance, and its grace, are fixed
+times above zero.
 
 ## How it behaves
 
@@ -102,9 +103,14 @@ deviation of the time's natural logarithm.
   done so far, and any crew may resume it. Resumed maintenance counts neither as a new start nor as
   postponed. When the outage ends, the crews stay with the jobs that they have.
 - **Maintenance** comes due a fixed calendar time after the part was last as good as new. Whatever its
-  priority, it needs a crew that no waiting job wants, and waits until the system can run without the
-  part. The standbys that cover for it are started first. A part with no backup is never maintained,
-  and the report says so.
+  priority, it needs a crew that no waiting job wants, unless its grace has run out. It always waits
+  until the system can run without the part. The standbys that cover for it are started first. A part
+  with no backup is never maintained, and the report says so.
+- **Grace** counts from when the maintenance came due. From the instant that it runs out, the
+  maintenance takes the next free crew, ahead of every waiting job and of other maintenance, but never
+  takes a crew off a job. Of several such parts, the one that came due first goes first. Once begun,
+  it's a job like any other, with no advantage if it's interrupted. If there's more late maintenance
+  than the crews can do, repairs wait until it runs out of backups or the system goes down.
 - **An outage** lasts from when the system goes down until it's up again. It's blamed on a minimal
   cut set: parts that are enough to stop the system, with none to spare. If one of them comes back
   and the system stays down, the rest of the downtime goes to the set that's then to blame.
@@ -128,8 +134,9 @@ read, and end with the study's totals in milliseconds. They don't say that a stu
   are fewer. So jobs in progress never outnumber the crews, and no crew is idle while a job waits.
   Each step counts just that work as time with a crew, and the other repairs' time as waiting.
   Without `interrupt for outages`, only repairs wait.
-- **Rank.** When crews are handed out, no job gets one ahead of a better-ranked job that waits,
-  unless it's urgent and that one isn't. The order of parts that go out in one instant is only tested.
+- **Rank.** When crews are handed out to waiting jobs, none gets one ahead of a better-ranked job that
+  waits, unless it's urgent and that one isn't. The order of parts that go out in one instant is only
+  tested.
 - **Interruptions.** With `interrupt for outages`, no time passes with a job on a blamed part waiting
   while a crew works outside that set. A job only loses its crew in such a model, during an outage,
   when no crew is free, and if it isn't urgent and ranks below the other such jobs that keep theirs.
@@ -143,6 +150,10 @@ read, and end with the study's totals in milliseconds. They don't say that a stu
   are already running. A whole round of it leaves an up system up, even if standbys fail to start,
   and none starts while the system is down. Maintenance that's due is only postponed for want of a
   crew or of a backup. When it comes due, and which part goes first, are only tested.
+- **Grace.** Until its grace runs out, or if it has none, maintenance only starts if that leaves a
+  crew for every other job. Once it has run out, and if the system can do without the part, the
+  instant's events leave no crew free for a waiting job to take. Starting it takes no crew off a job.
+  That it goes ahead of other maintenance is only tested.
 - **Time.** Each step moves time on, but never past the end of a life, of a job or of the run, or
   past maintenance coming due. A step wears only the parts that are running. That lives and jobs
   start out with the model's times is only tested.
@@ -170,7 +181,8 @@ part, the distributions, the counts of failures and maintenance, every figure th
 the totals, the report, `--first-come`, and that a seed repeats its report. The tests compare:
 
 - whole histories with a separate hour-by-hour simulator's, on 2,000 random systems, on each again
-  with priorities, with and without interruptions, and on 500 with milliseconds for hours
+  with priorities, with and without interruptions, and with graces, and on 500 with milliseconds for
+  hours
 - estimates with the exact answers for Markov chains and renewal processes
 - each figure of the summary with a study that was worked out by hand
 - the built program's report on one core with its report on all of them.
