@@ -127,44 +127,49 @@ tenth of the runs.
 
 ### Proved
 
-These hold for every model, whatever times are drawn. The proofs begin with a model that has been
-read, and end with the study's totals in milliseconds. They don't say that a study finishes.
+These hold for every model, whatever times are drawn. A run goes in steps, from one instant at which
+something happens to the next. The proofs begin with a model that has been read, and end with the
+study's totals in milliseconds. They don't say that a study finishes.
 
-- **Crews.** In each step of time, as many jobs advance as there are crews, or all of them if there
-  are fewer. So jobs in progress never outnumber the crews, and no crew is idle while a job waits.
-  Each step counts just that work as time with a crew, and the other repairs' time as waiting.
-  Without `interrupt for outages`, only repairs wait.
-- **Rank.** When crews are handed out to waiting jobs, none gets one ahead of a better-ranked job that
-  waits, unless it's urgent and that one isn't. The order of parts that go out in one instant is only
-  tested.
+The rules below rely on three things that are only tested:
+
+- that lives and jobs start out with the model's times
+- that maintenance comes due at the right time, which is also when its grace begins
+- the order of events within one instant, such as which of two parts goes out first.
+
+The rules are:
+
+- **Crews.** Jobs in progress never outnumber the crews, and no time passes with a crew idle while a
+  job waits. Without `interrupt for outages`, maintenance that has begun always has a crew.
+- **Rank.** No waiting job gets a crew ahead of a better-ranked one, unless it's urgent and that one
+  isn't.
 - **Interruptions.** With `interrupt for outages`, no time passes with a job on a blamed part waiting
   while a crew works outside that set. A job only loses its crew in such a model, during an outage,
-  when no crew is free, and if it isn't urgent and ranks below the other such jobs that keep theirs.
-  Each loss is counted once in its run.
-- **Work.** Moving crews leaves every job's remaining work as it was, and a step reduces it by just
-  the time for which the job has a crew. A job ends when none is left, and neither before nor after.
+  when no crew is free. Urgent jobs keep theirs, and of the others the worst-ranked lose theirs first.
+- **Work.** A job advances by just the time for which it has a crew, however often the crews move. It
+  ends when no work is left, and neither before nor after.
 - **Parts and groups.** A part is either sound or has exactly one job on it. The system counts as up
-  exactly when its groups have the members that they need. After each instant's events, that's also
-  exactly when the parts that are left running are enough. Which standbys are chosen is only tested.
+  exactly when its groups have the members that they need. It never counts on a standby that isn't
+  running. Which standbys are chosen is only tested.
 - **Maintenance** starts only with a free crew, and only if the system works on the other parts that
-  are already running. A whole round of it leaves an up system up, even if standbys fail to start,
-  and none starts while the system is down. Maintenance that's due is only postponed for want of a
-  crew or of a backup. When it comes due, and which part goes first, are only tested.
+  are already running. Starting it never takes the system down, even if standbys fail to start, and
+  none starts while the system is down. Whenever due maintenance is tried, it's only postponed for
+  want of a crew or of a backup. That it's tried at every step is proved once its grace has run out,
+  and otherwise only tested.
 - **Grace.** Until its grace runs out, or if it has none, maintenance only starts if that leaves a
-  crew for every other job. Once it has run out, and if the system can do without the part, the
-  instant's events leave no crew free for a waiting job to take. Starting it takes no crew off a job.
-  That it goes ahead of other maintenance is only tested.
+  crew for every job that there is by then. A standby that fails to start later in the same instant
+  may still have to wait. Once the grace has run out, no free crew goes to a waiting job while the
+  system could do without the part. Starting maintenance never takes a crew off a job. Which part's
+  maintenance goes first, with or without a grace, is only tested.
 - **Time.** Each step moves time on, but never past the end of a life, of a job or of the run, or
-  past maintenance coming due. A step wears only the parts that are running. That lives and jobs
-  start out with the model's times is only tested.
+  past maintenance coming due. A step wears only the parts that are running.
 - **Outages.** A run's downtime is all the time for which its running parts weren't enough, and each
   unbroken stretch of that is one outage. The sets' downtimes and outages add up to the totals. The
   lengths of single outages are only tested.
-- **Blame.** Each step of downtime is charged to one set. Even if that was found at an earlier step,
-  its parts are all out for the reasons that it gives, are enough to stop the system, and have none
-  to spare. They're never all in maintenance. A set keeps the blame while all its parts are out, and
-  the step counts as a crew wait exactly if one of them has no crew. Which set is chosen, when
-  several would do, is only tested.
+- **Blame.** Each step of downtime is charged to one set. Its parts are all out during that step, for
+  the reasons that it gives, are enough to stop the system, and have none to spare. They're never all
+  in maintenance. A set keeps the blame while all its parts are out, and the step counts as a crew
+  wait exactly if one of them has no crew. Which set is chosen, when several would do, is only tested.
 - **A whole study,** like each run, has no more downtime than the time that it covers, and no more
   work than its crews could do in that time. Every set that it blames is enough to stop the system,
   with no part to spare. That its totals are exactly the sums over its runs is only tested.
@@ -177,8 +182,12 @@ clock, file or other outside input.
 ### Only tested
 
 Besides what's named above: that a model is read as it was meant, with each name matched to one
-part, the distributions, the counts of failures and maintenance, every figure that's worked out from
-the totals, the report, `--first-come`, and that a seed repeats its report. The tests compare:
+part, the distributions, every figure that's worked out from the totals, the report, `--first-come`,
+and that a seed repeats its report. The crew load and the table of parts are only tested too: it's
+proved that work, crew waits and interruptions are counted as they happen, but not that those counts
+reach the report unchanged.
+
+The tests compare:
 
 - whole histories with a separate hour-by-hour simulator's, on 2,000 random systems, on each again
   with priorities, with and without interruptions, and with graces, and on 500 with milliseconds for
