@@ -56,3 +56,76 @@ README.md or NOTES.md names each of these. Below, `a1 … a100` stands for the n
    priority, and 400 parts of which the bank needs 399. The default study took 11 s. Written as
    `any of left right`, which need `all of bank l` and `all of bank r`, the same system took 96 s. With
    1,000 parts, 16 runs took 14 s, so the default would take about 15 minutes, with no progress shown.
+
+## 2027-01-07, a second look (2ac55a7)
+
+**One bug, of speed. No wrong answer found.**
+
+### Bug: routine maintenance makes a 400-part plant take four minutes
+Input: `pairs 200 | tmp/main -`, which is 200 duty and standby pairs that are serviced monthly. They
+share no part, and the crews are busy 22% of the time.
+```sh
+pairs() {
+  echo "crews 10"
+  for i in $(seq $1); do
+    echo "part a$i b$i"
+    echo "life weibull shape 2 scale 5y"
+    echo "repair 1d"
+    echo "maintenance every 30d takes uniform 2h to 6h"
+    echo "group g$i needs any of a$i standby b$i"
+  done
+  echo "system needs all of $(seq -f g%g -s ' ' $1)"
+}
+```
+- **Right answer:** the report in seconds. `pairs 1 | tmp/main - --runs 200000` simulates as many jobs,
+  48 million, in 7 s.
+- **What it did:** 230 s on four cores, and 252 s on another try, with no progress shown. Without the
+  `maintenance` lines it takes 0.9 s. With 200 crews, so that no job waits for one, it's no faster.
+  For 1,000 parts that are serviced quarterly, 32 runs took 16 s, so the default would take 8 minutes.
+- README.md does show that time grows faster than the number of parts. But it gives 80 s for 1,000,
+  and only warns of maintenance that backs up in a shared group. The build from before the grace
+  ticket is as slow.
+
+### Tried
+- 250 random systems of 2 to 4 parts, with standbys that fail by chance, priorities and
+  interruptions, against the exact Markov chain of each. That covered each set's downtime and crew
+  wait, and each part's failures, waits and interruptions. Five of 3,579 figures were over 5 standard
+  errors out, and agreed when rerun ten times as long. I wrote the chains after reading the code.
+- 500 random models of up to 60 parts, rewritten in ways that mustn't change the report: lines
+  shuffled, members wrapped in groups, other units, `--crews`, `--first-come`, and a grace that never
+  runs out. Their text and JSON reports agreed too.
+- The same models without their graces on the build from before that ticket, which gave the same
+  reports. On three other models it was as fast.
+- The order of 300 parts that come due in three ties, half of them with a grace.
+- The 95% interval for an ordinary part, which held the exact answer for 944 of 1,000 seeds.
+- About 60 odd names, numbers and groups, closed standard input and output, and 100,000,000 runs.
+- Chains, rings and ladders of groups, and one spare for 400 parts, for speed.
+
+### More known gaps that could hurt a user, for the owner to decide
+README.md or NOTES.md names each of these.
+
+1. **A grace doesn't help a pump whose spare is waiting for repair.** Here `duty` is due six times a
+   year, but is maintained 2.45 times, since one pump's repair waits behind the fans and the other
+   then has no backup. That's close to the ticket's own complaint. With `--first-come` it's 5.10
+   times. Should a repair that holds up late maintenance go first too?
+   ```text
+   crews 1
+   part f1 f2 f3 f4 f5 f6 f7 f8
+     life exponential mean 10d
+     repair 4d
+   part duty spare
+     life weibull shape 2 scale 1y
+     repair 1d
+     priority 9
+     maintenance every 60d takes 8h grace 7d
+   group fans needs any of f1 f2 f3 f4 f5 f6 f7 f8
+   group pumps needs any of duty standby spare
+   system needs all of fans pumps
+   ```
+2. **If a job never gets its turn, the figures depend on `--years`.** The same model gives 53.4%
+   (51.5% to 55.3%) and a mean crew wait of 5.93 y for `duty`. With `--years 30` it's 22.3% and 20.3 y.
+   The report says that outages were cut short, but not that waits were. Should it count the repairs
+   that never began?
+3. **Starting with new parts flatters an old plant.** One valve with `life weibull shape 3 scale 30y`
+   and `repair 2d` is down 11 minutes a year with `--runs 2000`, and 1.77 h with `--years 1000` as
+   well. The report doesn't say that parts start new. Should there be a starting age, or a warm-up?
