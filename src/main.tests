@@ -886,3 +886,19 @@ test "--first-come leaves the grace in force" with scenarios {
       """,
   )
 }
+
+test "a time of zero is refused for being zero" with scenarios {
+  with_tool(() => {
+    valve = "crews 1\npart valve\n  life 1y\n  repair uniform 0h to 4h\nsystem needs all of valve\n"
+    expect run_command("-", input: valve) == CommandResult {
+      exit_code: 1,
+      stderr: "uptime: standard input:4: the time must be above zero, but '0h' is zero to the nearest millisecond\n",
+    }
+
+    pair = "crews 1\npart a b\n  life 1y\n  repair 4h\n  maintenance every 0d takes 8h\n"
+    expect run_command("-", input: pair + "system needs any of a b\n") == CommandResult {
+      exit_code: 1,
+      stderr: "uptime: standard input:5: the time must be above zero, but '0d' is zero to the nearest millisecond\n",
+    }
+  })
+}
