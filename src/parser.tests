@@ -256,3 +256,44 @@ test "only a line that has names needs spaces around its comment's #" {
   expect mistake_with("of left right", "of left right #2").starts_with("13: a name can't have a #")
   expect mistake_with("valve pumps", "valve pumps#2").starts_with("3: a name can't have a #")
 }
+
+// Each form of each setting that has a time, with a T for every time in it.
+fn timed_settings() -> List<Text> {
+  forms = [
+    "T",
+    "uniform T to T",
+    "exponential mean T",
+    "weibull shape 2 scale T",
+    "lognormal median T sigma 1",
+  ]
+  forms.flat_map(form => [
+    "life {form}",
+    "repair {form}",
+    "maintenance every T takes {form}",
+    "maintenance every T takes {form} grace T",
+  ])
+}
+
+test "wherever a time is zero or rounds to zero, the refusal says so, and on which line" {
+  zero = each("0s", "0min", "0.0h", "-0d", "0e9w", "1e-400y", "0.00049s", "-0.0001s", "1e-11y")
+  for setting in timed_settings() {
+    words: List<Text> = setting.words().map(word => copy word)
+    for at, word in words {
+      if word != "T" { continue }
+      var changed = copy words
+      changed[at] = zero
+      expect mistake("part a\n\n{changed.join(" ").replace("T", "1h")}")
+        == "3: the time must be above zero, but '{zero}' is zero to the nearest millisecond"
+    }
+  }
+}
+
+test "nothing else is taken for a time of zero" {
+  for setting in timed_settings() {
+    expect mistake("part a\n{setting.replace("T", "0.0005s")}").starts_with("1: 'a' has no ")
+  }
+
+  wrong = each("weibull shape 0 scale 1h", "lognormal median 1h sigma 0", "-1h", "1e99y", "0", "0m")
+  expect mistake_with("repair 8h", "repair {wrong}").starts_with("7: expected a time such as 8h, ")
+  expect mistake_with("valve", "0h") == "none"
+}
