@@ -84,7 +84,7 @@ A name has letters, the digits 0 to 9, `_`, `-` and `.`. A comment begins with `
 A time is a number with `s`, `min`, `h`, `d`, `w` or `y` (365 days). A life, a repair or the time that
 maintenance takes is a fixed time, or one of the four distributions above. `sigma` is the standard
 deviation of the time's natural logarithm. The interval of maintenance, and its grace, are fixed
-times above zero.
+times. Every time must be above zero, once it's rounded to the nearest millisecond.
 
 ## How it behaves
 

@@ -67,7 +67,17 @@ fn parse_group(line: Int, take name: Text, words: [Str]) -> NamedGroup {
   NamedGroup { line, name, need, members: on_duty + standbys, standby_count: standbys.size }
 }
 
+// A zero looks like any other time, so showing the forms that are expected wouldn't explain it.
+fn check_no_time_is_zero(line: Int, words: [Str]) {
+  zero = words.first_where(word => spans.is_zero(word)) else return
+  fail Mistake {
+    line,
+    message: "the time must be above zero, but '{zero}' is zero to the nearest millisecond",
+  }
+}
+
 fn parse_distribution(line: Int, words: [Str]) -> Distribution {
+  check_no_time_is_zero(line, words)
   distribution.parse(words) else fail Mistake { line, message: "expected {distribution.forms}" }
 }
 
@@ -97,6 +107,7 @@ fn parse_grace(line: Int, words: [Str]) -> Span? {
 }
 
 fn parse_maintenance(line: Int, words: [Str]) -> Maintenance {
+  check_no_time_is_zero(line, words)
   plan_end = words.find("grace") else words.size
   grace = parse_grace(line, words[plan_end..])
   plan = words[..plan_end]

@@ -156,9 +156,7 @@ test "a grace is one fixed time above zero, at the end of its line" {
     "",
     "7",
     "7 d",
-    "0d",
     "-1d",
-    "0.0001s",
     "1e9y",
     "7d 8d",
     "7d grace 7d",

@@ -28,12 +28,17 @@ pub fn parse_number(text: Str) -> F64? {
   if number.is_finite() { number } else { none }
 }
 
-// Reads a number and its unit, such as 90min or 1.5y.
-pub fn parse(text: Str) -> Span? {
+// Reads a number and its unit, such as 90min or 1.5y, to the nearest millisecond.
+fn parse_milliseconds(text: Str) -> Int? {
   unit = try Unit.all.first_where(each => text.ends_with(each.symbol))
   number = try parse_number(text.trim_suffix(unit.symbol))
-  Span.of(try (number * F64(unit.length)).round().to_int())
+  (number * F64(unit.length)).round().to_int()
 }
+
+pub fn parse(text: Str) -> Span? { Span.of(try parse_milliseconds(text)) }
+
+// Whether it's written as a time, and is zero or rounds to zero.
+pub fn is_zero(text: Str) -> Bool { parse_milliseconds(text) == 0 }
 
 // Writes a number that isn't negative to three significant digits, or as a whole number if it has
 // more digits than that.
