@@ -902,3 +902,117 @@ test "a time of zero is refused for being zero" with scenarios {
     }
   })
 }
+
+test "the report says that one spare is assumed to cover two groups at once" with scenarios {
+  expect_one_year(
+    """
+      crews 2
+      part a
+        life 100d
+        repair 5d
+      part b
+        life 102d
+        repair 4d
+      part s
+        life 20d
+        repair 3d
+      group x needs any of a standby s
+      group y needs any of b standby s
+      system needs all of x y
+      """,
+    "",
+    """
+      Simulated 1 run of 1 year with 2 crews (seed 1).
+
+      Availability  99.726% (rough, as fewer than 30 runs had an outage; try more --runs)
+      Downtime      24.0 h a year
+      Outages       1.00 a year (1 in all)
+      Crew load     4.11%
+
+      Outage lengths
+        Mean  Median  90% within  99% within  Longest
+      24.0 h  24.0 h      24.0 h      24.0 h   24.0 h
+
+      Costliest sets of failed parts
+       Share  Down a year  Outages  Crew wait  Parts
+      100.0%       24.0 h        1         0%  b + s
+
+      Parts (counts are per year)
+      Part  Failures  Failed starts  Maintained  Postponed  Mean crew wait
+      a         3.00              0           -          -               0
+      b         3.00              0           -          -               0
+      s         1.00              0           -          -               0
+      s stands by in 2 groups, and is assumed to cover them all at once.
+
+      """,
+  )
+}
+
+test "shared standbys come last, in the order that the model defines them" with scenarios {
+  expect_one_year(
+    """
+      crews 1
+      group train needs all of engine tank
+      part grid
+        life 150d
+        repair 2d
+      part spare
+        life 5y
+        repair 1d
+      part pump
+        life 110d
+        repair 1d
+      part fan
+        life 170d
+        repair 3d
+      part engine tank
+        life 5y
+        repair 1d
+      part valve
+        life 200d
+        repair 6h
+        maintenance every 90d takes 2h
+      part drive
+        life 5y
+        repair 1d
+      group power needs any of grid standby train
+      group water needs any of pump standby spare train
+      group air needs any of fan standby spare drive
+      group site needs all of power water air drive valve
+      group cover needs any of site standby spare
+      system needs all of cover valve
+      """,
+    "",
+    """
+      Simulated 1 run of 1 year with 1 crew (seed 1).
+
+      Availability  99.9315% (rough, as fewer than 30 runs had an outage; try more --runs)
+      Downtime      6.00 h a year
+      Outages       1.00 a year (1 in all)
+      Crew load     3.63%
+
+      Outage lengths
+        Mean  Median  90% within  99% within  Longest
+      6.00 h  6.00 h      6.00 h      6.00 h   6.00 h
+
+      Costliest sets of failed parts
+       Share  Down a year  Outages  Crew wait  Parts
+      100.0%       6.00 h        1         0%  valve
+
+      Parts (counts are per year)
+      Part    Failures  Failed starts  Maintained  Postponed  Mean crew wait
+      grid        2.00              0           -          -               0
+      spare          0              0           -          -               -
+      pump        3.00              0           -          -               0
+      fan         2.00              0           -          -               0
+      engine         0              0           -          -               -
+      tank           0              0           -          -               -
+      valve       1.00              0           0       2.00               0
+      drive          0              0           -          -               -
+      valve is never maintained, as the system can't run without it.
+      train stands by in 2 groups, and is assumed to cover them all at once.
+      spare stands by in 3 groups, and is assumed to cover them all at once.
+
+      """,
+  )
+}
