@@ -1,5 +1,7 @@
 // These tests run the real main on a simulated machine.
+import random
 import server/scenarios { CommandResult, run_command, start_command }
+import ./hourly
 
 // In a year, the pumps are both down from hour 5,010 to 5,040, and the valve from 8,000 to 8,010.
 const pumps = """
@@ -1015,4 +1017,38 @@ test "shared standbys come last, in the order that the model defines them" with 
 
       """,
   )
+}
+
+test "a report ends by naming just the standbys that are shared, however the model is ordered"
+    with scenarios {
+  with_tool(() => {
+    var rng = random.new(1), warnings = 0
+    for _ in 0..200 {
+      text = hourly.random_system(edit rng).model_file()
+      var blocks = List<Text>()
+      for line in text.lines() {
+        if line.cut(' ').0 is "crews" | "part" | "group" | "system" { blocks.push("") }
+        blocks[blocks.size - 1] += "{line}\n"
+      }
+
+      rng.shuffle(edit blocks)
+      standbys = text.lines().filter_map(line => line.cut_text(" standby ").1)
+      var ending = ""
+      for block in blocks {
+        ["part" | "group", name, ..] = block.words().list() else continue
+        groups = standbys.count(names => names.words().has(name))
+        if groups < 2 { continue }
+        ending += "{name} stands by in {groups} groups, and is assumed to cover them all at once.\n"
+        warnings += 1
+      }
+
+      // The lives are made longer, so that there's little to simulate.
+      scenarios.write_file("shuffled", blocks.join("").replace("h\n", "w\n").replace("h ", "w "))
+      report = output_of("shuffled --years 1 --runs 1")
+      expect report.ends_with(ending) and report.count("stands by") == ending.count("stands by")
+      expect not output_of("shuffled --years 1 --runs 1 --json").contains("stand")
+    }
+
+    expect warnings > 50
+  })
 }
