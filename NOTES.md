@@ -45,8 +45,9 @@ None.
 - A standby that's wanted just as its own repair or maintenance ends can't fail to start, as the crew
   hands it back running. So if a pair comes due together, naming the standby first on its `part`
   line spares it some starts.
-- One standby can cover for two groups at once. That suits a diesel, but flatters a spare pump that
-  can only replace one.
+- The report has a line for each part or group that's named after `standby` in two or more groups,
+  counting the system as one, in the order that they're defined. A part that's only shared by being
+  inside two standby groups gets none.
 - A failure cancels the part's overdue maintenance, since the repair renews it.
 - An outage is counted once, for the set that began it, however often the blame passes on.
 - If several sets could be blamed, it's the one that has been complete for longest, whatever the
@@ -58,6 +59,7 @@ None.
   under a `part` line none of whose parts ever stands by.
 - `interrupt for outages` ends a part's settings, as `crews` does, so a setting after it is refused,
   even with `--first-come`.
+- A `0` with no unit isn't a time, so its refusal shows the forms of a time, as a negative one's does.
 - A priority is written in digits alone, so `priority +1` is refused.
 - A name can't have combining marks, or digits other than 0 to 9. That rules out many words in Hindi,
   Tamil and Thai.

@@ -78,6 +78,13 @@ A group, and the system, needs `all`, `any` or a number of its members, as in `n
 are parts or other groups, defined in any order. Those after `standby` fill in for the others, so
 `all of a b standby c` needs two of the three. Every part and group has to be in the system.
 
+A diesel can back up several groups at once, so name it after `standby` in each. A spare pump that
+can replace only one of two goes in a single group with both:
+
+```text
+group pumps needs all of a b standby spare
+```
+
 A name has letters, the digits 0 to 9, `_`, `-` and `.`. A comment begins with `#`. On a `part`,
 `group` or `system` line that needs a space on each side, so `pump#1` and `pump #1` are refused.
 
@@ -92,7 +99,8 @@ times. Every time must be above zero, once it's rounded to the nearest milliseco
   on duty keep running while the system is down. Repair and maintenance leave a part as good as new.
 - **Standbys** are called on in the order that they're named, and stop when they're no longer
   needed. Each start may fail, and then the part needs a repair and the next standby is tried. A
-  standby that two groups name can cover for both at once.
+  standby that two groups name can cover for both at once, and the text report ends with a line that
+  says so.
 - **Crews.** A job is a repair, or maintenance that has begun. Jobs rank by their part's priority,
   and then by which part went out first. A free crew takes the best-ranked job that's waiting, so
   while the crews can't keep up, one of low priority may never get its turn. Priority alone never

@@ -1,6 +1,6 @@
 // Turns groups that name their members into a Structure, and refuses those that make no sense.
 import graph
-import ./model { Mistake }
+import ./model { Mistake, SharedStandby }
 import ./structure { Group, Structure }
 
 // The name of the outermost group.
@@ -16,12 +16,14 @@ pub data NamedGroup {
   standby_count: Size = 0,
 }
 
+fn names_with_lines(parts: [NamedPart], groups: [NamedGroup]) -> List<(Int, Text)> {
+  parts.map(part => (part.line, part.name)) + groups.map(group => (group.line, group.name))
+}
+
 // Returns the line on which each name is defined.
 fn definitions(parts: [NamedPart], groups: [NamedGroup]) -> Map<Text, Int> {
-  defined =
-    parts.map(part => (part.line, part.name)) + groups.map(group => (group.line, group.name))
   var lines = Map<Text, Int>()
-  for (line, name) in defined.sorted() {
+  for (line, name) in names_with_lines(parts, groups).sorted() {
     if lines.get(name) is some(earlier) {
       fail Mistake { line, message: "'{name}' is already defined on line {earlier}" }
     }
@@ -104,4 +106,18 @@ pub fn link(parts: [NamedPart], groups: [NamedGroup]) -> Structure {
       standby_count: group.standby_count,
     }),
   }
+}
+
+pub fn shared_standbys(parts: [NamedPart], groups: [NamedGroup]) -> List<SharedStandby> {
+  var group_counts = Map<Text, Int>()
+  for group in groups {
+    for name in group.members.last_items(group.standby_count) { group_counts.increment(name) }
+  }
+
+  // The sort is stable, so the parts on one line keep their order.
+  defined = names_with_lines(parts, groups).sorted_by(((line, _)) => line)
+  defined.filter_map(((_, name)) => {
+    group_count = try group_counts.get(name)
+    if group_count >= 2 { SharedStandby { name, group_count } } else { none }
+  })
 }

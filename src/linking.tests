@@ -40,3 +40,16 @@ test "a group can't contain itself" {
   expect mistake("a", ["system g", "g h", "h a g"]) == "3: 'g' contains itself"
   expect mistake("a", ["system a", "g h", "h g"]) == "3: 'g' contains itself"
 }
+
+test "shared standbys on one line are in the order that they're written there" {
+  parts = ["z", "y", "x"].map(name => NamedPart { line: 1, name })
+  groups = [2, 3].map(line => NamedGroup {
+    line,
+    name: "g{line}",
+    need: 1,
+    members: ["x", "y", "z"],
+    standby_count: 2,
+  })
+
+  expect shared_standbys(parts, groups).map(shared => shared.name) == ["z", "y"]
+}

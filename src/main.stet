@@ -9,6 +9,7 @@ import ./report
 import ./spans { max_years }
 import ./study { Count, Plan }
 import ./summary
+import ./warnings
 
 // Estimates a system's availability, and finds the failures that cost the most downtime.
 data Options {
@@ -55,7 +56,7 @@ fn run(options: Options) {
   text = if options.json {
     json.pretty(json.encode(figures)) + "\n"
   } else {
-    report.render(figures, options.top)
+    report.render(figures, options.top, warnings.find(model))
   }
 
   io.with_stdout(print => print(text)) catch e {

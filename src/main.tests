@@ -1023,7 +1023,7 @@ test "a report ends by naming just the standbys that are shared, however the mod
     with scenarios {
   with_tool(() => {
     var rng = random.new(1), warnings = 0
-    for _ in 0..200 {
+    for _ in 0..400 {
       text = hourly.random_system(edit rng).model_file()
       var blocks = List<Text>()
       for line in text.lines() {
@@ -1042,7 +1042,7 @@ test "a report ends by naming just the standbys that are shared, however the mod
         warnings += 1
       }
 
-      // The lives are made longer, so that there's little to simulate.
+      // The times are made longer, so that there's little to simulate.
       scenarios.write_file("shuffled", blocks.join("").replace("h\n", "w\n").replace("h ", "w "))
       report = output_of("shuffled --years 1 --runs 1")
       expect report.ends_with(ending) and report.count("stands by") == ending.count("stands by")

@@ -23,11 +23,15 @@ pub data Part {
   priority: Priority,
 }
 
+// A part or a group that's named after `standby` in two or more groups.
+pub data SharedStandby { name: Text, group_count: Int }
+
 pub data Model {
   crews: Crews,
   interrupts_for_outages: Bool,  // Crews drop other work for the parts that an outage is blamed on.
   parts: List<Part>,
   structure: Structure,
+  shared_standbys: List<SharedStandby>,  // They're in the order that they were defined.
 } where parts.size == structure.part_count
 
 // Says for each part whether it's sound, when just this one is out.

@@ -239,7 +239,13 @@ fn Draft.finish(self) -> Model {
   structure = linking.link(names, @groups)
   @check_start_failures(structure)
   crews = @crews else fail Mistake { message: "there's no line such as 'crews 1'" }
-  Model { crews, interrupts_for_outages: @interrupt_line is not none, parts, structure }
+  Model {
+    crews,
+    interrupts_for_outages: @interrupt_line is not none,
+    parts,
+    structure,
+    shared_standbys: linking.shared_standbys(names, @groups),
+  }
 }
 
 // A list of names can end anywhere, so nothing else would notice if 'pump#1' or 'pump #1' were cut

@@ -1,8 +1,10 @@
 // Lays a summary out for a person to read.
 import unicode
+import ./model { SharedStandby }
 import ./spans { three_digits }
 import ./study { min_runs_with_outages }
 import ./summary { OutageHours, PartOut, PartSummary, Summary }
+import ./warnings { Warnings }
 
 fn time(hours: F64) -> Text { spans.format(hours * F64(spans.hour)) }
 fn percent(fraction: F64, places: Int = 1) -> Text { "{(100.0 * fraction).to_fixed(places)}%" }
@@ -126,8 +128,13 @@ fn part_table(parts: [PartSummary]) -> Text {
   text
 }
 
+fn shared_standby_line(shared: SharedStandby) -> Text {
+  groups = shared.group_count.with_noun("group", "groups")
+  "{shared.name} stands by in {groups}, and is assumed to cover them all at once.\n"
+}
+
 // `top` is the number of causes to list.
-pub fn render(summary: Summary, top: Size) -> Text uses nothing {
+pub fn render(summary: Summary, top: Size, warnings: Warnings = Warnings {}) -> Text uses nothing {
   var sections: List<Text> = [heading(summary), overview(summary)]
   if summary.outage_hours is some(lengths) {
     sections.push(length_table(lengths, summary.outages_cut_short))
@@ -135,5 +142,5 @@ pub fn render(summary: Summary, top: Size) -> Text uses nothing {
   }
 
   sections.push(part_table(summary.parts))
-  sections.join("\n")
+  sections.join("\n") + warnings.shared_standbys.map(shared_standby_line).join("")
 }
