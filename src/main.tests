@@ -1052,3 +1052,158 @@ test "a report ends by naming just the standbys that are shared, however the mod
     expect warnings > 50
   })
 }
+
+test "a starved repair is named under the crew load" with scenarios {
+  expect_one_year(
+    """
+      crews 1
+      part f1 f2 f3
+        life 2d
+        repair 4d
+      part duty spare
+        life 60d
+        repair 1d
+        priority 9
+      group fans needs any of f1 f2 f3
+      group pumps needs any of duty standby spare
+      system needs all of fans pumps
+      """,
+    "",
+    """
+      Simulated 1 run of 1 year with 1 crew (seed 1).
+
+      Availability  16.4% (rough, as fewer than 30 runs had an outage; try more --runs)
+      Downtime      305 d a year
+      Outages       30.0 a year (30 in all)
+      Crew load     99.5%
+      Repairs of duty wait 305 d for a crew on average, so these figures may depend on --years.
+
+      Outage lengths
+        Mean  Median  90% within  99% within  Longest
+      10.2 d  48.0 h      48.0 h       245 d    245 d
+      1 outage was cut short by the end of a run.
+
+      Costliest sets of failed parts
+      Share  Down a year  Outages  Crew wait  Parts
+      79.7%        243 d        0       100%  duty + spare
+      20.3%       62.0 d       30       100%  f1 + f2 + f3
+
+      Parts (counts are per year)
+      Part   Failures  Failed starts  Maintained  Postponed  Mean crew wait
+      f1         31.0              0           -          -          5.81 d
+      f2         31.0              0           -          -          5.90 d
+      f3         31.0              0           -          -          5.90 d
+      duty       1.00              0           -          -           305 d
+      spare      1.00              0           -          -           245 d
+
+      """,
+  )
+}
+
+test "a mean crew wait of just 90 days gets no warning" with scenarios {
+  expect_one_year(
+    """
+      crews 1
+      part a
+        life 200d
+        repair 100d
+      part b
+        life 210d
+        repair 1d
+      system needs any of a b
+      """,
+    "",
+    """
+      Simulated 1 run of 1 year with 1 crew (seed 1).
+
+      Availability  75.3% (rough, as fewer than 30 runs had an outage; try more --runs)
+      Downtime      90.0 d a year
+      Outages       1.00 a year (1 in all)
+      Crew load     27.7%
+
+      Outage lengths
+        Mean  Median  90% within  99% within  Longest
+      90.0 d  90.0 d      90.0 d      90.0 d   90.0 d
+
+      Costliest sets of failed parts
+       Share  Down a year  Outages  Crew wait  Parts
+      100.0%       90.0 d        1       100%  a + b
+
+      Parts (counts are per year)
+      Part  Failures  Failed starts  Maintained  Postponed  Mean crew wait
+      a         1.00              0           -          -               0
+      b         1.00              0           -          -          90.0 d
+
+      """,
+  )
+}
+
+test "JSON has no warning of a starved repair" with scenarios {
+  expect_one_year(
+    """
+      crews 1
+      part a
+        life 200d
+        repair 101d
+      part b
+        life 210d
+        repair 1d
+      system needs any of a b
+      """,
+    "--json",
+    """
+      \{
+        "runs": 1,
+        "years": 1,
+        "seed": 1,
+        "crews": 1,
+        "availability": 0.7506849315068493,
+        "downtime_hours_per_year": 2184,
+        "outages": 1,
+        "outages_per_year": 1,
+        "outages_cut_short": 0,
+        "outage_hours": \{
+          "mean": 2184,
+          "median": 2184,
+          "p90": 2184,
+          "p99": 2184,
+          "longest": 2184
+        },
+        "causes": [
+          \{
+            "parts": [
+              \{
+                "name": "a",
+                "reason": "failed"
+              },
+              \{
+                "name": "b",
+                "reason": "failed"
+              }
+            ],
+            "share_of_downtime": 1,
+            "downtime_hours_per_year": 2184,
+            "outages_begun": 1,
+            "share_waiting_for_crew": 1
+          }
+        ],
+        "crew_load": 0.27945205479452057,
+        "parts": [
+          \{
+            "name": "a",
+            "failures_per_year": 1,
+            "failed_starts_per_year": 0,
+            "mean_crew_wait_hours": 0
+          },
+          \{
+            "name": "b",
+            "failures_per_year": 1,
+            "failed_starts_per_year": 0,
+            "mean_crew_wait_hours": 2184
+          }
+        ]
+      }
+
+      """,
+  )
+}
