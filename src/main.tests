@@ -1207,3 +1207,36 @@ test "JSON has no warning of a starved repair" with scenarios {
       """,
   )
 }
+
+test "in any model, the longest mean crew wait is named just if it's over 90 days" with scenarios {
+  with_tool(() => {
+    var rng = random.new(2), warnings = 0
+    for _ in 0..300 {
+      var system = hourly.random_system(edit rng)
+      system.add_priorities(edit rng)
+      system.add_graces(edit rng)
+      scenarios.write_file("busy", system.model_file(unit: "0d"))
+      figures = json.parse(output_of("busy --years 4 --runs 1 --json"))
+      var longest = 90.0 * 24.0, starved: Text? = none
+      for part in figures.at("parts").items() {
+        if part.get("mean_crew_wait_hours") is some(wait) and wait.float() > longest {
+          longest = wait.float()
+          starved = part.at("name").text()
+        }
+      }
+
+      report = output_of("busy --years 4 --runs 1")
+      lines = report.lines()
+      expect lines[5].starts_with("Crew load")
+      expect report.count("Repairs of") == if starved is none { 0 } else { 1 }
+      name = starved else continue
+      row = lines.first_where(line => line.starts_with("{name} ")) else panic("it's in the table")
+      wait = row.words().list().last_items(2).join(" ")
+      expect lines[6]
+        == "Repairs of {name} wait {wait} for a crew on average, so these figures may depend on --years."
+      warnings += 1
+    }
+
+    expect 30 < warnings < 270
+  })
+}
