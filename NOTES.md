@@ -48,6 +48,8 @@ None.
 - The report has a line for each part or group that's named after `standby` in two or more groups,
   counting the system as one, in the order that they're defined. A part that's only shared by being
   inside two standby groups gets none.
+- For the warning of a starved repair, mean crew waits are compared exactly, and not as they're
+  printed. So a wait that's shown as 90.0 d may get one.
 - A failure cancels the part's overdue maintenance, since the repair renews it.
 - An outage is counted once, for the set that began it, however often the blame passes on.
 - If several sets could be blamed, it's the one that has been complete for longest, whatever the

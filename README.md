@@ -41,7 +41,9 @@ Share  Down a year  Outages  Crew wait  Parts
 - **Postponed** counts maintenance that didn't start when it came due, whether for the system's sake
   or for want of a crew.
 - A part's **Mean crew wait** includes the pauses in its repairs, but not those in its maintenance. A
-  set's crew wait includes both.
+  set's crew wait includes both. If a part's is over 90 days, its repairs may be waiting until their
+  runs end, so the figures may depend on `--years`. A line under **Crew load** then names the part
+  with the longest, or the first in the model if they tie.
 - **Interrupted**, or `interruptions_per_year` in JSON, is how often a crew was taken off the part's
   job. It's only there if the model has `interrupt for outages`.
 - `--first-come` gives the report of the model without its `priority` and `interrupt` lines. Mistakes
@@ -49,7 +51,8 @@ Share  Down a year  Outages  Crew wait  Parts
 - The confidence interval covers only the luck of the draw. It's given once 30 runs have had an
   outage. If a few long outages make up much of the downtime, it's too narrow and too hopeful, so
   use more `--runs`. Percentiles may be up to 0.1% high.
-- `--json` lists every set, with times in hours. It leaves out any figure that doesn't apply.
+- `--json` lists every set, with times in hours. It leaves out any figure that doesn't apply, and
+  the lines about a starved repair or a shared standby.
 - It exits with 1 for a mistake in the model, 2 for a wrong option or a file that can't be read, and
   3 if the report couldn't be written. A model named `-` is read from standard input.
 

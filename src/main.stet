@@ -52,11 +52,12 @@ fn run(options: Options) {
   if options.first_come { model.serve_first_come() }
 
   plan = Plan { years: options.years, runs: options.runs, seed: options.seed }
-  figures = summary.summarize(model, study.simulate(model, plan))
+  outcome = study.simulate(model, plan)
+  figures = summary.summarize(model, outcome)
   text = if options.json {
     json.pretty(json.encode(figures)) + "\n"
   } else {
-    report.render(figures, options.top, warnings.find(model))
+    report.render(figures, options.top, warnings.find(model, outcome.tally))
   }
 
   io.with_stdout(print => print(text)) catch e {

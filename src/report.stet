@@ -51,6 +51,11 @@ fn overview(summary: Summary) -> Text {
   )
 }
 
+fn starved_line(part: PartSummary) -> Text {
+  wait = time(part.mean_crew_wait_hours else panic("a starved part has needed a repair"))
+  "Repairs of {part.name} wait {wait} for a crew on average, so these figures may depend on --years.\n"
+}
+
 fn length_table(lengths: OutageHours, cut_short: Int) -> Text {
   figures = [lengths.mean, lengths.median, lengths.p90, lengths.p99, lengths.longest]
   var text = "Outage lengths\n" + unicode.format_table(
@@ -135,7 +140,8 @@ fn shared_standby_line(shared: SharedStandby) -> Text {
 
 // `top` is the number of causes to list.
 pub fn render(summary: Summary, top: Size, warnings: Warnings = Warnings {}) -> Text uses nothing {
-  var sections: List<Text> = [heading(summary), overview(summary)]
+  starved = warnings.starved_part.map(part => starved_line(summary.parts[part])) else ""
+  var sections: List<Text> = [heading(summary), overview(summary) + starved]
   if summary.outage_hours is some(lengths) {
     sections.push(length_table(lengths, summary.outages_cut_short))
     sections.push(cause_table(summary, top))

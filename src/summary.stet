@@ -78,7 +78,7 @@ fn summarize_cause(model: Model, study: Study, cause: Cause, cost: Cost) -> Caus
 
 fn summarize_part(model: Model, study: Study, part: Size) -> PartSummary {
   tally = study.tally.parts[part]
-  repairs = tally.failures + tally.failed_starts
+  repairs = tally.repairs()
   PartSummary {
     name: model.parts[part].name,
     failures_per_year: per_year(F64(tally.failures), study),

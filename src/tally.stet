@@ -13,6 +13,8 @@ pub data PartTally {
   time_waiting: Int = 0,  // This is for repairs, and leaves out pauses in maintenance.
 }
 
+pub fn PartTally.repairs(self) -> Int { @failures + @failed_starts }
+
 pub data Tally {
   parts: List<PartTally>,
   outages: Outages = Outages(),
