@@ -1,0 +1,26 @@
+#!/bin/sh
+# Runs a model that blames a new set of 201 parts at nearly every step through the built program,
+# $PROGRAM. It runs in an empty folder.
+set -eu
+
+parts=$(seq -f 'p%g' -s ' ' 1000)
+cat > model <<END
+crews 5
+part $parts
+  life exponential mean 1y
+  repair 3d
+system needs 800 of $parts
+END
+
+expect_refused() {
+  code=0
+  timeout 100 "$PROGRAM" model "$@" > out 2> err || code=$?
+  if [ "$code" != 2 ] || [ -s out ] || ! grep -qF 'use fewer --runs or --years' err; then
+    echo "$*: expected a refusal, but got exit code $code: $(cat err)"
+    exit 1
+  fi
+}
+
+"$PROGRAM" model --runs 15 > out
+grep -qF '(84,935 other sets)' out
+expect_refused --runs 20
