@@ -32,7 +32,11 @@ pub data Cost {
   crew_wait: Int = 0,  // This is the downtime during which one of the parts had no crew.
 }
 
+// Every blamed set is kept, so a study is refused if they name more parts than this between them.
+pub const max_named_parts = 20_000_000
+
 pub type Outages {
+  pub readonly limit: Size,  // This is `max_named_parts`, except in tests.
   pub readonly count: Int = 0,
   pub readonly downtime: Int = 0,
   pub readonly costs: Map<Cause, Cost> = Map(),
@@ -47,9 +51,12 @@ pub type Outages {
   // The report's shares are between 0% and 100%, and none divides by zero.
   claim every _, cost in @costs { cost.is_possible() }
 
+  // No ledger outgrows the limit, whether it's for a run, some of the runs or a whole study.
+  claim @costs.keys().sum(cause => cause.size) <= @limit
+
 pub spec fn Cost.is_possible(self) -> Bool { 0 <= @crew_wait <= @downtime and @downtime > 0 }
 
-pub fn Outages.new() -> Outages { Outages {} }
+pub fn Outages.new(limit: Size = max_named_parts) -> Outages { Outages { limit } }
 
 fn Outages.charge(edit self, cause: Cause, cost: Cost) {
   proved require cost.is_possible()
