@@ -22,6 +22,8 @@ None.
 11. Maintenance never takes a crew off a job.
 12. Grace costs a model that doesn't use it nothing: its report for a seed, and its speed, are as if
     there were no such setting.
+13. A study is refused just if the different sets that it blames name more than 20,000,000 parts
+    between them. That never depends on the number of cores.
 
 ## Other rules
 - Time is in whole milliseconds, and every life and job takes at least one.
@@ -71,5 +73,6 @@ None.
   few runs have most of the downtime. With about 40 outages in all and lognormal repairs, it held the
   true answer 93% of the time for sigma 1, 84% for 1.5 and 69% for 2, and was too hopeful in nearly
   every miss.
-- Every blamed set is counted exactly, so a large group that's usually down can take gigabytes.
+- A study that blames too many sets is only refused once it has found them, and one that's just under
+  the limit can take gigabytes.
 - A study that will take hours isn't refused, and shows no progress.

@@ -53,8 +53,12 @@ Share  Down a year  Outages  Crew wait  Parts
   use more `--runs`. Percentiles may be up to 0.1% high.
 - `--json` lists every set, with times in hours. It leaves out any figure that doesn't apply, and
   the lines about a starved repair or a shared standby.
-- It exits with 1 for a mistake in the model, 2 for a wrong option or a file that can't be read, and
-  3 if the report couldn't be written. A model named `-` is read from standard input.
+- Every set that's blamed is kept, so a study is refused if the different sets name more than
+  20,000,000 parts between them, counting a part once for each set that it's in. It then prints no
+  report. Use fewer `--runs` or `--years`.
+- It exits with 1 for a mistake in the model, 2 for a wrong option, a file that can't be read or a
+  study that's refused, and 3 if the report couldn't be written. A model named `-` is read from
+  standard input.
 
 ## Describing a system
 

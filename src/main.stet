@@ -4,6 +4,7 @@ import io
 import json
 import system
 import ./model { Crews, Model }
+import ./outages { max_named_parts }
 import ./parser
 import ./report
 import ./spans { max_years }
@@ -28,6 +29,7 @@ Options is cli.Cli { model as "MODEL" }
 table Exit      | code: u8 {
   invalid_model | 1
   unreadable    | 2
+  too_large     | 2
   output_lost   | 3
 }
 
@@ -52,7 +54,13 @@ fn run(options: Options) {
   if options.first_come { model.serve_first_come() }
 
   plan = Plan { years: options.years, runs: options.runs, seed: options.seed }
-  outcome = study.simulate(model, plan)
+  outcome = study.simulate(model, plan) catch _ {
+    fail Failure {
+      exit: :too_large,
+      message: "the sets that this study blames name over {max_named_parts.with_commas()} parts between them, which is too many to keep; use fewer --runs or --years",
+    }
+  }
+
   figures = summary.summarize(model, outcome)
   text = if options.json {
     json.pretty(json.encode(figures)) + "\n"

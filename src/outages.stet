@@ -35,6 +35,8 @@ pub data Cost {
 // Every blamed set is kept, so a study is refused if they name more parts than this between them.
 pub const max_named_parts = 20_000_000
 
+pub data TooManySets {}
+
 pub type Outages {
   pub readonly limit: Size,  // This is `max_named_parts`, except in tests.
   pub readonly count: Int = 0,
@@ -43,6 +45,7 @@ pub type Outages {
   pub readonly is_ongoing: Bool = false,
   pub readonly lengths: Lengths = Lengths(),  // These are of the outages that are over.
   ongoing_length: Int = 0,
+  named_parts: Int = 0,  // This counts a part once for each set that it's in.
 }
   // Each outage, and each moment of downtime, is charged to exactly one cause.
   claim @count == @costs.values().sum(cost => cost.outages_begun)
@@ -53,6 +56,7 @@ pub type Outages {
 
   // No ledger outgrows the limit, whether it's for a run, some of the runs or a whole study.
   claim @costs.keys().sum(cause => cause.size) <= @limit
+  claim @named_parts == @costs.keys().sum(cause => cause.size)
 
 pub spec fn Cost.is_possible(self) -> Bool { 0 <= @crew_wait <= @downtime and @downtime > 0 }
 
@@ -61,12 +65,21 @@ pub fn Outages.new(limit: Size = max_named_parts) -> Outages { Outages { limit }
 fn Outages.charge(edit self, cause: Cause, cost: Cost) {
   proved require cost.is_possible()
 
+  // Only a new set that would pass the limit is refused.
+  claim fails
+    == (not (old @costs).has(cause)
+      and (old @costs).keys().sum(each => each.size) + cause.size > @limit)
+
+  if cause.size > @limit - @named_parts and not @costs.has(cause) { fail TooManySets {} }
+
+  set_count = @costs.size
   @count += cost.outages_begun
   @downtime += cost.downtime
   edit total = @costs.get_or_insert(cause, Cost {})
   total.outages_begun += cost.outages_begun
   total.downtime += cost.downtime
   total.crew_wait += cost.crew_wait
+  if @costs.size > set_count { @named_parts += cause.size }
 }
 
 pub spec fn Outages.downtime_of(self, cause: Cause) -> Int { @costs.get(cause)?.downtime else 0 }
@@ -77,11 +90,20 @@ pub fn Outages.record_down(edit self, elapsed: Int, cause: Cause, is_waiting_for
   proved require elapsed > 0
 
   // Until the system is up again it's the same outage, whatever the cause is by now.
-  claim @is_ongoing and @count == old @count + if old @is_ongoing { 0 } else { 1 }
-  claim @downtime == old @downtime + elapsed
-  claim @downtime_of(cause) == (old self).downtime_of(cause) + elapsed
-  claim @crew_wait_of(cause)
-    == (old self).crew_wait_of(cause) + if is_waiting_for_crew { elapsed } else { 0 }
+  claim if succeeds {
+    @is_ongoing and @count == old @count + if old @is_ongoing { 0 } else { 1 }
+  }
+
+  claim if succeeds { @downtime == old @downtime + elapsed }
+  claim if succeeds {
+    @downtime_of(cause) == (old self).downtime_of(cause) + elapsed
+  }
+
+  claim if succeeds {
+    @crew_wait_of(cause)
+      == (old self).crew_wait_of(cause) + if is_waiting_for_crew { elapsed } else { 0 }
+  }
+
   claim every other: Cause {
     other == cause or @costs.get(other) == (old @costs).get(other)
   }
@@ -108,7 +130,11 @@ pub fn Outages.close(edit self) {
 
 // Adds the outages of other runs.
 pub fn Outages.merge(edit self, other: Outages) {
-  claim @count == old @count + other.count and @downtime == old @downtime + other.downtime
+  claim if succeeds {
+    @count == old @count + other.count and @downtime == old @downtime + other.downtime
+  }
+
+  claim old @downtime <= @downtime <= old @downtime + other.downtime
   claim every cause, _ in @costs { (old @costs).has(cause) or other.costs.has(cause) }
 
   @lengths.merge(other.lengths)

@@ -32,3 +32,13 @@ test "an outage's length runs across all of its causes" {
   lengths = two_outages().lengths
   expect lengths.percentile(50) == 2 and lengths.percentile(100) == 13
 }
+
+test "a ledger takes sets up to its limit, and a set that it has for as long as it's blamed" {
+  var outages = Outages(limit: 3)
+  for parts in [failure_of([0, 1]), failure_of([0]), failure_of([0, 1])] {
+    outages.record_down(1, parts, false)
+  }
+
+  expect outages.record_down(1, failure_of([1]), false) fails TooManySets {}
+  expect outages.costs.size == 2 and outages.downtime == 3
+}

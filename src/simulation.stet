@@ -1,7 +1,7 @@
 // Simulates one history of a system, from new, by jumping from each event to the next.
 import random { Rng }
 import ./model { Model, Part }
-import ./outages { Cause, Culprit, can_be_blamed, sound_without }
+import ./outages { Cause, Culprit, can_be_blamed, max_named_parts, sound_without }
 import ./plant { Job, Plant, Reason }
 import ./spans { Span }
 import ./tally { Tally }
@@ -46,7 +46,7 @@ type Run {
     }
   }
 
-fn Run.new(model: Model, edit seeds: Rng) -> Run {
+fn Run.new(model: Model, edit seeds: Rng, limit: Size) -> Run {
   units = List.filled_by(model.parts.size, part => {
     var unit = Unit {
       rng: random.new(seeds.next()),
@@ -64,7 +64,7 @@ fn Run.new(model: Model, edit seeds: Rng) -> Run {
   priorities = model.parts.map(part => part.priority)
   plant = Plant(model.structure, model.crews, priorities, model.interrupts_for_outages)
   has_grace = model.parts.any(part => part.maintenance?.grace is not none)
-  Run { model, plant, units, tally: Tally(units.size), has_grace }
+  Run { model, plant, units, tally: Tally(units.size, limit), has_grace }
 }
 
 fn Run.break_down(edit self, part: Size, reason: Reason) {
@@ -653,15 +653,18 @@ fn Run.record(edit self, elapsed: Int) {
   spec is_down = not (old @plant).structure.works((old @plant).is_sound)
   proved require elapsed > 0 and @is_blame_settled()
 
-  claim @tally.outages.downtime == old @tally.outages.downtime + if is_down { elapsed } else { 0 }
-  claim @tally.outages.is_ongoing == is_down
-  claim @tally.outages.count
-    == old @tally.outages.count + if is_down and not old @tally.outages.is_ongoing { 1 } else { 0 }
+  claim if succeeds {
+    @tally.outages.downtime == old @tally.outages.downtime + (if is_down { elapsed } else { 0 })
+      and @tally.outages.is_ongoing == is_down
+      and @tally.outages.count
+        == old @tally.outages.count
+          + if is_down and not old @tally.outages.is_ongoing { 1 } else { 0 }
+  }
 
   // The time is charged to a minimal cut set whose parts are all out, for the reasons that it
   // gives, even if it was found at an earlier step.
   claim (@cause is not none) == is_down
-  claim if @cause is some(blamed) {
+  claim if succeeds and @cause is some(blamed) {
     can_be_blamed(@plant.structure, blamed)
       and blamed.all(culprit => @plant.has_job(culprit.part, culprit.reason))
       and @tally.outages.downtime_of(blamed) == (old @tally.outages).downtime_of(blamed) + elapsed
@@ -672,7 +675,7 @@ fn Run.record(edit self, elapsed: Int) {
   }
 
   // It counts as a crew wait if one of those parts has no crew.
-  claim if @cause is some(blamed) {
+  claim if succeeds and @cause is some(blamed) {
     is_waiting = any job in @plant.jobs {
       not job.has_crew and blamed.any(culprit => culprit.part == job.part)
     }
@@ -735,11 +738,17 @@ fn Run.advance(edit self, elapsed: Int) {
   @now += elapsed
 }
 
-pub fn simulate_run(model: Model, horizon: Span, edit seeds: Rng) -> Tally {
-  claim result.is_possible(model, horizon)
-  claim not result.outages.is_ongoing
+pub fn simulate_run(
+  model: Model,
+  horizon: Span,
+  edit seeds: Rng,
+  limit: Size = max_named_parts,
+) -> Tally {
+  claim if succeeds {
+    result.is_possible(model, horizon) and not result.outages.is_ongoing
+  }
 
-  var run = Run(model, edit seeds)
+  var run = Run(model, edit seeds, limit)
   spec var time_down = 0
   spec var times_gone_down = 0
   spec var was_down = false

@@ -1,7 +1,8 @@
 // Simulates many independent histories, and estimates the availability from them.
-import parallel
+import cores
 import random
 import ./model { Model }
+import ./outages { max_named_parts }
 import ./simulation
 import ./spans { max_years, year }
 import ./tally { Tally }
@@ -22,7 +23,7 @@ pub data Study {
 pub const min_runs_with_outages = 30
 
 const z_for_95_percent = 1.96
-const batches = 64
+const max_batches = 64
 
 fn Study.add_run(edit self, run: Tally) {
   @tally.merge(run)
@@ -36,39 +37,69 @@ fn Study.merge(edit self, other: Study) {
   @squared_downtime += other.squared_downtime
 }
 
-fn Plan.batch_start(self, batch: Int) -> Int { @runs * batch / batches }
+// Some of a study's runs. A proof knows no more of a fold's total than its type says, so a batch
+// says what it's a batch of.
+type Batch { model: Frozen<Model>, runs: Int, study: Study }
+  claim @study.tally.is_possible(@model, @runs * @study.plan.years * year)
+
+fn Batch.check_is_of(self, model: Model, plan: Plan) {
+  if @model.structure != model.structure or @model.crews != model.crews or @study.plan != plan {
+    panic("the batches are all of one study")
+  }
+}
+
+fn Batch.merge(edit self, other: Batch) {
+  other.check_is_of(@model, @study.plan)
+  @runs += other.runs
+  @study.merge(other.study)
+}
+
+// No batch is empty, since only a few may be started ahead of the oldest that's still running.
+fn Plan.batch_count(self) -> Int { min(@runs, max_batches) }
+fn Plan.batch_start(self, batch: Int) -> Int { @runs * batch / @batch_count() }
 
 // Each run's random numbers depend only on the seed and its position, and not on which core has it.
-fn simulate_batch(model: Model, plan: Plan, first: Int, end: Int) -> Study {
+fn simulate_batch(model: Frozen<Model>, plan: Plan, first: Int, end: Int, limit: Size) -> Batch
+    uses nothing {
   proved require first <= end
-  claim result.tally.is_possible(model, (end - first) * plan.years * year)
 
-  var study = Study { plan, tally: Tally(model.parts.size) }
+  var study = Study { plan, tally: Tally(model.parts.size, limit) }
   for index in first..end {
     invariant study.tally.is_possible(model, (index - first) * plan.years * year)
 
     var seeds = random.stream(plan.seed, index)
-    study.add_run(simulation.simulate_run(model, plan.years * year, edit seeds))
+    study.add_run(simulation.simulate_run(model, plan.years * year, edit seeds, limit))
   }
 
-  study
+  Batch { model, runs: end - first, study }
 }
 
-pub fn simulate(model: Model, plan: Plan) -> Study uses nothing {
-  claim result.plan == plan and result.tally.is_possible(model, plan.total_time())
-
-  studies = parallel.filled_by(batches, batch => {
-    simulate_batch(model, plan, plan.batch_start(batch), plan.batch_start(batch + 1))
-  })
-
-  var study = Study { plan, tally: Tally(model.parts.size) }
-  for batch, later in take studies {
-    invariant study.tally.is_possible(model, plan.batch_start(batch) * plan.years * year)
-
-    study.merge(later)
+// Fails if the sets that the study blames name more than `limit` parts. Those of a run or a batch
+// are among them, so it makes no difference to the outcome which ledger is the first to fill.
+pub fn simulate(model: Model, plan: Plan, limit: Size = max_named_parts) -> Study {
+  claim if succeeds {
+    result.plan == plan and result.tally.is_possible(model, plan.total_time())
   }
 
-  study
+  // Each batch is added as soon as its turn comes, so only a few ledgers are held at once.
+  shared = Frozen.of(model)
+  all = cores.fold(
+    List.filled_by(plan.batch_count(), batch => batch),
+    :in_order,
+    simulate_batch(shared, plan, 0, 0, limit),
+    batch => simulate_batch(
+      shared,
+      plan,
+      plan.batch_start(batch),
+      plan.batch_start(batch + 1),
+      limit,
+    ),
+    (edit earlier, take later) => earlier.merge(later),
+  )
+
+  all.check_is_of(model, plan)
+  if all.runs != plan.runs { panic("each run is in one batch") }
+  all.study
 }
 
 pub fn Plan.total_years(self) -> Int { @years * @runs }

@@ -1,5 +1,6 @@
 // These compare the estimates with the exact answers of renewal theory and Markov chains.
-import ./outages { Cost }
+import ./hourly
+import ./outages { Cause, Cost, TooManySets }
 import ./parser
 import ./tally { PartTally }
 
@@ -189,5 +190,24 @@ test "a study is the sum of its runs, however they're split into batches" {
 
   for at, part in study.tally.parts {
     for kind, count in counts(part) { expect count == runs.sum(run => counts(run.parts[at])[kind]) }
+  }
+}
+
+test "a study is refused just if its different sets name more parts than the limit" {
+  var rng = random.new(each(0..100))
+  text = hourly.random_system(edit rng).model_file(unit: "w")
+  model = parser.parse(text.replace("life", "life exponential mean").replace("100%", "50%"))
+  plan = Plan { years: 1, runs: each(1, 3, 130), seed: 5 }
+  var sets = Set<Cause>()
+  for index in 0..plan.runs {
+    var seeds = random.stream(plan.seed, index)
+    sets.extend(simulation.simulate_run(model, year, edit seeds).outages.costs.keys())
+  }
+
+  // The order of the sets settles ties in the report.
+  named_parts = sets.keys().sum(set => set.size)
+  expect simulate(model, plan, limit: named_parts).tally.outages.costs.keys() == sets.keys()
+  if named_parts > 0 {
+    expect simulate(model, plan, limit: named_parts - 1) fails TooManySets {}
   }
 }

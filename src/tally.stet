@@ -1,6 +1,6 @@
 // What happened in one run or more.
 import ./model { Model }
-import ./outages { Outages, can_be_blamed }
+import ./outages { Outages, can_be_blamed, max_named_parts }
 import ./plant { Plant }
 
 pub data PartTally {
@@ -21,8 +21,8 @@ pub data Tally {
   outages_cut_short: Int = 0,  // These were still going on when their run ended.
 }
 
-pub fn Tally.new(part_count: Size) -> Tally {
-  Tally { parts: List.filled(part_count, PartTally {}) }
+pub fn Tally.new(part_count: Size, limit: Size = max_named_parts) -> Tally {
+  Tally { parts: List.filled(part_count, PartTally {}), outages: Outages(limit) }
 }
 
 // The time that the crews spent working, which gives the report its crew load.
@@ -87,7 +87,11 @@ pub fn Tally.merge(edit self, other: Tally) {
   require other.parts.size == @parts.size
   claim @parts.size == other.parts.size
     and @crew_time() == (old self).crew_time() + other.crew_time()
-  claim @outages.downtime == old @outages.downtime + other.outages.downtime
+  claim if succeeds {
+    @outages.downtime == old @outages.downtime + other.outages.downtime
+  }
+
+  claim old @outages.downtime <= @outages.downtime <= old @outages.downtime + other.outages.downtime
   claim every cause, _ in @outages.costs {
     (old @outages.costs).has(cause) or other.outages.costs.has(cause)
   }

@@ -24,3 +24,6 @@ expect_refused() {
 "$PROGRAM" model --runs 15 > out
 grep -qF '(84,935 other sets)' out
 expect_refused --runs 20
+
+# It's stopped as soon as a ledger is full, even in the middle of a run.
+expect_refused --runs 1 --years 100000000
