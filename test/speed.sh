@@ -1,0 +1,43 @@
+#!/bin/sh
+# Checks that a job costs the built program, $PROGRAM, little more in a large plant than in a small
+# one. It compares processor times, so it doesn't matter how fast or busy the machine is. It runs in
+# an empty folder.
+set -eu
+
+# Prints the processor time of a study of the file `model`, in milliseconds.
+cost() {
+  ("$PROGRAM" model "$@" > out && times) | awk -F '[ms ]+' 'NR == 2 {
+    print int(1000 * (60 * $1 + $2 + 60 * $3 + $4))
+  }'
+}
+
+# Takes a function that prints a model of a given size, a small and a large size, and the number of
+# runs for the large one. The small one gets more runs, so that both have as many jobs.
+expect_to_scale() {
+  "$1" "$2" > model
+  small=$(cost --runs $(($4 * $3 / $2)))
+  "$1" "$3" > model
+  large=$(cost --runs "$4")
+  echo "$1: $small ms at size $2, and $large ms at size $3"
+  [ "$large" -le $((5 * small)) ] || status=1
+}
+
+status=0
+
+monthly='life weibull shape 2 scale 5y
+repair 1d
+maintenance every 30d takes uniform 2h to 6h'
+
+names() { seq -f "$1%g" -s ' ' "$2"; }
+
+pairs() {
+  echo 'crews 10'
+  for i in $(seq "$1"); do
+    printf '%s\n' "part a$i b$i" "$monthly" "group g$i needs any of a$i standby b$i"
+  done
+  echo "system needs all of $(names g "$1")"
+}
+
+expect_to_scale pairs 1 200 20
+
+exit $status
