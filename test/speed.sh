@@ -38,6 +38,40 @@ pairs() {
   echo "system needs all of $(names g "$1")"
 }
 
+# Each of a site's trains has a whole train standing by, which may fail to start.
+trains() {
+  printf '%s\n' 'crews 20' 'interrupt for outages'
+  for i in $(seq "$1"); do
+    printf '%s\n' "part a$i b$i c$i d$i" "$monthly grace 2d" 'start fails 1%' "priority $((i % 9 + 1))"
+    printf '%s\n' "group duty$i needs all of a$i b$i" "group spare$i needs all of c$i d$i"
+    echo "group g$i needs any of duty$i standby spare$i"
+  done
+  echo "system needs all of $(names g "$1")"
+}
+
+bank() {
+  printf '%s\n' 'crews 20' "part $(names a "$1") spare1 spare2" "$monthly"
+  echo "system needs all of $(names a "$1") standby spare1 spare2"
+}
+
+# Two branches rely on one bank.
+branches() {
+  printf '%s\n' 'crews 20' "part $(names a "$1") l r" "$monthly"
+  echo "group bank needs $(($1 / 2)) of $(names a "$1")"
+  printf '%s\n' 'group left needs all of bank l' 'group right needs all of bank r'
+  echo 'system needs any of left right'
+}
+
+# Each failure is an outage, and the maintenance can never start.
+series() {
+  printf '%s\n' 'crews 20' "part $(names a "$1")" 'life exponential mean 30d' 'repair 1min'
+  printf '%s\n' 'maintenance every 10d takes 1h' "system needs all of $(names a "$1")"
+}
+
 expect_to_scale pairs 1 200 20
+expect_to_scale trains 2 200 10
+expect_to_scale bank 20 400 20
+expect_to_scale branches 10 500 20
+expect_to_scale series 10 500 20
 
 exit $status
