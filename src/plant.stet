@@ -2,6 +2,7 @@
 //
 // There's one list of jobs, in the order that their parts went out of service, and each says
 // whether a crew is on it.
+import ./health { Health }
 import ./model { Crews, Priority }
 import ./structure { Structure }
 
@@ -17,13 +18,14 @@ spec fn not_in_maintenance(part_count: Int, jobs: [Job]) -> [Bool] {
 }
 
 pub type Plant {
-  pub readonly structure: Structure,
+  pub readonly structure: Frozen<Structure>,
   pub readonly crews: Crews,
   pub readonly priorities: List<Priority>,  // There's one for each part.
   pub readonly can_interrupt: Bool,
   pub readonly jobs: List<Job>,
   pub readonly is_sound: List<Bool>,
   pub readonly is_running: List<Bool>,
+  health: Health,
 
   // These only save searches of the jobs.
   top_priority: Priority,
@@ -31,6 +33,7 @@ pub type Plant {
   front_size: Size = 0,
 }
   claim @is_sound.size == @structure.part_count and @is_running.size == @is_sound.size
+  claim @health.structure == @structure and @health.sound() == @is_sound
   claim @priorities.size == @is_sound.size and @priorities.all(each => each >= @top_priority)
   claim every part, is_running in @is_running { @is_sound[part] or not is_running }
   claim every job in @jobs { job.part < @is_sound.size }
@@ -71,8 +74,10 @@ pub fn Plant.new(
   is_sound = List.filled(structure.part_count, true)
   proof structure.works_with_all(not_in_maintenance(is_sound.size, []))
   top_priority = priorities.min() else panic("a system has a part")
+  shared = Frozen.of(structure)
   Plant {
-    structure,
+    structure: shared,
+    health: Health(shared),
     crews,
     priorities,
     top_priority,
@@ -86,7 +91,7 @@ pub fn Plant.new(
 pub fn Plant.is_up(self) -> Bool {
   claim result == @structure.works(@is_sound)
 
-  @structure.is_up(@is_sound)
+  @health.is_up()
 }
 
 pub spec fn Plant.has_job(self, part: Int, reason: Reason) -> Bool {
@@ -319,6 +324,7 @@ pub fn Plant.break_down(edit self, part: Size, reason: Reason, repair_time: Int)
   claim @jobs == old @jobs + [Job { part, reason, work_left: repair_time, has_crew: false }]
 
   @is_sound[part] = false
+  @health.set(part, false)
   @is_running[part] = false
   @jobs.push(Job { part, reason, work_left: repair_time, has_crew: false })
 }
@@ -396,6 +402,7 @@ pub fn Plant.start_maintenance(edit self, part: Size, duration: Int, is_late: Bo
   claim is_late or @jobs.size <= @crews
 
   @is_sound[part] = false
+  @health.set(part, false)
   @is_running[part] = false
   proof @structure.works_with_more(@is_running, @is_sound)
   @jobs.push(Job { part, reason: :maintenance, work_left: duration, has_crew: true })
@@ -458,6 +465,7 @@ pub fn Plant.finish_job(edit self) -> Job? {
   if done.has_crew { @busy_crews -= 1 }
   if place < @front_size { @front_size -= 1 }
   @is_sound[done.part] = true
+  @health.set(done.part, true)
   @is_running[done.part] = true
   proof @structure.works_with_more(
     not_in_maintenance(@is_sound.size, old @jobs),
@@ -478,7 +486,7 @@ pub fn Plant.culprits(self) -> List<Job> {
 
   claim result.any(job => job.reason is not :maintenance)
 
-  is_cleared = @structure.clear_bystanders(@is_sound, @jobs.map(job => job.part))
+  is_cleared = @health.clear_bystanders(@jobs.map(job => job.part))
   blamed = @jobs.filter(job => not is_cleared[job.part])
   prove @all_sound_except(blamed) == is_cleared
   prove if blamed.all(job => job.reason is :maintenance) { @structure.works(is_cleared) } by {

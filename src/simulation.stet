@@ -19,6 +19,30 @@ fn Unit.renew(edit self, part: Part, now: Int) {
   @maintenance_due = part.maintenance.map(plan => now + plan.interval)
 }
 
+// What's the same at the start of every run, and so is only worked out once.
+pub type Setup { pub readonly model: read Model, plant: Plant, is_never_maintained: List<Bool> }
+  claim is_plant_of(@plant, @model) and @plant.jobs.is_empty()
+  claim @is_never_maintained.size == @model.parts.size
+  claim every part, is_never in @is_never_maintained {
+    if is_never { not @model.structure.works(@model.all_but(part)) }
+  }
+
+spec fn is_plant_of(plant: Plant, model: Model) -> Bool {
+  plant.structure == model.structure
+    and plant.crews == model.crews
+    and plant.priorities == model.parts.map(part => part.priority)
+    and plant.can_interrupt == model.interrupts_for_outages
+}
+
+pub fn Setup.new(model: Model) -> Setup {
+  priorities = model.parts.map(part => part.priority)
+  Setup {
+    model,
+    plant: Plant(model.structure, model.crews, priorities, model.interrupts_for_outages),
+    is_never_maintained: List.filled_by(model.parts.size, part => model.is_never_maintained(part)),
+  }
+}
+
 type Run {
   model: read Model,
   plant: Plant,
@@ -28,9 +52,7 @@ type Run {
   now: Int = 0,
   cause: Cause? = none,  // This is what the latest outage is blamed on, while it lasts.
 }
-  claim @plant.structure == @model.structure and @plant.crews == @model.crews
-  claim @plant.priorities == @model.parts.map(part => part.priority)
-  claim @plant.can_interrupt == @model.interrupts_for_outages
+  claim is_plant_of(@plant, @model)
   claim @has_grace == @model.parts.any(part => part.maintenance?.grace is not none)
   claim @units.size == @model.parts.size and @tally.parts.size == @model.parts.size
   claim if @cause is some(blamed) { can_be_blamed(@plant.structure, blamed) }
@@ -46,11 +68,12 @@ type Run {
     }
   }
 
-fn Run.new(model: Model, edit seeds: Rng, limit: Size) -> Run {
+fn Run.new(setup: Setup, edit seeds: Rng, limit: Size) -> Run {
+  model = setup.model
   units = List.filled_by(model.parts.size, part => {
     var unit = Unit {
       rng: random.new(seeds.next()),
-      is_never_maintained: model.is_never_maintained(part),
+      is_never_maintained: setup.is_never_maintained[part],
     }
 
     unit.renew(model.parts[part], 0)
@@ -61,10 +84,8 @@ fn Run.new(model: Model, edit seeds: Rng, limit: Size) -> Run {
     if unit.is_never_maintained { not model.structure.works(model.all_but(part)) }
   }
 
-  priorities = model.parts.map(part => part.priority)
-  plant = Plant(model.structure, model.crews, priorities, model.interrupts_for_outages)
   has_grace = model.parts.any(part => part.maintenance?.grace is not none)
-  Run { model, plant, units, tally: Tally(units.size, limit), has_grace }
+  Run { model, plant: setup.plant, units, tally: Tally(units.size, limit), has_grace }
 }
 
 fn Run.break_down(edit self, part: Size, reason: Reason) {
@@ -739,16 +760,17 @@ fn Run.advance(edit self, elapsed: Int) {
 }
 
 pub fn simulate_run(
-  model: Model,
+  setup: Setup,
   horizon: Span,
   edit seeds: Rng,
   limit: Size = max_named_parts,
 ) -> Tally {
   claim if succeeds {
-    result.is_possible(model, horizon) and not result.outages.is_ongoing
+    result.is_possible(setup.model, horizon) and not result.outages.is_ongoing
   }
 
-  var run = Run(model, edit seeds, limit)
+  model = setup.model
+  var run = Run(setup, edit seeds, limit)
   spec var time_down = 0
   spec var times_gone_down = 0
   spec var was_down = false

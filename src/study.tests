@@ -167,7 +167,7 @@ test "a study is the sum of its runs, however they're split into batches" {
   plan = Plan { years: 1, runs: each(1, 63, 64, 65, 300), seed: 3 }
   runs = List.filled_by(plan.runs, index => {
     var seeds = random.stream(plan.seed, index)
-    simulation.simulate_run(model, year, edit seeds)
+    simulation.simulate_run(Setup(model), year, edit seeds)
   })
 
   study = simulate(model, plan)
@@ -201,7 +201,7 @@ test "a study is refused just if its different sets name more parts than the lim
   var sets = Set<Cause>()
   for index in 0..plan.runs {
     var seeds = random.stream(plan.seed, index)
-    sets.extend(simulation.simulate_run(model, year, edit seeds).outages.costs.keys())
+    sets.extend(simulation.simulate_run(Setup(model), year, edit seeds).outages.costs.keys())
   }
 
   // The order of the sets settles ties in the report.

@@ -1,0 +1,183 @@
+// Which parts and groups work, kept up to date as parts go out and come back. A change costs only
+// as much as the groups that it reaches, however large the system is.
+import ./structure { Structure }
+
+pub type Health {
+  pub readonly structure: Frozen<Structure>,
+  pub readonly working: List<Bool>,         // There's one for each node.
+  pub readonly working_members: List<Int>,  // There's one for each group.
+
+  // The groups that had a member start or stop working in the latest change, once for each.
+  pub readonly touched: List<Size> = [],
+  groups_naming: Frozen<List<List<Size>>>,  // There's a list for each node.
+}
+  claim @working.size == @structure.part_count + @structure.groups.size
+  claim @working_members.size == @structure.groups.size
+  claim is_index(@structure, @groups_naming, @structure.groups.size)
+  claim every at in @touched { at < @structure.groups.size }
+  claim every at, group in @structure.groups {
+    @working_members[at] == group.members.count(member => @working.get(member) == true)
+      and @working[@structure.part_count + at] == (@working_members[at] >= group.need)
+  }
+
+// Whether each node's list has those of the first `depth` groups that name it, as often as they do.
+spec fn is_index(structure: Structure, groups_naming: [List<Size>], depth: Int) -> Bool {
+  groups_naming.size == structure.part_count + structure.groups.size
+    and every node, naming in groups_naming {
+      naming.all(at => at < structure.groups.size) and every at, group in structure.groups {
+        naming.count(each => each == at)
+          == if at < depth { group.members.count(member => member == node) } else { 0 }
+      }
+    }
+}
+
+fn index_groups(structure: Structure) -> List<List<Size>> {
+  claim is_index(structure, result, structure.groups.size)
+
+  var groups_naming = List.filled(structure.part_count + structure.groups.size, List<Size>())
+  for at, group in structure.groups {
+    invariant is_index(structure, groups_naming, at)
+
+    for done, member in group.members {
+      invariant groups_naming.size == structure.part_count + structure.groups.size
+      invariant every naming in groups_naming { naming.all(each => each < structure.groups.size) }
+
+      invariant every node, naming in groups_naming {
+        every other, rival in structure.groups {
+          naming.count(each => each == other)
+            == if other < at {
+              rival.members.count(each => each == node)
+            } else if other == at {
+              group.members[..done].count(each => each == node)
+            } else {
+              0
+            }
+        }
+      }
+
+      groups_naming[member].push(at)
+    }
+  }
+
+  groups_naming
+}
+
+// Says for each part whether it's sound.
+pub spec fn Health.sound(self) -> [Bool] { @working.first_items(@structure.part_count) }
+
+// Every part starts out sound.
+pub fn Health.new(take structure: Frozen<Structure>) -> Health {
+  claim result.structure == structure and result.working.all(each => each)
+
+  Health {
+    working: List.filled(structure.part_count + structure.groups.size, true),
+    working_members: structure.groups.map(group => group.members.size),
+    groups_naming: Frozen.of(index_groups(structure)),
+    structure,
+  }
+}
+
+// The counts agree with what the groups mean.
+pub proof fn Health.is_exact(self) {
+  claim @working == @structure.working(@sound(), @structure.groups.size)
+
+  @is_exact_up_to(@structure.groups.size)
+}
+
+proof fn Health.is_exact_up_to(self, depth: Int) {
+  require 0 <= depth <= @structure.groups.size
+  claim @working[..@structure.part_count + depth] == @structure.working(@sound(), depth)
+
+  if depth > 0 { @is_exact_up_to(depth - 1) }
+}
+
+pub fn Health.is_up(self) -> Bool {
+  claim result == @structure.works(@sound())
+
+  proof @is_exact()
+  @working[@working.size - 1]
+}
+
+pub fn Health.set(edit self, part: Size, is_sound: Bool) {
+  require part < @structure.part_count
+  claim @structure == old @structure and @sound() == (old self).sound().with_item_at(part, is_sound)
+  claim every at, group in @structure.groups {
+    @touched.has(at) or every member in group.members { @working[member] == (old @working)[member] }
+  }
+
+  @touched.clear()
+  if @working[part] == is_sound { return }
+
+  // A part that comes back never stops a group, and one that goes out never starts one.
+  step = if is_sound { 1 } else { -1 }
+  @working[part] = is_sound
+  for at in @groups_naming[part] { @touched.push(at) }
+  var done = 0
+  while done < @touched.size {
+    invariant 0 <= done <= @touched.size and @touched.all(at => at < @structure.groups.size)
+    invariant @working.size == (old @working).size
+      and @working_members.size == @structure.groups.size
+    invariant @working[..@structure.part_count] == (old self).sound().with_item_at(part, is_sound)
+    invariant every at, group in @structure.groups {
+      @working_members[at] + step * @touched[done..].count(each => each == at)
+        == group.members.count(member => @working.get(member) == true)
+    }
+
+    invariant every at, group in @structure.groups {
+      @working[@structure.part_count + at] == (@working_members[at] >= group.need)
+    }
+
+    invariant every at, group in @structure.groups {
+      @touched.has(at)
+        or every member in group.members { @working[member] == (old @working)[member] }
+    }
+
+    at = @touched[done]
+    done += 1
+    @working_members[at] += step
+    node = @structure.part_count + at
+    if @working[node] != (@working_members[at] >= @structure.groups[at].need) {
+      @working[node] = is_sound
+      for outer in @groups_naming[node] { @touched.push(outer) }
+    }
+  }
+}
+
+// Narrows the parts that are out down to a minimal cut set: one that's enough to take the system
+// down, and that has no part to spare. `suspects` are the parts that are out. Where there's a
+// choice, the earlier ones keep the blame. The result says for each part whether it's cleared.
+pub fn Health.clear_bystanders(self, suspects: [Size]) -> List<Bool> {
+  proved require not @structure.works(@sound())
+  proved require every part in suspects { part < @structure.part_count }
+  proved require every part in 0..@structure.part_count { @working[part] or suspects.has(part) }
+  claim result.size == @structure.part_count and not @structure.works(result)
+  claim every part, is_cleared in result {
+    is_cleared or (not @working[part] and @structure.works(result.with_item_at(part, true)))
+  }
+
+  var trial = copy self
+  for at, suspect in reverse suspects {
+    invariant trial.structure == @structure and not @structure.works(trial.sound())
+    invariant every part in 0..@structure.part_count { trial.working[part] or not @working[part] }
+    invariant every part in suspects[at..] {
+      trial.working[part] or @structure.works(trial.sound().with_item_at(part, true))
+    }
+
+    spec before = trial.sound()
+    trial.set(suspect, true)
+    prove every part in 0..@structure.part_count {
+      if @structure.works(before.with_item_at(part, true)) {
+        @structure.works(trial.sound().with_item_at(part, true))
+      }
+    } by {
+      @structure.works_with_more(
+        before.with_item_at(part, true),
+        trial.sound().with_item_at(part, true),
+      )
+    }
+
+    if trial.is_up() { trial.set(suspect, false) }
+  }
+
+  trial.working[..@structure.part_count]
+}
