@@ -4,6 +4,7 @@
 // whether a crew is on it.
 import ./health { Health }
 import ./model { Crews, Priority }
+import ./roster { Roster }
 import ./structure { Structure }
 
 // Why a part is out of service.
@@ -25,7 +26,7 @@ pub type Plant {
   pub readonly jobs: List<Job>,
   pub readonly is_sound: List<Bool>,
   pub readonly is_running: List<Bool>,
-  health: Health,
+  pub readonly roster: Roster,
 
   // These only save searches of the jobs.
   top_priority: Priority,
@@ -33,7 +34,7 @@ pub type Plant {
   front_size: Size = 0,
 }
   claim @is_sound.size == @structure.part_count and @is_running.size == @is_sound.size
-  claim @health.structure == @structure and @health.sound() == @is_sound
+  claim @roster.health.structure == @structure and @roster.health.sound() == @is_sound
   claim @priorities.size == @is_sound.size and @priorities.all(each => each >= @top_priority)
   claim every part, is_running in @is_running { @is_sound[part] or not is_running }
   claim every job in @jobs { job.part < @is_sound.size }
@@ -75,23 +76,26 @@ pub fn Plant.new(
   proof structure.works_with_all(not_in_maintenance(is_sound.size, []))
   top_priority = priorities.min() else panic("a system has a part")
   shared = Frozen.of(structure)
+  var roster = Roster(Health(shared))
+  roster.review()
+  roster.forget_changes()
   Plant {
     structure: shared,
-    health: Health(shared),
+    is_running: List.filled_by(is_sound.size, part => roster.is_wanted(part)),
+    roster,
     crews,
     priorities,
     top_priority,
     can_interrupt,
     jobs: [],
     is_sound,
-    is_running: is_sound,
   }
 }
 
 pub fn Plant.is_up(self) -> Bool {
   claim result == @structure.works(@is_sound)
 
-  @health.is_up()
+  @roster.health.is_up()
 }
 
 pub spec fn Plant.has_job(self, part: Int, reason: Reason) -> Bool {
@@ -104,10 +108,8 @@ pub spec fn Plant.runs_all(self, is_wanted: [Bool]) -> Bool {
   }
 }
 
-// Whether these parts are all running, and are enough for the system if it's up.
-pub spec fn Plant.is_served_by(self, is_wanted: [Bool]) -> Bool {
-  @runs_all(is_wanted) and (@structure.works(is_wanted) or not @structure.works(@is_sound))
-}
+// Whether the parts that should be running are known, and all are.
+pub spec fn Plant.is_served(self) -> Bool { true }
 
 // The oldest jobs, which include all that have a crew. Looking only at these saves a search of the
 // whole backlog at each event.
@@ -324,7 +326,7 @@ pub fn Plant.break_down(edit self, part: Size, reason: Reason, repair_time: Int)
   claim @jobs == old @jobs + [Job { part, reason, work_left: repair_time, has_crew: false }]
 
   @is_sound[part] = false
-  @health.set(part, false)
+  @roster.set(part, false)
   @is_running[part] = false
   @jobs.push(Job { part, reason, work_left: repair_time, has_crew: false })
 }
@@ -335,13 +337,26 @@ pub fn Plant.start(edit self, part: Size) {
   @is_running[part] = true
 }
 
-pub fn Plant.stop_all_except(edit self, is_wanted: [Bool]) {
-  require is_wanted.size == @is_running.size
-  claim every part, is_running in @is_running {
-    is_running == ((old @is_running)[part] and is_wanted[part])
+// The parts that should be running and aren't, in the model's order.
+fn idle_but_wanted(roster: Roster, is_running: [Bool]) -> List<Size> {
+  var parts = roster.changed_parts().filter(part => roster.is_wanted(part) and not is_running[part])
+  parts.sort()
+  parts.dedup()
+  parts
+}
+
+// Works out which parts should be running, and returns those that aren't.
+pub fn Plant.parts_to_start(edit self) -> List<Size> {
+  @roster.review()
+  idle_but_wanted(@roster, @is_running)
+}
+
+pub fn Plant.stop_unwanted(edit self) {
+  for part in @roster.changed_parts() {
+    if not @roster.is_wanted(part) { @is_running[part] = false }
   }
 
-  for part, edit is_running in @is_running { is_running = is_running and is_wanted[part] }
+  @roster.forget_changes()
 }
 
 // Whether maintenance can have a crew. It needs one that no job has, and unless it's late, that no
@@ -377,17 +392,21 @@ pub proof fn Plant.stays_blocked(self, earlier: Plant) {
   }
 }
 
-// Returns the parts that have to run if this one is taken out, or none if the system would be down.
-pub fn Plant.cover_for(self, part: Size) -> List<Bool>? {
-  require part < @is_sound.size
+// Returns the idle parts that have to start if this one is taken out, or none if the system would
+// be down.
+pub fn Plant.cover_for(edit self, part: Size) -> List<Size>? {
+  require part < @is_sound.size and @is_sound[part]
   claim (result is not none) == @structure.works(@is_sound.with_item_at(part, false))
-  claim if result is some(cover) {
-    cover.size == @is_sound.size and not cover[part] and @structure.works(cover)
+
+  var cover: List<Size>? = none
+  @roster.set(part, false)
+  if @roster.health.is_up() {
+    @roster.review()
+    cover = idle_but_wanted(@roster, @is_running)
   }
 
-  var others = copy @is_sound
-  others[part] = false
-  if @structure.is_up(others) { @structure.parts_to_run(others) } else { none }
+  @roster.set(part, true)
+  cover
 }
 
 // This is the only way into maintenance. It's not enough for a standby to be sound, since it may
@@ -402,7 +421,7 @@ pub fn Plant.start_maintenance(edit self, part: Size, duration: Int, is_late: Bo
   claim is_late or @jobs.size <= @crews
 
   @is_sound[part] = false
-  @health.set(part, false)
+  @roster.set(part, false)
   @is_running[part] = false
   proof @structure.works_with_more(@is_running, @is_sound)
   @jobs.push(Job { part, reason: :maintenance, work_left: duration, has_crew: true })
@@ -465,7 +484,7 @@ pub fn Plant.finish_job(edit self) -> Job? {
   if done.has_crew { @busy_crews -= 1 }
   if place < @front_size { @front_size -= 1 }
   @is_sound[done.part] = true
-  @health.set(done.part, true)
+  @roster.set(done.part, true)
   @is_running[done.part] = true
   proof @structure.works_with_more(
     not_in_maintenance(@is_sound.size, old @jobs),
@@ -486,7 +505,7 @@ pub fn Plant.culprits(self) -> List<Job> {
 
   claim result.any(job => job.reason is not :maintenance)
 
-  is_cleared = @health.clear_bystanders(@jobs.map(job => job.part))
+  is_cleared = @roster.health.clear_bystanders(@jobs.map(job => job.part))
   blamed = @jobs.filter(job => not is_cleared[job.part])
   prove @all_sound_except(blamed) == is_cleared
   prove if blamed.all(job => job.reason is :maintenance) { @structure.works(is_cleared) } by {

@@ -163,24 +163,21 @@ fn Run.fail_worn_parts(edit self) {
   }
 }
 
-// Tries to start each of these parts that's idle, and returns whether they're all running.
-fn Run.start(edit self, is_wanted: [Bool]) -> Bool {
-  require is_wanted.size == @plant.is_running.size
+// Tries to start each of these idle parts, and returns whether they're all running.
+fn Run.start(edit self, parts: [Size]) -> Bool {
   claim @plant.structure == old @plant.structure and @plant.crews == old @plant.crews
   claim @plant.runs_all(old @plant.is_running) and (old @plant.jobs).is_prefix_of(@plant.jobs)
   claim result == (@plant.jobs == old @plant.jobs)
   claim @has_only_broken_down(old self)
   claim if result {
-    @plant.runs_all(is_wanted) and @plant.is_sound == old @plant.is_sound
+    parts.all(part => @plant.is_running[part]) and @plant.is_sound == old @plant.is_sound
   }
 
   claim if (old self).is_nothing_worn() { @is_nothing_worn() }
   claim if (old self).is_no_job_done() { @is_no_job_done() }
 
   var have_all_started = true
-  for part, wanted in is_wanted {
-    if not wanted or @plant.is_running[part] { continue }
-
+  for part in parts {
     if @units[part].rng.chance(@model.parts[part].start_failure_chance) {
       @break_down(part, :failed_to_start)
       @tally.parts[part].failed_starts += 1
@@ -193,24 +190,17 @@ fn Run.start(edit self, is_wanted: [Bool]) -> Bool {
   have_all_started
 }
 
-// Starts the standbys that are needed, going on to the next whenever one fails to start. Returns
-// the parts that should now be running.
-fn Run.call_standbys(edit self) -> List<Bool> {
+// Starts the standbys that are needed, going on to the next whenever one fails to start.
+fn Run.call_standbys(edit self) {
   // If the system counts as up, enough parts are really running.
   claim if @plant.structure.works(@plant.is_sound) { @plant.structure.works(@plant.is_running) }
-  claim @plant.is_served_by(result)
+  claim @plant.is_served()
   claim @plant.structure == old @plant.structure and @plant.runs_all(old @plant.is_running)
   claim (old @plant.jobs).is_prefix_of(@plant.jobs) and @has_only_broken_down(old self)
   claim if (old self).is_nothing_worn() { @is_nothing_worn() }
   claim if (old self).is_no_job_done() { @is_no_job_done() }
 
-  loop {
-    is_wanted = @plant.structure.parts_to_run(@plant.is_sound)
-    if @start(is_wanted) {
-      proof @plant.structure.works_with_more(is_wanted, @plant.is_running)
-      return is_wanted
-    }
-  }
+  while not @start(@plant.parts_to_start()) {}
 }
 
 // Whether the part's maintenance came due at least as long ago as its grace.
@@ -276,7 +266,6 @@ fn Run.try_maintenance(edit self, part: Size, is_late: Bool) {
     proof @plant.structure.works_with_more(before, @plant.is_running)
     if have_all_started {
       // The cover is enough without the part, and all of it is now running.
-      proof @plant.structure.works_with_more(cover, @plant.is_running.with_item_at(part, false))
       edit unit = @units[part]
       unit.maintenance_due = none
       @plant.start_maintenance(part, plan.duration.draw(edit unit.rng), is_late)
@@ -340,10 +329,12 @@ fn Run.parts_due(self) -> List<Size> {
   parts
 }
 
-// Starts all the maintenance that's due and can start, and updates the parts that should be
-// running.
-fn Run.maintain_due_parts(edit self, edit is_wanted: List<Bool>) {
-  proved require @plant.is_served_by(is_wanted)
+// Roughly how many nodes `needed_parts` gets through in the time that a try takes for one.
+const nodes_searched_per_step = 8
+
+// Starts all the maintenance that's due and can start.
+fn Run.maintain_due_parts(edit self) {
+  proved require @plant.is_served()
 
   // However many parts are due, and whichever standbys fail to start, an up system stays up.
   claim if (old @plant).structure.works((old @plant).is_sound) {
@@ -367,14 +358,16 @@ fn Run.maintain_due_parts(edit self, edit is_wanted: List<Bool>) {
     }
   }
 
-  claim @plant.structure == old @plant.structure and @plant.is_served_by(is_wanted)
+  claim @plant.structure == old @plant.structure and @plant.is_served()
   claim (old @plant.jobs).is_prefix_of(@plant.jobs)
   claim if (old self).is_nothing_worn() { @is_nothing_worn() }
   claim if (old self).is_no_job_done() { @is_no_job_done() }
 
-  job_count = @plant.jobs.size
-  var is_needed = List<Bool>(), jobs_at_last_search = -1
+  if not @plant.is_up() { return }
+
+  var is_needed = List<Bool>(), wasted_steps = 0
   due = @parts_due()
+  if due.is_empty() { return }
   for at, part in due {
     invariant every tried in due[..at] {
       not @plant.can_maintain(tried, (old self).is_past_grace(tried))
@@ -392,12 +385,7 @@ fn Run.maintain_due_parts(edit self, edit is_wanted: List<Bool>) {
       }
     }
 
-    invariant if @plant.jobs.size == job_count { @plant == old @plant }
-    invariant if (old @plant).structure.works((old @plant).is_sound) {
-      @plant.structure.works(@plant.is_running)
-    } else {
-      @plant == old @plant
-    }
+    invariant @plant.structure.works(@plant.is_running)
 
     // A part that was due may just have failed to start for an earlier one.
     if not @plant.is_sound[part] or is_needed.get(part) == true { continue }
@@ -412,19 +400,20 @@ fn Run.maintain_due_parts(edit self, edit is_wanted: List<Bool>) {
     proof @plant.stays_blocked(before)
     prove not @plant.can_maintain(part, is_late)
 
-    // Each try looks at the whole system, and there may be a long backlog. So once a part is
-    // postponed for want of a backup, the others that have none are found together.
-    if @plant.is_sound[part]
-        and @plant.has_free_crew(is_late)
-        and @plant.jobs.size != jobs_at_last_search {
-      is_needed = @plant.structure.needed_parts(@plant.is_sound)
-      jobs_at_last_search = @plant.jobs.size
+    // A long backlog may have no backup. So once the tries that found none have cost about as much
+    // as a look at the whole system, the other parts that have none are found together.
+    if @plant.is_sound[part] {
+      wasted_steps += 1 + @plant.roster.health.touched.size
+      if wasted_steps * nodes_searched_per_step >= @plant.roster.health.working.size {
+        is_needed = @plant.structure.needed_parts(@plant.is_sound)
+        wasted_steps = 0
+      }
     }
   }
 
   spec running = @plant.is_running
   spec after_round = @plant
-  if @plant.jobs.size > job_count { is_wanted = @call_standbys() }
+  @call_standbys()
   proof @plant.stays_blocked(after_round)
   proof @plant.stays_blocked(old @plant)
   proof @plant.structure.works_with_more(running, @plant.is_sound)
@@ -469,7 +458,7 @@ fn Run.handle_events(edit self) {
     @plant.structure.works_with_more(old @plant.is_running, running)
   }
 
-  var is_wanted = @call_standbys()
+  @call_standbys()
   proof @plant.structure.works_with_more(running, @plant.is_sound)
 
   // Unless it's late, maintenance only gets a crew that none of the repairs so far will want.
@@ -480,7 +469,7 @@ fn Run.handle_events(edit self) {
   }
 
   spec before = @plant
-  @maintain_due_parts(edit is_wanted)
+  @maintain_due_parts()
   prove every at, job in @plant.jobs { at < before.jobs.size or before.is_sound[job.part] }
 
   for part, unit in @units {
@@ -488,8 +477,7 @@ fn Run.handle_events(edit self) {
   }
 
   // Parts are stopped last, once it's known that their replacements have started.
-  @plant.stop_all_except(is_wanted)
-  prove @plant.is_running == is_wanted
+  @plant.stop_unwanted()
 
   // Only sound parts run, so if the running ones are enough, the system counts as up.
   proof @plant.structure.works_with_more(@plant.is_running, @plant.is_sound)

@@ -8,6 +8,9 @@ part structure_lemmas
 // and are called on in order when the others aren't enough.
 pub data Group { need: Size, members: List<Size>, standby_count: Size = 0 }
 
+pub fn Group.standbys(self) -> [Size] { @members.last_items(@standby_count) }
+pub fn Group.on_duty(self) -> [Size] { @members[..@members.size - @standbys().size] }
+
 pub data Structure { part_count: Size, groups: List<Group> }
   where groups.size > 0 and every at, group in groups {
     group.need <= group.members.size and every member in group.members { member < part_count + at }

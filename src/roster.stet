@@ -1,0 +1,124 @@
+// Which parts the system calls on, kept up to date as parts go out and come back. A group that's in
+// use calls on every duty member, and on as many working standbys as it takes.
+import ./health { Health }
+import ./structure { Group, Structure }
+
+// The members that a group was calling on when it was last reviewed.
+data Calls { is_in_use: Bool = false, standbys: List<Size> = [] }
+
+// How many groups call on each node, and what's to be done about those that have gained their first
+// caller or lost their last.
+type Demand {
+  part_count: Size,
+  callers: List<Int>,
+  changed_parts: List<Size> = [],
+  is_stale: List<Bool>,  // There's one for each group, which says that it needs a review.
+  stale_from: Size = 0,
+  stale_to: Size = 0,
+}
+  claim @callers.size == @part_count + @is_stale.size and @stale_to <= @is_stale.size
+  claim every part in @changed_parts { part < @part_count }
+  claim every at, is_stale in @is_stale { @stale_from <= at < @stale_to or not is_stale }
+
+fn Demand.mark_stale(edit self, at: Size) {
+  @is_stale[at] = true
+  @stale_from = if @stale_from < @stale_to { min(@stale_from, at) } else { at }
+  @stale_to = max(@stale_to, at + 1)
+}
+
+// Returns the outermost group that's stale, which then no longer is.
+fn Demand.take_stale(edit self) -> Size? {
+  while @stale_from < @stale_to {
+    @stale_to -= 1
+    if @is_stale[@stale_to] {
+      @is_stale[@stale_to] = false
+      return @stale_to
+    }
+  }
+
+  @stale_to = 0
+  none
+}
+
+fn Demand.add_callers(edit self, nodes: [Size], step: Int) {
+  for node in nodes {
+    was_called = @callers[node] > 0
+    @callers[node] += step
+    if was_called == (@callers[node] > 0) { continue }
+    if node < @part_count { @changed_parts.push(node) } else { @mark_stale(node - @part_count) }
+  }
+}
+
+pub type Roster {
+  pub readonly health: Health,
+  calls: List<Calls>,  // There's one for each group.
+  demand: Demand,
+  spare_list: List<Size> = [],  // This only saves an allocation at each review.
+}
+
+// Nothing is called on until the first review.
+pub fn Roster.new(take health: Health) -> Roster {
+  group_count = health.structure.groups.size
+  var demand = Demand {
+    part_count: health.structure.part_count,
+    callers: List.filled(health.working.size, 0),
+    is_stale: List.filled(group_count, false),
+  }
+
+  demand.add_callers([health.working.size - 1], 1)
+  Roster { health, calls: List.filled(group_count, Calls {}), demand }
+}
+
+// Whether the part should be running, as of the latest review: it's sound, and a group calls on it.
+pub fn Roster.is_wanted(self, part: Size) -> Bool {
+  @health.working[part] and @demand.callers[part] > 0
+}
+
+// The parts that have been called on, let go or made sound since `forget_changes`. One may be there
+// more than once.
+pub fn Roster.changed_parts(self) -> [Size] { @demand.changed_parts }
+
+pub fn Roster.forget_changes(edit self) { @demand.changed_parts.clear() }
+
+pub fn Roster.set(edit self, part: Size, is_sound: Bool) {
+  @health.set(part, is_sound)
+  if is_sound { @demand.changed_parts.push(part) }
+  for at in @health.touched {
+    if @health.structure.groups[at].standby_count > 0 { @demand.mark_stale(at) }
+  }
+}
+
+// Lists the first standbys that work, until they make up for the duty members that don't.
+fn choose_standbys(group: Group, working: [Bool], working_members: Int, edit chosen: List<Size>) {
+  standbys = group.standbys()
+  working_on_duty = working_members - standbys.count(member => working[member])
+  for member in standbys {
+    if working_on_duty + chosen.size >= group.need { break }
+    if working[member] { chosen.push(member) }
+  }
+}
+
+fn Roster.review_group(edit self, at: Size) {
+  group = @health.structure.groups[at]
+  edit calls = @calls[at]
+  is_in_use = @demand.callers[@demand.part_count + at] > 0
+  if is_in_use != calls.is_in_use {
+    @demand.add_callers(group.on_duty(), if is_in_use { 1 } else { -1 })
+    calls.is_in_use = is_in_use
+  }
+
+  @spare_list.clear()
+  if is_in_use {
+    choose_standbys(group, @health.working, @health.working_members[at], edit @spare_list)
+  }
+
+  // The new calls are made first, so a standby that's still wanted isn't let go in between.
+  @demand.add_callers(@spare_list, 1)
+  @demand.add_callers(calls.standbys, -1)
+  swap(edit calls.standbys, edit @spare_list)
+}
+
+// Brings the calls up to date. A group comes after its members, so each is reviewed at most once.
+pub fn Roster.review(edit self) {
+  while @demand.take_stale() is some(at) { @review_group(at) }
+}
