@@ -351,12 +351,18 @@ pub fn Plant.parts_to_start(edit self) -> List<Size> {
   idle_but_wanted(@roster, @is_running)
 }
 
-pub fn Plant.stop_unwanted(edit self) {
+// Stops the parts that no group calls on, and returns them.
+pub fn Plant.stop_unwanted(edit self) -> List<Size> {
+  var stopped = List<Size>()
   for part in @roster.changed_parts() {
-    if not @roster.is_wanted(part) { @is_running[part] = false }
+    if @is_running[part] and not @roster.is_wanted(part) {
+      @is_running[part] = false
+      stopped.push(part)
+    }
   }
 
   @roster.forget_changes()
+  stopped
 }
 
 // Whether maintenance can have a crew. It needs one that no job has, and unless it's late, that no

@@ -1,5 +1,6 @@
 // Simulates one history of a system, from new, by jumping from each event to the next.
 import random { Rng }
+import ./agenda { Agenda, no_time }
 import ./model { Model, Part }
 import ./outages { Cause, Culprit, can_be_blamed, max_named_parts, sound_without }
 import ./plant { Job, Plant, Reason }
@@ -9,7 +10,7 @@ import ./tally { Tally }
 type Unit {
   rng: Rng,  // Each part has its own, so it meets the same luck if the crews are changed.
   is_never_maintained: Bool,
-  life_left: Int = 0,
+  life_left: Int = 0,            // This is as of when the part last started or stopped.
   maintenance_due: Int? = none,  // This is none while the part is out of service.
 }
 
@@ -47,6 +48,10 @@ type Run {
   model: read Model,
   plant: Plant,
   units: List<Unit>,
+  wear_outs: Agenda,  // This has the time at which each running part will fail.
+  due_dates: Agenda,  // This has the maintenance that isn't due yet.
+  // The longest overdue comes first. It leaves out any that can never start.
+  overdue: List<Size> = [],
   tally: Tally,
   has_grace: Bool,  // This only saves looking for late maintenance in a model that can't have any.
   now: Int = 0,
@@ -64,9 +69,13 @@ type Run {
   claim every job in @plant.jobs { job.work_left >= 0 }
   claim every part, is_sound in @plant.is_sound {
     if is_sound {
-      @units[part].life_left >= if @plant.is_running[part] { 0 } else { 1 }
+      @life_left(part) >= if @plant.is_running[part] { 0 } else { 1 }
     }
   }
+
+spec fn Run.life_left(self, part: Int) -> Int {
+  if @plant.is_running[part] { @wear_outs.time_of(part) - @now } else { @units[part].life_left }
+}
 
 fn Run.new(setup: Setup, edit seeds: Rng, limit: Size) -> Run {
   model = setup.model
@@ -84,8 +93,22 @@ fn Run.new(setup: Setup, edit seeds: Rng, limit: Size) -> Run {
     if unit.is_never_maintained { not model.structure.works(model.all_but(part)) }
   }
 
+  var wear_outs = Agenda(units.size), due_dates = Agenda(units.size)
+  for part, unit in units {
+    if setup.plant.is_running[part] { wear_outs.set(part, unit.life_left) }
+    due_dates.set(part, unit.maintenance_due else no_time)
+  }
+
   has_grace = model.parts.any(part => part.maintenance?.grace is not none)
-  Run { model, plant: setup.plant, units, tally: Tally(units.size, limit), has_grace }
+  Run {
+    model,
+    plant: setup.plant,
+    units,
+    wear_outs,
+    due_dates,
+    tally: Tally(units.size, limit),
+    has_grace,
+  }
 }
 
 fn Run.break_down(edit self, part: Size, reason: Reason) {
@@ -93,13 +116,15 @@ fn Run.break_down(edit self, part: Size, reason: Reason) {
 
   edit unit = @units[part]
   unit.maintenance_due = none
+  @wear_outs.set(part, no_time)
+  @due_dates.set(part, no_time)
   @plant.break_down(part, reason, @model.parts[part].repair.draw(edit unit.rng))
 }
 
 // Whether every part that's running has some life left.
 spec fn Run.is_nothing_worn(self) -> Bool {
   every part, is_running in @plant.is_running {
-    if is_running { @units[part].life_left > 0 }
+    if is_running { @life_left(part) > 0 }
   }
 }
 
@@ -124,20 +149,25 @@ fn Run.finish_jobs(edit self) {
   claim if (old self).is_nothing_worn() { @is_nothing_worn() }
   claim every job in old @plant.jobs {
     @plant.jobs.has(job)
-      or (job.work_left == 0 and @plant.is_running[job.part] and @units[job.part].life_left > 0)
+      or (job.work_left == 0 and @plant.is_running[job.part] and @life_left(job.part) > 0)
   }
 
   claim every part, was_sound in old @plant.is_sound {
     if was_sound { @plant.is_sound[part] and @units[part] == (old @units)[part] }
   }
 
-  while @plant.finish_job() is some(done) { @units[done.part].renew(@model.parts[done.part], @now) }
+  while @plant.finish_job() is some(done) {
+    edit unit = @units[done.part]
+    unit.renew(@model.parts[done.part], @now)
+    @wear_outs.set(done.part, @now + unit.life_left)
+    @due_dates.set(done.part, unit.maintenance_due else no_time)
+  }
 }
 
 fn Run.fail_worn_parts(edit self) {
   // The parts that fail are just those that are running and have no life left.
   claim every part, is_sound in @plant.is_sound {
-    is_worn = (old @plant.is_running)[part] and (old @units)[part].life_left == 0
+    is_worn = (old @plant.is_running)[part] and (old self).life_left(part) == 0
     is_sound == ((old @plant.is_sound)[part] and not is_worn)
       and @plant.is_running[part] == ((old @plant.is_running)[part] and not is_worn)
   }
@@ -146,20 +176,9 @@ fn Run.fail_worn_parts(edit self) {
   claim @is_nothing_worn() and @has_only_broken_down(old self)
   claim if (old self).is_no_job_done() { @is_no_job_done() }
 
-  for part in 0..@units.size {
-    // Without this, the proof needs a long search.
-    invariant every other, is_sound in @plant.is_sound {
-      has_failed =
-        other < part and (old @plant.is_running)[other] and (old @units)[other].life_left == 0
-      is_sound == ((old @plant.is_sound)[other] and not has_failed)
-        and @plant.is_running[other] == ((old @plant.is_running)[other] and not has_failed)
-        and @units[other].life_left == (old @units)[other].life_left
-    }
-
-    if @plant.is_running[part] and @units[part].life_left == 0 {
-      @break_down(part, :failed)
-      @tally.parts[part].failures += 1
-    }
+  while @wear_outs.first_due(@now) is some(part) {
+    @break_down(part, :failed)
+    @tally.parts[part].failures += 1
   }
 }
 
@@ -184,6 +203,7 @@ fn Run.start(edit self, parts: [Size]) -> Bool {
       have_all_started = false
     } else {
       @plant.start(part)
+      @wear_outs.set(part, @now + @units[part].life_left)
     }
   }
 
@@ -268,6 +288,7 @@ fn Run.try_maintenance(edit self, part: Size, is_late: Bool) {
       // The cover is enough without the part, and all of it is now running.
       edit unit = @units[part]
       unit.maintenance_due = none
+      @wear_outs.set(part, no_time)
       @plant.start_maintenance(part, plan.duration.draw(edit unit.rng), is_late)
       @tally.parts[part].maintenance_started += 1
       return
@@ -287,6 +308,19 @@ fn Run.is_late(self, part: Size) -> Bool {
     and @model.parts[part].maintenance?.grace is some(grace)
     and @units[part].maintenance_due is some(due)
     and @now - due >= grace
+}
+
+// Brings the list of overdue parts up to date, and returns those that have just come due.
+fn Run.note_due_parts(edit self) -> List<Size> {
+  @overdue.retain(part => @units[part].is_due(@now))
+  var parts = List<Size>()
+  while @due_dates.first_due(@now) is some(part) {
+    @due_dates.set(part, no_time)
+    parts.push(part)
+    if not @units[part].is_never_maintained { @overdue.push(part) }
+  }
+
+  parts
 }
 
 // The parts whose maintenance is worth trying now: the late ones and then the rest, each with the
@@ -319,12 +353,7 @@ fn Run.parts_due(self) -> List<Size> {
     )
   }
 
-  var parts = List<Size>()
-  for part, unit in @units {
-    if unit.is_due(@now) and not unit.is_never_maintained { parts.push(part) }
-  }
-
-  parts.sort_by(part => @units[part].maintenance_due else panic("it's due"))
+  var parts = copy @overdue
   if @has_grace { parts.sort_by(part => not @is_late(part)) }
   parts
 }
@@ -363,11 +392,10 @@ fn Run.maintain_due_parts(edit self) {
   claim if (old self).is_nothing_worn() { @is_nothing_worn() }
   claim if (old self).is_no_job_done() { @is_no_job_done() }
 
-  if not @plant.is_up() { return }
+  if @overdue.is_empty() or not @plant.is_up() or not @plant.has_free_crew(@has_grace) { return }
 
   var is_needed = List<Bool>(), wasted_steps = 0
   due = @parts_due()
-  if due.is_empty() { return }
   for at, part in due {
     invariant every tried in due[..at] {
       not @plant.can_maintain(tried, (old self).is_past_grace(tried))
@@ -419,6 +447,13 @@ fn Run.maintain_due_parts(edit self) {
   proof @plant.structure.works_with_more(running, @plant.is_sound)
 }
 
+fn Run.stop_unwanted(edit self) {
+  for part in @plant.stop_unwanted() {
+    @units[part].life_left = @wear_outs.time_of(part) - @now
+    @wear_outs.set(part, no_time)
+  }
+}
+
 // Handles everything that happens at this instant. Nobody looks at the system in between, so if one
 // part fails just as another comes back, there's no break in an outage or in service.
 fn Run.handle_events(edit self) {
@@ -468,16 +503,17 @@ fn Run.handle_events(edit self) {
     }
   }
 
+  just_due = @note_due_parts()
   spec before = @plant
   @maintain_due_parts()
   prove every at, job in @plant.jobs { at < before.jobs.size or before.is_sound[job.part] }
 
-  for part, unit in @units {
-    if unit.maintenance_due == @now { @tally.parts[part].maintenance_postponed += 1 }
+  for part in just_due {
+    if @plant.is_sound[part] { @tally.parts[part].maintenance_postponed += 1 }
   }
 
   // Parts are stopped last, once it's known that their replacements have started.
-  @plant.stop_unwanted()
+  @stop_unwanted()
 
   // Only sound parts run, so if the running ones are enough, the system counts as up.
   proof @plant.structure.works_with_more(@plant.is_running, @plant.is_sound)
@@ -487,7 +523,7 @@ fn Run.handle_events(edit self) {
 spec fn Run.can_wait(self, time: Int) -> Bool {
   @plant.jobs.all(job => time <= job.work_left or not job.has_crew)
     and every part, is_running in @plant.is_running {
-      if is_running { time <= @units[part].life_left }
+      if is_running { time <= @life_left(part) }
     }
 }
 
@@ -505,12 +541,7 @@ fn Run.time_to_next_event(self, horizon: Span) -> Int {
     if job.has_crew { wait = min(wait, job.work_left) }
   }
 
-  for part, unit in @units {
-    if @plant.is_running[part] { wait = min(wait, unit.life_left) }
-    if unit.maintenance_due is some(due) and due > @now { wait = min(wait, due - @now) }
-  }
-
-  wait
+  min(wait, min(@wear_outs.earliest(), @due_dates.earliest()) - @now)
 }
 
 fn find_cause(plant: Plant) -> Cause {
@@ -716,9 +747,9 @@ fn Run.advance(edit self, elapsed: Int) {
   }
 
   // A part wears only while it runs.
-  claim every part, unit in @units {
-    unit.life_left
-      == (old @units)[part].life_left - if @plant.is_running[part] { elapsed } else { 0 }
+  claim every part in 0..@units.size {
+    @life_left(part)
+      == (old self).life_left(part) - if @plant.is_running[part] { elapsed } else { 0 }
   }
 
   // A part's time with a crew is the work that was really done on it, and the rest of its time out
@@ -740,10 +771,6 @@ fn Run.advance(edit self, elapsed: Int) {
 
   @tally.add_job_time(@plant, elapsed)
   @plant.work(elapsed)
-  for part, edit unit in @units {
-    if @plant.is_running[part] { unit.life_left -= elapsed }
-  }
-
   @now += elapsed
 }
 
