@@ -1,39 +1,63 @@
-// A time for each part, with the earliest always at hand.
+// A time for each part, with the earliest found without looking at them all.
+//
+// The parts are in blocks, each of which remembers its earliest time. A change only makes the block
+// forget it, so a train of many parts is as cheap to start and stop as it can be.
 
 // This is the time of a part that has none.
 pub const no_time = Int.max_value()
 
-// It's a knockout tournament. Place 1 has the winner, places 2n and 2n + 1 play for place n, and
-// the second half of the places have the parts' own times.
-pub type Agenda { times: List<Int>, first_part: Size }
-  claim @first_part > 0 and @times.size == 2 * @first_part
-  claim every at in 1..@first_part { @times[at] == min(@times[2 * at], @times[2 * at + 1]) }
+const forgotten = Int.min_value()
+const block_size = 32
 
-pub fn Agenda.new(part_count: Size) -> Agenda {
-  var first_part = 1
-  while first_part < part_count { first_part *= 2 }
-  Agenda { times: List.filled(2 * first_part, no_time), first_part }
+pub type Agenda {
+  pub readonly times: List<Int>,
+  block_times: List<Int>,
+  earliest_time: Int = forgotten,
 }
+  claim @block_times.size == @times.size.ceil_div(block_size)
+  claim every part, time in @times {
+    @earliest_time <= time and @block_times[part / block_size] <= time
+  }
 
-pub fn Agenda.time_of(self, part: Size) -> Int { @times[@first_part + part] }
-pub fn Agenda.earliest(self) -> Int { @times[1] }
+pub fn Agenda.new(take times: List<Int>) -> Agenda {
+  Agenda { block_times: List.filled(times.size.ceil_div(block_size), forgotten), times }
+}
 
 pub fn Agenda.set(edit self, part: Size, time: Int) {
-  var at = @first_part + part, winner = time
-  while @times[at] != winner {
-    @times[at] = winner
-    if at == 1 { break }
-    at /= 2
-    winner = min(@times[2 * at], @times[2 * at + 1])
-  }
+  @times[part] = time
+  @block_times[part / block_size] = forgotten
+  @earliest_time = forgotten
 }
 
-// If the earliest time has come, returns the first part that has it.
-pub fn Agenda.first_due(self, now: Int) -> Size? {
-  earliest = @times[1]
-  if earliest > now { return none }
+pub fn Agenda.earliest(edit self) -> Int {
+  if @earliest_time != forgotten { return @earliest_time }
 
-  var at = 1
-  while at < @first_part { at = 2 * at + Int(@times[2 * at] != earliest) }
-  at - @first_part
+  var earliest = no_time
+  for block, edit block_time in @block_times {
+    if block_time == forgotten {
+      var first = no_time
+      for time in @times[block * block_size..].first_items(block_size) { first = min(first, time) }
+      block_time = first
+    }
+
+    earliest = min(earliest, block_time)
+  }
+
+  @earliest_time = earliest
+  earliest
+}
+
+// The parts whose time has come, in order.
+pub fn Agenda.due(self, now: Int) -> List<Size> {
+  var parts = List<Size>()
+  if @earliest_time > now { return parts }
+
+  for block, block_time in @block_times {
+    if block_time > now { continue }
+    for part in block * block_size..min((block + 1) * block_size, @times.size) {
+      if @times[part] <= now { parts.push(part) }
+    }
+  }
+
+  parts
 }

@@ -155,6 +155,9 @@ pub fn Health.clear_bystanders(self, suspects: [Size]) -> List<Bool> {
     is_cleared or (not @working[part] and @structure.works(result.with_item_at(part, true)))
   }
 
+  // The system works when nothing is out, so a lone suspect is to blame.
+  if suspects.size == 1 { return @working[..@structure.part_count] }
+
   var trial = copy self
   for at, suspect in reverse suspects {
     invariant trial.structure == @structure and not @structure.works(trial.sound())

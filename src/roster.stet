@@ -107,6 +107,8 @@ fn Roster.review_group(edit self, at: Size) {
     calls.is_in_use = is_in_use
   }
 
+  if group.standby_count == 0 { return }
+
   @spare_list.clear()
   if is_in_use {
     choose_standbys(group, @health.working, @health.working_members[at], edit @spare_list)

@@ -74,7 +74,7 @@ type Run {
   }
 
 spec fn Run.life_left(self, part: Int) -> Int {
-  if @plant.is_running[part] { @wear_outs.time_of(part) - @now } else { @units[part].life_left }
+  if @plant.is_running[part] { @wear_outs.times[part] - @now } else { @units[part].life_left }
 }
 
 fn Run.new(setup: Setup, edit seeds: Rng, limit: Size) -> Run {
@@ -93,12 +93,11 @@ fn Run.new(setup: Setup, edit seeds: Rng, limit: Size) -> Run {
     if unit.is_never_maintained { not model.structure.works(model.all_but(part)) }
   }
 
-  var wear_outs = Agenda(units.size), due_dates = Agenda(units.size)
-  for part, unit in units {
-    if setup.plant.is_running[part] { wear_outs.set(part, unit.life_left) }
-    due_dates.set(part, unit.maintenance_due else no_time)
-  }
+  wear_outs = Agenda(List.filled_by(units.size, part => {
+    if setup.plant.is_running[part] { units[part].life_left } else { no_time }
+  }))
 
+  due_dates = Agenda(units.map(unit => unit.maintenance_due else no_time))
   has_grace = model.parts.any(part => part.maintenance?.grace is not none)
   Run {
     model,
@@ -176,7 +175,7 @@ fn Run.fail_worn_parts(edit self) {
   claim @is_nothing_worn() and @has_only_broken_down(old self)
   claim if (old self).is_no_job_done() { @is_no_job_done() }
 
-  while @wear_outs.first_due(@now) is some(part) {
+  for part in @wear_outs.due(@now) {
     @break_down(part, :failed)
     @tally.parts[part].failures += 1
   }
@@ -313,10 +312,9 @@ fn Run.is_late(self, part: Size) -> Bool {
 // Brings the list of overdue parts up to date, and returns those that have just come due.
 fn Run.note_due_parts(edit self) -> List<Size> {
   @overdue.retain(part => @units[part].is_due(@now))
-  var parts = List<Size>()
-  while @due_dates.first_due(@now) is some(part) {
+  parts = @due_dates.due(@now)
+  for part in parts {
     @due_dates.set(part, no_time)
-    parts.push(part)
     if not @units[part].is_never_maintained { @overdue.push(part) }
   }
 
@@ -449,7 +447,7 @@ fn Run.maintain_due_parts(edit self) {
 
 fn Run.stop_unwanted(edit self) {
   for part in @plant.stop_unwanted() {
-    @units[part].life_left = @wear_outs.time_of(part) - @now
+    @units[part].life_left = @wear_outs.times[part] - @now
     @wear_outs.set(part, no_time)
   }
 }
@@ -527,7 +525,7 @@ spec fn Run.can_wait(self, time: Int) -> Bool {
     }
 }
 
-fn Run.time_to_next_event(self, horizon: Span) -> Int {
+fn Run.time_to_next_event(edit self, horizon: Span) -> Int {
   // Time moves on, but not past the end of the run, of a job or of a life, or maintenance coming
   // due.
   claim if @now < horizon and @is_nothing_worn() and @is_no_job_done() { result > 0 }
