@@ -19,8 +19,11 @@ pub type Agenda {
     @earliest_time <= time and @block_times[part / block_size] <= time
   }
 
-pub fn Agenda.new(take times: List<Int>) -> Agenda {
-  Agenda { block_times: List.filled(times.size.ceil_div(block_size), forgotten), times }
+pub fn Agenda.new(part_count: Size) -> Agenda {
+  Agenda {
+    times: List.filled(part_count, no_time),
+    block_times: List.filled(part_count.ceil_div(block_size), forgotten),
+  }
 }
 
 pub fn Agenda.set(edit self, part: Size, time: Int) {

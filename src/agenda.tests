@@ -3,7 +3,7 @@ import random
 test "the earliest time, and the parts that are due, are those that a search would find" {
   var rng = random.new(1)
   size = each(1, 2, 31, 32, 33, 64, 100)
-  var times = List.filled(size, no_time), agenda = Agenda(times)
+  var times = List.filled(size, no_time), agenda = Agenda(size)
   for _ in 0..2000 {
     part = rng.below(size)
     times[part] = if rng.chance(0.3) { no_time } else { rng.below(3 * size) }

@@ -78,7 +78,6 @@ pub fn Plant.new(
   shared = Frozen.of(structure)
   var roster = Roster(Health(shared))
   roster.review()
-  roster.forget_changes()
   Plant {
     structure: shared,
     is_running: List.filled_by(is_sound.size, part => roster.is_wanted(part)),
@@ -90,6 +89,20 @@ pub fn Plant.new(
     jobs: [],
     is_sound,
   }
+}
+
+// Makes it as it was when new.
+pub fn Plant.mend_all(edit self) {
+  for job in @jobs {
+    @is_sound[job.part] = true
+    @roster.set(job.part, true)
+  }
+
+  @jobs.clear()
+  @busy_crews = 0
+  @front_size = 0
+  @roster.review()
+  for part, edit is_running in @is_running { is_running = @roster.is_wanted(part) }
 }
 
 pub fn Plant.is_up(self) -> Bool {
@@ -339,9 +352,13 @@ pub fn Plant.start(edit self, part: Size) {
 
 // The parts that should be running and aren't, in the model's order.
 fn idle_but_wanted(roster: Roster, is_running: [Bool]) -> List<Size> {
-  var parts = roster.changed_parts().filter(part => roster.is_wanted(part) and not is_running[part])
-  parts.sort()
-  parts.dedup()
+  var parts = copy roster.called_parts()
+  parts.retain(part => roster.is_wanted(part) and not is_running[part])
+  if parts.size > 1 {
+    parts.sort()
+    parts.dedup()
+  }
+
   parts
 }
 
@@ -351,18 +368,17 @@ pub fn Plant.parts_to_start(edit self) -> List<Size> {
   idle_but_wanted(@roster, @is_running)
 }
 
-// Stops the parts that no group calls on, and returns them.
-pub fn Plant.stop_unwanted(edit self) -> List<Size> {
-  var stopped = List<Size>()
-  for part in @roster.changed_parts() {
+// If a part is running that no group calls on, stops it and returns it.
+pub fn Plant.stop_unwanted(edit self) -> Size? {
+  while @roster.take_released() is some(part) {
     if @is_running[part] and not @roster.is_wanted(part) {
       @is_running[part] = false
-      stopped.push(part)
+      return part
     }
   }
 
-  @roster.forget_changes()
-  stopped
+  @roster.forget_called()
+  none
 }
 
 // Whether maintenance can have a crew. It needs one that no job has, and unless it's late, that no

@@ -11,13 +11,14 @@ data Calls { is_in_use: Bool = false, standbys: List<Size> = [] }
 type Demand {
   part_count: Size,
   callers: List<Int>,
-  changed_parts: List<Size> = [],
+  called_parts: List<Size> = [],
+  released_parts: List<Size> = [],
   is_stale: List<Bool>,  // There's one for each group, which says that it needs a review.
   stale_from: Size = 0,
   stale_to: Size = 0,
 }
   claim @callers.size == @part_count + @is_stale.size and @stale_to <= @is_stale.size
-  claim every part in @changed_parts { part < @part_count }
+  claim every part in @called_parts + @released_parts { part < @part_count }
   claim every at, is_stale in @is_stale { @stale_from <= at < @stale_to or not is_stale }
 
 fn Demand.mark_stale(edit self, at: Size) {
@@ -40,12 +41,19 @@ fn Demand.take_stale(edit self) -> Size? {
   none
 }
 
-fn Demand.add_callers(edit self, nodes: [Size], step: Int) {
+inline fn Demand.call(edit self, nodes: [Size]) {
   for node in nodes {
-    was_called = @callers[node] > 0
-    @callers[node] += step
-    if was_called == (@callers[node] > 0) { continue }
-    if node < @part_count { @changed_parts.push(node) } else { @mark_stale(node - @part_count) }
+    @callers[node] += 1
+    if @callers[node] != 1 { continue }
+    if node < @part_count { @called_parts.push(node) } else { @mark_stale(node - @part_count) }
+  }
+}
+
+inline fn Demand.release(edit self, nodes: [Size]) {
+  for node in nodes {
+    @callers[node] -= 1
+    if @callers[node] != 0 { continue }
+    if node < @part_count { @released_parts.push(node) } else { @mark_stale(node - @part_count) }
   }
 }
 
@@ -65,7 +73,7 @@ pub fn Roster.new(take health: Health) -> Roster {
     is_stale: List.filled(group_count, false),
   }
 
-  demand.add_callers([health.working.size - 1], 1)
+  demand.call([health.working.size - 1])
   Roster { health, calls: List.filled(group_count, Calls {}), demand }
 }
 
@@ -74,15 +82,17 @@ pub fn Roster.is_wanted(self, part: Size) -> Bool {
   @health.working[part] and @demand.callers[part] > 0
 }
 
-// The parts that have been called on, let go or made sound since `forget_changes`. One may be there
-// more than once.
-pub fn Roster.changed_parts(self) -> [Size] { @demand.changed_parts }
+// The parts that have been called on since `forget_called`. One may be there more than once.
+pub fn Roster.called_parts(self) -> [Size] { @demand.called_parts }
 
-pub fn Roster.forget_changes(edit self) { @demand.changed_parts.clear() }
+pub fn Roster.forget_called(edit self) { @demand.called_parts.clear() }
+
+// Returns each part that has been let go or made sound, in turn.
+pub fn Roster.take_released(edit self) -> Size? { @demand.released_parts.pop() }
 
 pub fn Roster.set(edit self, part: Size, is_sound: Bool) {
   @health.set(part, is_sound)
-  if is_sound { @demand.changed_parts.push(part) }
+  if is_sound { @demand.released_parts.push(part) }
   for at in @health.touched {
     if @health.structure.groups[at].standby_count > 0 { @demand.mark_stale(at) }
   }
@@ -103,7 +113,7 @@ fn Roster.review_group(edit self, at: Size) {
   edit calls = @calls[at]
   is_in_use = @demand.callers[@demand.part_count + at] > 0
   if is_in_use != calls.is_in_use {
-    @demand.add_callers(group.on_duty(), if is_in_use { 1 } else { -1 })
+    if is_in_use { @demand.call(group.on_duty()) } else { @demand.release(group.on_duty()) }
     calls.is_in_use = is_in_use
   }
 
@@ -115,8 +125,8 @@ fn Roster.review_group(edit self, at: Size) {
   }
 
   // The new calls are made first, so a standby that's still wanted isn't let go in between.
-  @demand.add_callers(@spare_list, 1)
-  @demand.add_callers(calls.standbys, -1)
+  @demand.call(@spare_list)
+  @demand.release(calls.standbys)
   swap(edit calls.standbys, edit @spare_list)
 }
 

@@ -10,7 +10,7 @@ import ./tally { Tally }
 type Unit {
   rng: Rng,  // Each part has its own, so it meets the same luck if the crews are changed.
   is_never_maintained: Bool,
-  life_left: Int = 0,            // This is as of when the part last started or stopped.
+  life_left: Int = 1,            // This is as of when the part last started or stopped.
   maintenance_due: Int? = none,  // This is none while the part is out of service.
 }
 
@@ -20,32 +20,9 @@ fn Unit.renew(edit self, part: Part, now: Int) {
   @maintenance_due = part.maintenance.map(plan => now + plan.interval)
 }
 
-// What's the same at the start of every run, and so is only worked out once.
-pub type Setup { pub readonly model: read Model, plant: Plant, is_never_maintained: List<Bool> }
-  claim is_plant_of(@plant, @model) and @plant.jobs.is_empty()
-  claim @is_never_maintained.size == @model.parts.size
-  claim every part, is_never in @is_never_maintained {
-    if is_never { not @model.structure.works(@model.all_but(part)) }
-  }
-
-spec fn is_plant_of(plant: Plant, model: Model) -> Bool {
-  plant.structure == model.structure
-    and plant.crews == model.crews
-    and plant.priorities == model.parts.map(part => part.priority)
-    and plant.can_interrupt == model.interrupts_for_outages
-}
-
-pub fn Setup.new(model: Model) -> Setup {
-  priorities = model.parts.map(part => part.priority)
-  Setup {
-    model,
-    plant: Plant(model.structure, model.crews, priorities, model.interrupts_for_outages),
-    is_never_maintained: List.filled_by(model.parts.size, part => model.is_never_maintained(part)),
-  }
-}
-
-type Run {
-  model: read Model,
+// It's set up once for many runs, as that can cost more than a short run does.
+pub type Run {
+  pub readonly model: read Model,
   plant: Plant,
   units: List<Unit>,
   wear_outs: Agenda,  // This has the time at which each running part will fail.
@@ -57,7 +34,9 @@ type Run {
   now: Int = 0,
   cause: Cause? = none,  // This is what the latest outage is blamed on, while it lasts.
 }
-  claim is_plant_of(@plant, @model)
+  claim @plant.structure == @model.structure and @plant.crews == @model.crews
+  claim @plant.priorities == @model.parts.map(part => part.priority)
+  claim @plant.can_interrupt == @model.interrupts_for_outages
   claim @has_grace == @model.parts.any(part => part.maintenance?.grace is not none)
   claim @units.size == @model.parts.size and @tally.parts.size == @model.parts.size
   claim if @cause is some(blamed) { can_be_blamed(@plant.structure, blamed) }
@@ -77,36 +56,44 @@ spec fn Run.life_left(self, part: Int) -> Int {
   if @plant.is_running[part] { @wear_outs.times[part] - @now } else { @units[part].life_left }
 }
 
-fn Run.new(setup: Setup, edit seeds: Rng, limit: Size) -> Run {
-  model = setup.model
-  units = List.filled_by(model.parts.size, part => {
-    var unit = Unit {
-      rng: random.new(seeds.next()),
-      is_never_maintained: setup.is_never_maintained[part],
-    }
-
-    unit.renew(model.parts[part], 0)
-    unit
+// The parts' lives aren't drawn until it's restarted.
+pub fn Run.new(model: Model, limit: Size = max_named_parts) -> Run {
+  units = List.filled_by(model.parts.size, part => Unit {
+    rng: random.new(0),
+    is_never_maintained: model.is_never_maintained(part),
   })
 
   prove every part, unit in units {
     if unit.is_never_maintained { not model.structure.works(model.all_but(part)) }
   }
 
-  wear_outs = Agenda(List.filled_by(units.size, part => {
-    if setup.plant.is_running[part] { units[part].life_left } else { no_time }
-  }))
-
-  due_dates = Agenda(units.map(unit => unit.maintenance_due else no_time))
+  priorities = model.parts.map(part => part.priority)
+  plant = Plant(model.structure, model.crews, priorities, model.interrupts_for_outages)
   has_grace = model.parts.any(part => part.maintenance?.grace is not none)
   Run {
     model,
-    plant: setup.plant,
+    plant,
     units,
-    wear_outs,
-    due_dates,
+    wear_outs: Agenda(units.size),
+    due_dates: Agenda(units.size),
     tally: Tally(units.size, limit),
     has_grace,
+  }
+}
+
+// Goes back to the start of a run, with new parts and new luck.
+fn Run.restart(edit self, edit seeds: Rng) {
+  claim @now == 0 and @cause is none and @plant.jobs.is_empty()
+
+  @now = 0
+  @cause = none
+  @overdue.clear()
+  @plant.mend_all()
+  for part, edit unit in @units {
+    unit.rng = random.new(seeds.next())
+    unit.renew(@model.parts[part], 0)
+    @wear_outs.set(part, if @plant.is_running[part] { unit.life_left } else { no_time })
+    @due_dates.set(part, unit.maintenance_due else no_time)
   }
 }
 
@@ -446,7 +433,7 @@ fn Run.maintain_due_parts(edit self) {
 }
 
 fn Run.stop_unwanted(edit self) {
-  for part in @plant.stop_unwanted() {
+  while @plant.stop_unwanted() is some(part) {
     @units[part].life_left = @wear_outs.times[part] - @now
     @wear_outs.set(part, no_time)
   }
@@ -772,59 +759,58 @@ fn Run.advance(edit self, elapsed: Int) {
   @now += elapsed
 }
 
-pub fn simulate_run(
-  setup: Setup,
-  horizon: Span,
-  edit seeds: Rng,
-  limit: Size = max_named_parts,
-) -> Tally {
+fn Run.take_tally(edit self) -> Tally {
+  replace(edit @tally, Tally(@units.size, @tally.outages.limit))
+}
+
+pub fn Run.simulate(edit self, horizon: Span, edit seeds: Rng) -> Tally {
   claim if succeeds {
-    result.is_possible(setup.model, horizon) and not result.outages.is_ongoing
+    result.is_possible(@model, horizon) and not result.outages.is_ongoing
   }
 
-  model = setup.model
-  var run = Run(setup, edit seeds, limit)
+  @restart(edit seeds)
   spec var time_down = 0
   spec var times_gone_down = 0
   spec var was_down = false
-  while run.now < horizon {
+  while @now < horizon {
     // The ledger has all the time for which the running parts weren't enough, and one outage for
     // each unbroken stretch of it.
-    invariant run.tally.outages.downtime == time_down
-      and run.tally.outages.count == times_gone_down
-      and run.tally.outages.is_ongoing == was_down
+    invariant @tally.outages.downtime == time_down
+      and @tally.outages.count == times_gone_down
+      and @tally.outages.is_ongoing == was_down
 
-    invariant run.now <= horizon and run.tally.is_possible(model, run.now)
-    invariant run.plant.structure == model.structure and run.plant.crews == model.crews
-    invariant if run.cause is some(blamed) {
-      every culprit in blamed { run.plant.has_job(culprit.part, culprit.reason) }
+    invariant @now <= horizon and @tally.is_possible(@model, @now)
+    invariant @plant.structure == @model.structure and @plant.crews == @model.crews
+    invariant if @cause is some(blamed) {
+      every culprit in blamed { @plant.has_job(culprit.part, culprit.reason) }
     }
 
-    run.handle_events()
-    run.settle_blame()
-    run.dispatch()
-    elapsed = run.time_to_next_event(horizon)
-    spec began = run.now
-    run.record(elapsed)
-    run.advance(elapsed)
+    @handle_events()
+    @settle_blame()
+    @dispatch()
+    elapsed = @time_to_next_event(horizon)
+    spec began = @now
+    @record(elapsed)
+    @advance(elapsed)
 
-    spec is_down = not model.structure.works(run.plant.is_running)
-    spec time_down += if is_down { run.now - began } else { 0 }
+    spec is_down = not @model.structure.works(@plant.is_running)
+    spec time_down += if is_down { @now - began } else { 0 }
     spec times_gone_down += if is_down and not was_down { 1 } else { 0 }
     spec was_down = is_down
   }
 
   // What happens at the run's last instant isn't counted, but it may end an outage just in time.
-  var tally = replace(edit run.tally, Tally(model.parts.size))
+  var tally = @take_tally()
   if tally.outages.is_ongoing {
-    run.handle_events()
-    if not run.plant.is_up() { tally.outages_cut_short += 1 }
+    @handle_events()
+    if not @plant.is_up() { tally.outages_cut_short += 1 }
+    _ = @take_tally()
   }
 
   tally.outages.close()
 
   // These steps are the rule itself, and not hints: what's returned is the ledger of the whole run.
-  prove run.now == horizon
+  prove @now == horizon
   prove tally.outages.downtime == time_down and tally.outages.count == times_gone_down
   tally
 }

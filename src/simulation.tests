@@ -3,10 +3,15 @@ import ./hourly
 import ./parser
 import ./spans { hour, max_span }
 
+fn simulate_run(model: Model, horizon: Span, edit seeds: Rng) -> Tally {
+  var run = Run(model)
+  run.simulate(horizon, edit seeds)
+}
+
 fn run_for(hours: Int, lines: [Str]) -> (Model, Tally) {
   model = parser.parse(lines.join("\n").replace(";", "\n"))
   var seeds = random.new(1)
-  tally = simulate_run(Setup(model), hours * hour, edit seeds)
+  tally = simulate_run(model, hours * hour, edit seeds)
   (model, tally)
 }
 
@@ -183,7 +188,7 @@ test "random systems have the same history as when they're simulated hour by hou
 test "they have that history too when their events are only milliseconds apart" {
   var rng = random.new(each(0..500))
   system = hourly.random_system(edit rng)
-  tally = simulate_run(Setup(parser.parse(system.model_file(unit: "e-3s"))), 150, edit rng)
+  tally = simulate_run(parser.parse(system.model_file(unit: "e-3s")), 150, edit rng)
   expect_same_history(tally, system.history(150), 1)
 }
 
@@ -320,6 +325,6 @@ test "the longest grace after the longest interval doesn't overflow" {
     system needs any of a b
     """
   var seeds = random.new(1)
-  tally = simulate_run(Setup(parser.parse(text)), max_span, edit seeds)
+  tally = simulate_run(parser.parse(text), max_span, edit seeds)
   expect tally.parts.map(part => (part.failures, part.maintenance_started)) == [(1, 0), (1, 0)]
 }

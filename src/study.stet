@@ -3,7 +3,7 @@ import cores
 import random
 import ./model { Model }
 import ./outages { max_named_parts }
-import ./simulation { Setup }
+import ./simulation { Run }
 import ./spans { max_years, year }
 import ./tally { Tally }
 
@@ -63,13 +63,13 @@ fn simulate_batch(model: Frozen<Model>, plan: Plan, first: Int, end: Int, limit:
     uses nothing {
   proved require first <= end
 
-  setup = Setup(model)
+  var run = Run(model, limit)
   var study = Study { plan, tally: Tally(model.parts.size, limit) }
   for index in first..end {
     invariant study.tally.is_possible(model, (index - first) * plan.years * year)
 
     var seeds = random.stream(plan.seed, index)
-    study.add_run(simulation.simulate_run(setup, plan.years * year, edit seeds, limit))
+    study.add_run(run.simulate(plan.years * year, edit seeds))
   }
 
   Batch { model, runs: end - first, study }

@@ -4,6 +4,11 @@ import ./outages { Cause, Cost, TooManySets }
 import ./parser
 import ./tally { PartTally }
 
+fn simulate_run(model: Model, horizon: spans.Span, edit seeds: random.Rng) -> Tally {
+  var run = Run(model)
+  run.simulate(horizon, edit seeds)
+}
+
 fn study_of(lines: [Str], plan: Plan = Plan { years: 10, runs: 200, seed: 1 }) -> Study {
   simulate(parser.parse(lines.join("\n").replace(";", "\n")), plan)
 }
@@ -167,7 +172,7 @@ test "a study is the sum of its runs, however they're split into batches" {
   plan = Plan { years: 1, runs: each(1, 63, 64, 65, 300), seed: 3 }
   runs = List.filled_by(plan.runs, index => {
     var seeds = random.stream(plan.seed, index)
-    simulation.simulate_run(Setup(model), year, edit seeds)
+    simulate_run(model, year, edit seeds)
   })
 
   study = simulate(model, plan)
@@ -201,7 +206,7 @@ test "a study is refused just if its different sets name more parts than the lim
   var sets = Set<Cause>()
   for index in 0..plan.runs {
     var seeds = random.stream(plan.seed, index)
-    sets.extend(simulation.simulate_run(Setup(model), year, edit seeds).outages.costs.keys())
+    sets.extend(simulate_run(model, year, edit seeds).outages.costs.keys())
   }
 
   // The order of the sets settles ties in the report.
