@@ -32,7 +32,7 @@ pub fn Agenda.set(edit self, part: Size, time: Int) {
   @earliest_time = forgotten
 }
 
-pub fn Agenda.earliest(edit self) -> Int {
+pub simd fn Agenda.earliest(edit self) -> Int {
   if @earliest_time != forgotten { return @earliest_time }
 
   var earliest = no_time
@@ -50,17 +50,20 @@ pub fn Agenda.earliest(edit self) -> Int {
   earliest
 }
 
-// The parts whose time has come, in order.
-pub fn Agenda.due(self, now: Int) -> List<Size> {
-  var parts = List<Size>()
-  if @earliest_time > now { return parts }
+// Returns the first part, from this one on, whose time has come.
+pub inline fn Agenda.first_due(self, now: Int, from: Size) -> Size? {
+  if @earliest_time > now { return none }
 
-  for block, block_time in @block_times {
-    if block_time > now { continue }
-    for part in block * block_size..min((block + 1) * block_size, @times.size) {
-      if @times[part] <= now { parts.push(part) }
+  var part = from
+  while part < @times.size {
+    end = min((part / block_size + 1) * block_size, @times.size)
+    if @block_times[part / block_size] <= now
+        and @times[part..end].find_where(time => time <= now) is some(at) {
+      return part + at
     }
+
+    part = end
   }
 
-  parts
+  none
 }

@@ -10,6 +10,8 @@ test "the earliest time, and the parts that are due, are those that a search wou
     agenda.set(part, times[part])
     if rng.chance(0.5) { expect agenda.earliest() == times.min() }
     now = rng.below(8)
-    expect agenda.due(now) == List.filled_by(size, at => at).filter(at => times[at] <= now)
+    from = rng.below(size + 1)
+    expect agenda.first_due(now, from)
+      == times[from..].find_where(time => time <= now).map(at => from + at)
   }
 }

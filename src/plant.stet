@@ -350,23 +350,8 @@ pub fn Plant.start(edit self, part: Size) {
   @is_running[part] = true
 }
 
-// The parts that should be running and aren't, in the model's order.
-fn idle_but_wanted(roster: Roster, is_running: [Bool]) -> List<Size> {
-  var parts = copy roster.called_parts()
-  parts.retain(part => roster.is_wanted(part) and not is_running[part])
-  if parts.size > 1 {
-    parts.sort()
-    parts.dedup()
-  }
-
-  parts
-}
-
-// Works out which parts should be running, and returns those that aren't.
-pub fn Plant.parts_to_start(edit self) -> List<Size> {
-  @roster.review()
-  idle_but_wanted(@roster, @is_running)
-}
+// Works out which parts should be running.
+pub fn Plant.review(edit self) { @roster.review() }
 
 // If a part is running that no group calls on, stops it and returns it.
 pub fn Plant.stop_unwanted(edit self) -> Size? {
@@ -414,21 +399,17 @@ pub proof fn Plant.stays_blocked(self, earlier: Plant) {
   }
 }
 
-// Returns the idle parts that have to start if this one is taken out, or none if the system would
-// be down.
-pub fn Plant.cover_for(edit self, part: Size) -> List<Size>? {
+// Returns whether the system can run without the part. If so, it works out which of the others
+// should be running then.
+pub fn Plant.find_cover(edit self, part: Size) -> Bool {
   require part < @is_sound.size and @is_sound[part]
-  claim (result is not none) == @structure.works(@is_sound.with_item_at(part, false))
+  claim result == @structure.works(@is_sound.with_item_at(part, false))
 
-  var cover: List<Size>? = none
   @roster.set(part, false)
-  if @roster.health.is_up() {
-    @roster.review()
-    cover = idle_but_wanted(@roster, @is_running)
-  }
-
+  has_cover = @roster.health.is_up()
+  if has_cover { @roster.review() }
   @roster.set(part, true)
-  cover
+  has_cover
 }
 
 // This is the only way into maintenance. It's not enough for a standby to be sound, since it may

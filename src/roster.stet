@@ -28,17 +28,20 @@ fn Demand.mark_stale(edit self, at: Size) {
 }
 
 // Returns the outermost group that's stale, which then no longer is.
-fn Demand.take_stale(edit self) -> Size? {
-  while @stale_from < @stale_to {
-    @stale_to -= 1
-    if @is_stale[@stale_to] {
-      @is_stale[@stale_to] = false
-      return @stale_to
-    }
+inline fn Demand.take_stale(edit self) -> Size? {
+  if @stale_from >= @stale_to { return none }
+
+  // It's usually the next one.
+  var at = @stale_to - 1
+  if not @is_stale[at] {
+    at = @stale_from
+      + (@is_stale[@stale_from..at].find_last_where(is_stale => is_stale)
+        else panic("the first is stale"))
   }
 
-  @stale_to = 0
-  none
+  @is_stale[at] = false
+  @stale_to = if at == @stale_from { 0 } else { at }
+  at
 }
 
 inline fn Demand.call(edit self, nodes: [Size]) {
@@ -92,7 +95,7 @@ pub fn Roster.take_released(edit self) -> Size? { @demand.released_parts.pop() }
 
 pub fn Roster.set(edit self, part: Size, is_sound: Bool) {
   @health.set(part, is_sound)
-  if is_sound { @demand.released_parts.push(part) }
+  if is_sound and @demand.callers[part] == 0 { @demand.released_parts.push(part) }
   for at in @health.touched {
     if @health.structure.groups[at].standby_count > 0 { @demand.mark_stale(at) }
   }
@@ -133,4 +136,5 @@ fn Roster.review_group(edit self, at: Size) {
 // Brings the calls up to date. A group comes after its members, so each is reviewed at most once.
 pub fn Roster.review(edit self) {
   while @demand.take_stale() is some(at) { @review_group(at) }
+  if @demand.called_parts.size > 1 { @demand.called_parts.sort() }
 }

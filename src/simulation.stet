@@ -162,27 +162,31 @@ fn Run.fail_worn_parts(edit self) {
   claim @is_nothing_worn() and @has_only_broken_down(old self)
   claim if (old self).is_no_job_done() { @is_no_job_done() }
 
-  for part in @wear_outs.due(@now) {
+  var from: Size = 0
+  while @wear_outs.first_due(@now, from) is some(part) {
+    from = part + 1
     @break_down(part, :failed)
     @tally.parts[part].failures += 1
   }
 }
 
-// Tries to start each of these idle parts, and returns whether they're all running.
-fn Run.start(edit self, parts: [Size]) -> Bool {
+// Tries to start each part that's wanted and idle, in the model's order, and returns whether
+// they're all running.
+fn Run.start_wanted(edit self, except: Size? = none) -> Bool {
   claim @plant.structure == old @plant.structure and @plant.crews == old @plant.crews
   claim @plant.runs_all(old @plant.is_running) and (old @plant.jobs).is_prefix_of(@plant.jobs)
   claim result == (@plant.jobs == old @plant.jobs)
   claim @has_only_broken_down(old self)
-  claim if result {
-    parts.all(part => @plant.is_running[part]) and @plant.is_sound == old @plant.is_sound
-  }
+  claim if result { @plant.is_sound == old @plant.is_sound }
 
   claim if (old self).is_nothing_worn() { @is_nothing_worn() }
   claim if (old self).is_no_job_done() { @is_no_job_done() }
 
   var have_all_started = true
-  for part in parts {
+  for at in 0..@plant.roster.called_parts().size {
+    part = @plant.roster.called_parts()[at]
+    if @plant.is_running[part] or not @plant.roster.is_wanted(part) or part == except { continue }
+
     if @units[part].rng.chance(@model.parts[part].start_failure_chance) {
       @break_down(part, :failed_to_start)
       @tally.parts[part].failed_starts += 1
@@ -206,7 +210,10 @@ fn Run.call_standbys(edit self) {
   claim if (old self).is_nothing_worn() { @is_nothing_worn() }
   claim if (old self).is_no_job_done() { @is_no_job_done() }
 
-  while not @start(@plant.parts_to_start()) {}
+  loop {
+    @plant.review()
+    if @start_wanted() { return }
+  }
 }
 
 // Whether the part's maintenance came due at least as long ago as its grace.
@@ -264,11 +271,11 @@ fn Run.try_maintenance(edit self, part: Size, is_late: Bool) {
 
   plan = @model.parts[part].maintenance else panic("only a part with a plan comes due")
   proof @plant.structure.works_with_more(@plant.is_sound.with_item_at(part, false), @plant.is_sound)
-  while @plant.has_free_crew(is_late) and @plant.cover_for(part) is some(cover) {
+  while @plant.has_free_crew(is_late) and @plant.find_cover(part) {
     invariant @has_only_broken_down(old self)
 
     spec before = @plant.is_running
-    have_all_started = @start(cover)
+    have_all_started = @start_wanted(except: part)
     proof @plant.structure.works_with_more(before, @plant.is_running)
     if have_all_started {
       // The cover is enough without the part, and all of it is now running.
@@ -299,8 +306,10 @@ fn Run.is_late(self, part: Size) -> Bool {
 // Brings the list of overdue parts up to date, and returns those that have just come due.
 fn Run.note_due_parts(edit self) -> List<Size> {
   @overdue.retain(part => @units[part].is_due(@now))
-  parts = @due_dates.due(@now)
-  for part in parts {
+  var parts = List<Size>(), from: Size = 0
+  while @due_dates.first_due(@now, from) is some(part) {
+    from = part + 1
+    parts.push(part)
     @due_dates.set(part, no_time)
     if not @units[part].is_never_maintained { @overdue.push(part) }
   }
