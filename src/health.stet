@@ -7,9 +7,11 @@ pub type Health {
   pub readonly working: List<Bool>,         // There's one for each node.
   pub readonly working_members: List<Int>,  // There's one for each group.
 
-  // The groups that had a member start or stop working in the latest change, once for each.
+  // The groups with standbys that had a member start or stop working in the latest change.
   pub readonly touched: List<Size> = [],
-  groups_naming: Frozen<List<List<Size>>>,  // There's a list for each node.
+  pub readonly steps: Int = 0,  // This is how many counts the latest change altered.
+  groups_naming: List<List<Size>>,  // There's a list for each node.
+  pending: List<Size> = [],  // These groups are yet to start or stop working, during a change.
 }
   claim @working.size == @structure.part_count + @structure.groups.size
   claim @working_members.size == @structure.groups.size
@@ -72,7 +74,7 @@ pub fn Health.new(take structure: Frozen<Structure>) -> Health {
   Health {
     working: List.filled(structure.part_count + structure.groups.size, true),
     working_members: structure.groups.map(group => group.members.size),
-    groups_naming: Frozen.of(index_groups(structure)),
+    groups_naming: index_groups(structure),
     structure,
   }
 }
@@ -98,48 +100,35 @@ pub fn Health.is_up(self) -> Bool {
   @working[@working.size - 1]
 }
 
-pub fn Health.set(edit self, part: Size, is_sound: Bool) {
+pub inline fn Health.set(edit self, part: Size, is_sound: Bool) {
   require part < @structure.part_count
   claim @structure == old @structure and @sound() == (old self).sound().with_item_at(part, is_sound)
   claim every at, group in @structure.groups {
-    @touched.has(at) or every member in group.members { @working[member] == (old @working)[member] }
+    group.standby_count == 0
+      or @touched.has(at)
+      or every member in group.members { @working[member] == (old @working)[member] }
   }
 
   @touched.clear()
-  if @working[part] == is_sound { return }
-
-  // A part that comes back never stops a group, and one that goes out never starts one.
-  step = if is_sound { 1 } else { -1 }
-  @working[part] = is_sound
-  for at in @groups_naming[part] { @touched.push(at) }
-  var done = 0
-  while done < @touched.size {
-    invariant 0 <= done <= @touched.size and @touched.all(at => at < @structure.groups.size)
-    invariant @working.size == (old @working).size
-      and @working_members.size == @structure.groups.size
-    invariant @working[..@structure.part_count] == (old self).sound().with_item_at(part, is_sound)
-    invariant every at, group in @structure.groups {
-      @working_members[at] + step * @touched[done..].count(each => each == at)
-        == group.members.count(member => @working.get(member) == true)
+  @steps = 0
+  var node = part, works = is_sound
+  loop {
+    if @working[node] != works {
+      @working[node] = works
+      @steps += @groups_naming[node].size
+      for at in @groups_naming[node] {
+        group = @structure.groups[at]
+        @working_members[at] += if works { 1 } else { -1 }
+        if group.standby_count > 0 { @touched.push(at) }
+        if @working[@structure.part_count + at] != (@working_members[at] >= group.need) {
+          @pending.push(at)
+        }
+      }
     }
 
-    invariant every at, group in @structure.groups {
-      @working[@structure.part_count + at] == (@working_members[at] >= group.need)
-    }
-
-    invariant every at, group in @structure.groups {
-      @touched.has(at)
-        or every member in group.members { @working[member] == (old @working)[member] }
-    }
-
-    at = @touched[done]
-    done += 1
-    @working_members[at] += step
-    node = @structure.part_count + at
-    if @working[node] != (@working_members[at] >= @structure.groups[at].need) {
-      @working[node] = is_sound
-      for outer in @groups_naming[node] { @touched.push(outer) }
-    }
+    next = @pending.pop() else return
+    node = @structure.part_count + next
+    works = @working_members[next] >= @structure.groups[next].need
   }
 }
 

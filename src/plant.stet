@@ -48,9 +48,9 @@ pub type Plant {
     not @is_sound[job.part] and every earlier in 0..at { @jobs[earlier].part != job.part }
   }
 
-  // No job behind the front has a crew.
+  // No job behind the front has a crew, or is done.
   claim @front_size <= @jobs.size
-    and every at, job in @jobs { at < @front_size or not job.has_crew }
+    and every at, job in @jobs { at < @front_size or (not job.has_crew and job.work_left > 0) }
 
   // Jobs in progress never outnumber the crews.
   claim @busy_crews == @jobs.count(job => job.has_crew) and @busy_crews <= @crews
@@ -334,7 +334,7 @@ pub fn Plant.assign_crews(edit self) {
 
 // The repair waits until crews are next assigned.
 pub fn Plant.break_down(edit self, part: Size, reason: Reason, repair_time: Int) {
-  require part < @is_sound.size and @is_sound[part]
+  require part < @is_sound.size and @is_sound[part] and repair_time > 0
   proved require reason is not :maintenance
   claim @jobs == old @jobs + [Job { part, reason, work_left: repair_time, has_crew: false }]
 
@@ -476,16 +476,17 @@ pub fn Plant.finish_job(edit self) -> Job? {
   }
 
   // The other jobs keep their order, their crews and the work that they have left.
-  claim if (old @jobs).find_where(job => job.work_left <= 0) is some(at) {
+  claim if (old @jobs).find_last_where(job => job.work_left <= 0) is some(at) {
     @jobs == (old @jobs).without(at)
   } else {
     @jobs == old @jobs
   }
 
-  place = try @jobs.find_where(job => job.work_left <= 0)
+  // Taking the last moves the fewest, when many end at once.
+  place = try @front().find_last_where(job => job.work_left <= 0)
   done = @jobs.remove(place)
   if done.has_crew { @busy_crews -= 1 }
-  if place < @front_size { @front_size -= 1 }
+  @front_size -= 1
   @is_sound[done.part] = true
   @roster.set(done.part, true)
   @is_running[done.part] = true

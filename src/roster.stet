@@ -93,12 +93,10 @@ pub fn Roster.forget_called(edit self) { @demand.called_parts.clear() }
 // Returns each part that has been let go or made sound, in turn.
 pub fn Roster.take_released(edit self) -> Size? { @demand.released_parts.pop() }
 
-pub fn Roster.set(edit self, part: Size, is_sound: Bool) {
+pub inline fn Roster.set(edit self, part: Size, is_sound: Bool) {
   @health.set(part, is_sound)
   if is_sound and @demand.callers[part] == 0 { @demand.released_parts.push(part) }
-  for at in @health.touched {
-    if @health.structure.groups[at].standby_count > 0 { @demand.mark_stale(at) }
-  }
+  for at in @health.touched { @demand.mark_stale(at) }
 }
 
 // Lists the first standbys that work, until they make up for the duty members that don't.

@@ -425,7 +425,7 @@ fn Run.maintain_due_parts(edit self) {
     // A long backlog may have no backup. So once the tries that found none have cost about as much
     // as a look at the whole system, the other parts that have none are found together.
     if @plant.is_sound[part] {
-      wasted_steps += 1 + @plant.roster.health.touched.size
+      wasted_steps += 1 + @plant.roster.health.steps
       if wasted_steps * nodes_searched_per_step >= @plant.roster.health.working.size {
         is_needed = @plant.structure.needed_parts(@plant.is_sound)
         wasted_steps = 0
