@@ -19,7 +19,17 @@ pub type Agenda {
     @earliest_time <= time and @block_times[part / block_size] <= time
   }
 
+  claim @earliest_time == forgotten or @earliest_time == no_time or @times.has(@earliest_time)
+  claim every block, time in @block_times { time == forgotten or is_in_block(@times, block, time) }
+
+spec fn is_in_block(times: [Int], block: Int, time: Int) -> Bool {
+  time == no_time
+    or any part in 0..times.size { part / block_size == block and times[part] == time }
+}
+
 pub fn Agenda.new(part_count: Size) -> Agenda {
+  claim result.times.size == part_count and result.times.all(time => time == no_time)
+
   Agenda {
     times: List.filled(part_count, no_time),
     block_times: List.filled(part_count.ceil_div(block_size), forgotten),
@@ -27,19 +37,39 @@ pub fn Agenda.new(part_count: Size) -> Agenda {
 }
 
 pub fn Agenda.set(edit self, part: Size, time: Int) {
+  claim @times == (old @times).with_item_at(part, time)
+
   @times[part] = time
   @block_times[part / block_size] = forgotten
   @earliest_time = forgotten
 }
 
 pub simd fn Agenda.earliest(edit self) -> Int {
+  claim @times == old @times
+  claim @times.all(time => result <= time) and (result == no_time or @times.has(result))
+
   if @earliest_time != forgotten { return @earliest_time }
 
   var earliest = no_time
   for block, edit block_time in @block_times {
+    invariant earliest == no_time or @times.has(earliest)
+    invariant every part, time in @times {
+      @block_times[part / block_size] <= time and (part / block_size >= block or earliest <= time)
+    }
+
+    invariant every other, time in @block_times {
+      time == forgotten or is_in_block(@times, other, time)
+    }
+
     if block_time == forgotten {
       var first = no_time
-      for time in @times[block * block_size..].first_items(block_size) { first = min(first, time) }
+      for part in block * block_size..min((block + 1) * block_size, @times.size) {
+        invariant is_in_block(@times, block, first)
+        invariant every other in block * block_size..part { first <= @times[other] }
+
+        first = min(first, @times[part])
+      }
+
       block_time = first
     }
 
@@ -52,10 +82,16 @@ pub simd fn Agenda.earliest(edit self) -> Int {
 
 // Returns the first part, from this one on, whose time has come.
 pub inline fn Agenda.first_due(self, now: Int, from: Size) -> Size? {
+  claim if result is some(part) { from <= part < @times.size and @times[part] <= now }
+  claim every part in from..(result else @times.size) { @times[part] > now }
+
   if @earliest_time > now { return none }
 
   var part = from
   while part < @times.size {
+    invariant part >= from
+      and every earlier in from..min(part, @times.size) { @times[earlier] > now }
+
     end = min((part / block_size + 1) * block_size, @times.size)
     if @block_times[part / block_size] <= now
         and @times[part..end].find_where(time => time <= now) is some(at) {

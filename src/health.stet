@@ -16,11 +16,30 @@ pub type Health {
   claim @working.size == @structure.part_count + @structure.groups.size
   claim @working_members.size == @structure.groups.size
   claim is_index(@structure, @groups_naming, @structure.groups.size)
-  claim every at in @touched { at < @structure.groups.size }
+  claim @pending.is_empty() and every at in @touched { at < @structure.groups.size }
   claim every at, group in @structure.groups {
-    @working_members[at] == group.members.count(member => @working.get(member) == true)
+    @working_members[at] == count_working(group.members, @working)
       and @working[@structure.part_count + at] == (@working_members[at] >= group.need)
   }
+
+pub spec fn count_working(members: [Size], working: [Bool]) -> Int {
+  members.count(member => working.get(member) == true)
+}
+
+proof fn count_after_change(members: [Size], working: [Bool], node: Int) {
+  require 0 <= node < working.size
+  claim count_working(members, working.with_item_at(node, not working[node]))
+    == count_working(members, working)
+      + if working[node] {
+        -members.count(member => member == node)
+      } else {
+        members.count(member => member == node)
+      }
+
+  if members.size > 0 {
+    count_after_change(members[..members.size - 1], working, node)
+  }
+}
 
 // Whether each node's list has those of the first `depth` groups that name it, as often as they do.
 spec fn is_index(structure: Structure, groups_naming: [List<Size>], depth: Int) -> Bool {
@@ -112,11 +131,69 @@ pub inline fn Health.set(edit self, part: Size, is_sound: Bool) {
   @touched.clear()
   @steps = 0
   var node = part, works = is_sound
+  spec part_count = @structure.part_count
   loop {
+    invariant @working.size == (old @working).size
+      and @working_members.size == @structure.groups.size
+    invariant node < @working.size
+      and if node < part_count {
+        node == part and works == is_sound
+      } else {
+        works == (@working_members[node - part_count] >= @structure.groups[node - part_count].need)
+      }
+
+    invariant every at in @pending { at < @structure.groups.size }
+    invariant every at in @touched { at < @structure.groups.size }
+    invariant every other in 0..part_count {
+      @working[other]
+        == if other == part and node != part { is_sound } else { (old @working)[other] }
+    }
+
+    invariant every at, group in @structure.groups {
+      @working_members[at] == count_working(group.members, @working)
+    }
+
+    invariant every at, group in @structure.groups {
+      @working[part_count + at] == (@working_members[at] >= group.need)
+        or @pending.has(at)
+        or node == part_count + at
+    }
+
+    invariant every at, group in @structure.groups {
+      group.standby_count == 0
+        or @touched.has(at)
+        or every member in group.members { @working[member] == (old @working)[member] }
+    }
+
     if @working[node] != works {
+      spec before = @working
+      spec counts = @working_members
+      spec touched = @touched
+      spec naming = @groups_naming[node]
       @working[node] = works
       @steps += @groups_naming[node].size
-      for at in @groups_naming[node] {
+      for done, at in @groups_naming[node] {
+        invariant @working_members.size == @structure.groups.size
+        invariant every each in @pending { each < @structure.groups.size }
+        invariant every each in @touched { each < @structure.groups.size }
+        invariant every other, count in @working_members {
+          if works {
+            count == counts[other] + naming[..done].count(each => each == other)
+          } else {
+            count == counts[other] - naming[..done].count(each => each == other)
+          }
+        }
+
+        invariant every other, rival in @structure.groups {
+          @working[part_count + other] == (@working_members[other] >= rival.need)
+            or @pending.has(other)
+        }
+
+        invariant every other in touched { @touched.has(other) }
+        invariant every other in naming[..done] {
+          @structure.groups[other].standby_count == 0 or @touched.has(other)
+        }
+
         group = @structure.groups[at]
         @working_members[at] += if works { 1 } else { -1 }
         if group.standby_count > 0 { @touched.push(at) }
@@ -124,6 +201,14 @@ pub inline fn Health.set(edit self, part: Size, is_sound: Bool) {
           @pending.push(at)
         }
       }
+
+      prove every at, group in @structure.groups {
+        @working_members[at] == count_working(group.members, @working)
+      } by {
+        count_after_change(group.members, before, node)
+      }
+
+      prove every at, group in @structure.groups { naming.has(at) or not group.members.has(node) }
     }
 
     next = @pending.pop() else return
@@ -145,6 +230,10 @@ pub fn Health.clear_bystanders(self, suspects: [Size]) -> List<Bool> {
   }
 
   // The system works when nothing is out, so a lone suspect is to blame.
+  prove if suspects.size == 1 { @structure.works(@sound().with_item_at(suspects[0], true)) } by {
+    @structure.works_with_all(@sound().with_item_at(suspects[0], true))
+  }
+
   if suspects.size == 1 { return @working[..@structure.part_count] }
 
   var trial = copy self

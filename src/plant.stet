@@ -48,6 +48,15 @@ pub type Plant {
     not @is_sound[job.part] and every earlier in 0..at { @jobs[earlier].part != job.part }
   }
 
+  // Any part that has to be started or stopped is in the roster's lists.
+  claim every part, is_running in @is_running {
+    if @roster.demand.callers[part] > 0 {
+      is_running or not @is_sound[part] or @roster.demand.called_parts.has(part)
+    } else {
+      not is_running or @roster.demand.released_parts.has(part)
+    }
+  }
+
   // No job behind the front has a crew, or is done.
   claim @front_size <= @jobs.size
     and every at, job in @jobs { at < @front_size or (not job.has_crew and job.work_left > 0) }
@@ -93,12 +102,20 @@ pub fn Plant.new(
 
 // Makes it as it was when new.
 pub fn Plant.mend_all(edit self) {
-  for job in @jobs {
+  claim @jobs.is_empty() and @structure == old @structure
+
+  for at, job in @jobs {
+    invariant @roster.health.structure == @structure and @roster.health.sound() == @is_sound
+    invariant every part, is_sound in @is_sound {
+      is_sound or @jobs[at..].any(each => each.part == part)
+    }
+
     @is_sound[job.part] = true
     @roster.set(job.part, true)
   }
 
   @jobs.clear()
+  proof @structure.works_with_all(not_in_maintenance(@is_sound.size, []))
   @busy_crews = 0
   @front_size = 0
   @roster.review()
@@ -121,8 +138,16 @@ pub spec fn Plant.runs_all(self, is_wanted: [Bool]) -> Bool {
   }
 }
 
-// Whether the parts that should be running are known, and all are.
-pub spec fn Plant.is_served(self) -> Bool { true }
+// Whether the parts that are wanted are all running, and are enough for the system if it's up.
+pub spec fn Plant.is_served(self) -> Bool {
+  @runs_all(@roster.wanted())
+    and (@structure.works(@roster.wanted()) or not @structure.works(@is_sound))
+}
+
+// Whether the parts and the jobs are just as they were.
+pub spec fn Plant.is_untouched(self, earlier: Plant) -> Bool {
+  @jobs == earlier.jobs and @is_sound == earlier.is_sound and @is_running == earlier.is_running
+}
 
 // The oldest jobs, which include all that have a crew. Looking only at these saves a search of the
 // whole backlog at each event.
@@ -337,6 +362,8 @@ pub fn Plant.break_down(edit self, part: Size, reason: Reason, repair_time: Int)
   require part < @is_sound.size and @is_sound[part] and repair_time > 0
   proved require reason is not :maintenance
   claim @jobs == old @jobs + [Job { part, reason, work_left: repair_time, has_crew: false }]
+  claim @roster.demand.callers == old @roster.demand.callers
+  claim @roster.demand.called_parts == old @roster.demand.called_parts
 
   @is_sound[part] = false
   @roster.set(part, false)
@@ -346,16 +373,41 @@ pub fn Plant.break_down(edit self, part: Size, reason: Reason, repair_time: Int)
 
 pub fn Plant.start(edit self, part: Size) {
   require part < @is_sound.size and @is_sound[part]
+  proved require @roster.demand.callers[part] > 0
 
   @is_running[part] = true
 }
 
 // Works out which parts should be running.
-pub fn Plant.review(edit self) { @roster.review() }
+pub fn Plant.review(edit self) {
+  claim if @structure.works(@is_sound) { @structure.works(@roster.wanted()) }
+
+  @roster.review()
+}
 
 // If a part is running that no group calls on, stops it and returns it.
 pub fn Plant.stop_unwanted(edit self) -> Size? {
+  proved require @runs_all(@roster.wanted())
+  claim @roster.wanted() == (old @roster).wanted()
+  claim if result is some(part) {
+    part < @is_running.size
+      and (old @is_running)[part]
+      and not @roster.wanted()[part]
+      and @is_running == (old @is_running).with_item_at(part, false)
+  } else {
+    @is_running == old @is_running and @is_running == @roster.wanted()
+  }
+
   while @roster.take_released() is some(part) {
+    invariant @roster.health == old @roster.health
+      and @roster.demand.callers == old @roster.demand.callers
+    invariant @roster.demand.called_parts == old @roster.demand.called_parts
+    invariant every other, is_running in @is_running {
+      @roster.demand.callers[other] > 0
+        or not is_running
+        or @roster.demand.released_parts.has(other)
+    }
+
     if @is_running[part] and not @roster.is_wanted(part) {
       @is_running[part] = false
       return part
@@ -404,11 +456,14 @@ pub proof fn Plant.stays_blocked(self, earlier: Plant) {
 pub fn Plant.find_cover(edit self, part: Size) -> Bool {
   require part < @is_sound.size and @is_sound[part]
   claim result == @structure.works(@is_sound.with_item_at(part, false))
+  claim if result { @structure.works(@roster.wanted().with_item_at(part, false)) }
 
   @roster.set(part, false)
   has_cover = @roster.health.is_up()
   if has_cover { @roster.review() }
+  spec cover = @roster.wanted()
   @roster.set(part, true)
+  prove @roster.wanted().with_item_at(part, false) == cover
   has_cover
 }
 
@@ -422,6 +477,7 @@ pub fn Plant.start_maintenance(edit self, part: Size, duration: Int, is_late: Bo
   claim @jobs
     == old @jobs + [Job { part, reason: :maintenance, work_left: duration, has_crew: true }]
   claim is_late or @jobs.size <= @crews
+  claim @is_running == (old @is_running).with_item_at(part, false)
 
   @is_sound[part] = false
   @roster.set(part, false)

@@ -1,83 +1,63 @@
-// Which parts the system calls on, kept up to date as parts go out and come back. A group that's in
-// use calls on every duty member, and on as many working standbys as it takes.
-import ./health { Health }
+// Which parts the system calls on, kept up to date as parts go out and come back. It gives the same
+// answers as `Structure.parts_to_run`, but only looks at the groups that a change reaches.
+part roster_lemmas
+
+import ./demand { Demand }
+import ./health { Health, count_working }
 import ./structure { Group, Structure }
 
-// The members that a group was calling on when it was last reviewed.
+// What a group was calling on when it was last reviewed. If it's in use, that's every duty member
+// and these standbys.
 data Calls { is_in_use: Bool = false, standbys: List<Size> = [] }
-
-// How many groups call on each node, and what's to be done about those that have gained their first
-// caller or lost their last.
-type Demand {
-  part_count: Size,
-  callers: List<Int>,
-  called_parts: List<Size> = [],
-  released_parts: List<Size> = [],
-  is_stale: List<Bool>,  // There's one for each group, which says that it needs a review.
-  stale_from: Size = 0,
-  stale_to: Size = 0,
-}
-  claim @callers.size == @part_count + @is_stale.size and @stale_to <= @is_stale.size
-  claim every part in @called_parts + @released_parts { part < @part_count }
-  claim every at, is_stale in @is_stale { @stale_from <= at < @stale_to or not is_stale }
-
-fn Demand.mark_stale(edit self, at: Size) {
-  @is_stale[at] = true
-  @stale_from = if @stale_from < @stale_to { min(@stale_from, at) } else { at }
-  @stale_to = max(@stale_to, at + 1)
-}
-
-// Returns the outermost group that's stale, which then no longer is.
-inline fn Demand.take_stale(edit self) -> Size? {
-  if @stale_from >= @stale_to { return none }
-
-  // It's usually the next one.
-  var at = @stale_to - 1
-  if not @is_stale[at] {
-    at = @stale_from
-      + (@is_stale[@stale_from..at].find_last_where(is_stale => is_stale)
-        else panic("the first is stale"))
-  }
-
-  @is_stale[at] = false
-  @stale_to = if at == @stale_from { 0 } else { at }
-  at
-}
-
-inline fn Demand.call(edit self, nodes: [Size]) {
-  for node in nodes {
-    @callers[node] += 1
-    if @callers[node] != 1 { continue }
-    if node < @part_count { @called_parts.push(node) } else { @mark_stale(node - @part_count) }
-  }
-}
-
-inline fn Demand.release(edit self, nodes: [Size]) {
-  for node in nodes {
-    @callers[node] -= 1
-    if @callers[node] != 0 { continue }
-    if node < @part_count { @released_parts.push(node) } else { @mark_stale(node - @part_count) }
-  }
-}
 
 pub type Roster {
   pub readonly health: Health,
-  calls: List<Calls>,  // There's one for each group.
-  demand: Demand,
+  pub readonly demand: Demand,
+  calls: List<Calls>,           // There's one for each group.
   spare_list: List<Size> = [],  // This only saves an allocation at each review.
+}
+  claim @demand.part_count == @health.structure.part_count
+  claim @calls.size == @health.structure.groups.size and @demand.is_stale.size == @calls.size
+
+  // The system is always called on, and each other node by the groups that say that they call it.
+  claim every node, count in @demand.callers {
+    count
+      == Int(node == @demand.callers.size - 1)
+        + calls_on(node, @health.structure.groups, @calls, @calls.size)
+  }
+
+  claim every at, group in @health.structure.groups {
+    @demand.is_stale[at]
+      or @calls[at].are_right(group, @demand.callers[@demand.part_count + at] > 0, @health.working)
+  }
+
+spec fn Calls.are_right(self, group: Group, is_called: Bool, working: [Bool]) -> Bool {
+  @is_in_use == is_called
+    and (not is_called or group.standby_count == 0 or is_covered(group, working, @standbys))
+}
+
+// Whether the duty members and these standbys are enough for the group, if all its members are.
+spec fn is_covered(group: Group, working: [Bool], chosen: [Size]) -> Bool {
+  count_working(group.members, working) < group.need
+    or group.members.count(
+      member => working.get(member) == true and (group.on_duty().has(member) or chosen.has(member))
+    ) >= group.need
 }
 
 // Nothing is called on until the first review.
 pub fn Roster.new(take health: Health) -> Roster {
-  group_count = health.structure.groups.size
-  var demand = Demand {
-    part_count: health.structure.part_count,
-    callers: List.filled(health.working.size, 0),
-    is_stale: List.filled(group_count, false),
+  claim identical(result.health, health)
+
+  var demand = Demand(health.structure.part_count, health.structure.groups.size)
+  demand.call([health.working.size - 1])
+  calls = List.filled(health.structure.groups.size, Calls {})
+  prove every node in 0..demand.callers.size {
+    calls_on(node, health.structure.groups, calls, calls.size) == 0
+  } by {
+    no_calls(node, health.structure.groups, calls, calls.size)
   }
 
-  demand.call([health.working.size - 1])
-  Roster { health, calls: List.filled(group_count, Calls {}), demand }
+  Roster { health, demand, calls }
 }
 
 // Whether the part should be running, as of the latest review: it's sound, and a group calls on it.
@@ -85,54 +65,140 @@ pub fn Roster.is_wanted(self, part: Size) -> Bool {
   @health.working[part] and @demand.callers[part] > 0
 }
 
-// The parts that have been called on since `forget_called`. One may be there more than once.
-pub fn Roster.called_parts(self) -> [Size] { @demand.called_parts }
+pub spec fn Roster.wanted(self) -> [Bool] {
+  range_list(0, @demand.part_count).map(part => @health.working[part] and @demand.callers[part] > 0)
+}
 
-pub fn Roster.forget_called(edit self) { @demand.called_parts.clear() }
-
-// Returns each part that has been let go or made sound, in turn.
-pub fn Roster.take_released(edit self) -> Size? { @demand.released_parts.pop() }
+pub fn Roster.forget_called(edit self) { @demand.forget_called() }
+pub fn Roster.take_released(edit self) -> Size? { @demand.take_released() }
 
 pub inline fn Roster.set(edit self, part: Size, is_sound: Bool) {
+  require part < @demand.part_count
+  claim @health.structure == old @health.structure
+  claim @health.sound() == (old @health).sound().with_item_at(part, is_sound)
+  claim @demand.callers == old @demand.callers and @demand.has_noted_parts(old @demand)
+  claim @demand.called_parts == old @demand.called_parts
+  claim if is_sound {
+    @demand.callers[part] > 0 or @demand.released_parts.has(part)
+  }
+
   @health.set(part, is_sound)
-  if is_sound and @demand.callers[part] == 0 { @demand.released_parts.push(part) }
-  for at in @health.touched { @demand.mark_stale(at) }
+  if is_sound { @demand.note_return(part) }
+  spec noted = @demand
+  for done, at in @health.touched {
+    invariant @demand.callers == noted.callers
+      and @demand.called_parts == noted.called_parts
+      and @demand.released_parts == noted.released_parts
+      and @demand.part_count == noted.part_count
+    invariant every other, is_stale in @demand.is_stale {
+      is_stale == (noted.is_stale[other] or @health.touched[..done].has(other))
+    }
+
+    @demand.mark_stale(at)
+  }
+
+  prove every at, group in @health.structure.groups {
+    @demand.is_stale[at]
+      or @calls[at].are_right(group, @demand.callers[@demand.part_count + at] > 0, @health.working)
+  } by {
+    stays_covered(group, old @health.working, @health.working, @calls[at].standbys)
+  }
 }
 
 // Lists the first standbys that work, until they make up for the duty members that don't.
 fn choose_standbys(group: Group, working: [Bool], working_members: Int, edit chosen: List<Size>) {
+  proved require chosen.is_empty() and working_members == count_working(group.members, working)
+  claim is_covered(group, working, chosen)
+
   standbys = group.standbys()
   working_on_duty = working_members - standbys.count(member => working[member])
-  for member in standbys {
+  prove group.members == group.on_duty() + standbys
+  prove working_on_duty == count_working(group.on_duty(), working)
+  for at, member in standbys {
+    invariant chosen.size
+      <= standbys[..at].count(each => working.get(each) == true and chosen.has(each))
+    invariant chosen.size == count_working(standbys[..at], working)
+
     if working_on_duty + chosen.size >= group.need { break }
     if working[member] { chosen.push(member) }
   }
+
+  prove chosen.size <= standbys.count(each => working.get(each) == true and chosen.has(each))
+  prove working_on_duty + chosen.size >= group.need
+    or working_on_duty + chosen.size == working_members
 }
 
-fn Roster.review_group(edit self, at: Size) {
-  group = @health.structure.groups[at]
-  edit calls = @calls[at]
-  is_in_use = @demand.callers[@demand.part_count + at] > 0
-  if is_in_use != calls.is_in_use {
-    if is_in_use { @demand.call(group.on_duty()) } else { @demand.release(group.on_duty()) }
-    calls.is_in_use = is_in_use
+// Brings one group's calls up to date.
+inline fn Calls.review(
+  edit self,
+  health: Health,
+  at: Size,
+  edit demand: Demand,
+  edit chosen: List<Size>,
+) {
+  spec named = health.structure.groups[at]
+  require at < health.structure.groups.size
+  claim demand.follows(old demand)
+  claim @are_right(named, (old demand.callers)[demand.part_count + at] > 0, health.working)
+  claim every node, count in demand.callers {
+    count == (old demand.callers)[node] + @count_on(node, named) - (old self).count_on(node, named)
+  }
+
+  group = health.structure.groups[at]
+  is_in_use = demand.callers[demand.part_count + at] > 0
+  if is_in_use != @is_in_use {
+    if is_in_use { demand.call(group.on_duty()) } else { demand.release(group.on_duty()) }
+    @is_in_use = is_in_use
   }
 
   if group.standby_count == 0 { return }
 
-  @spare_list.clear()
+  chosen.clear()
   if is_in_use {
-    choose_standbys(group, @health.working, @health.working_members[at], edit @spare_list)
+    choose_standbys(group, health.working, health.working_members[at], edit chosen)
   }
 
   // The new calls are made first, so a standby that's still wanted isn't let go in between.
-  @demand.call(@spare_list)
-  @demand.release(calls.standbys)
-  swap(edit calls.standbys, edit @spare_list)
+  demand.call(chosen)
+  demand.release(@standbys)
+  swap(edit @standbys, edit chosen)
 }
 
 // Brings the calls up to date. A group comes after its members, so each is reviewed at most once.
 pub fn Roster.review(edit self) {
-  while @demand.take_stale() is some(at) { @review_group(at) }
-  if @demand.called_parts.size > 1 { @demand.called_parts.sort() }
+  // The system never counts on a part that's left idle.
+  claim if @health.structure.works(@health.sound()) { @health.structure.works(@wanted()) }
+  claim identical(@health, old @health) and @demand.has_noted_parts(old @demand)
+
+  while @demand.take_stale() is some(at) {
+    invariant @demand.has_noted_parts(old @demand)
+    invariant @calls.size == @health.structure.groups.size and @demand.is_stale.size == @calls.size
+    invariant every node, count in @demand.callers {
+      count
+        == Int(node == @demand.callers.size - 1)
+          + calls_on(node, @health.structure.groups, @calls, @calls.size)
+    }
+
+    invariant every other, group in @health.structure.groups {
+      @demand.is_stale[other]
+        or @calls[other].are_right(
+          group,
+          @demand.callers[@demand.part_count + other] > 0,
+          @health.working,
+        )
+    }
+
+    spec before = @calls
+    @calls[at].review(@health, at, edit @demand, edit @spare_list)
+    prove every node, count in @demand.callers {
+      count
+        == Int(node == @demand.callers.size - 1)
+          + calls_on(node, @health.structure.groups, @calls, @calls.size)
+    } by {
+      one_group_changed(node, @health.structure.groups, before, @calls, at, @calls.size)
+    }
+  }
+
+  @demand.sort_called()
+  proof @wants_enough()
 }

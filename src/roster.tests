@@ -2,7 +2,7 @@ import random
 import ./hourly
 import ./parser
 
-fn Roster.wanted(self) -> List<Bool> {
+fn Roster.wanted_parts(self) -> List<Bool> {
   List.filled_by(@demand.part_count, part => @is_wanted(part))
 }
 
@@ -21,12 +21,12 @@ test "after any changes, it wants the parts that working it out afresh would, an
     }
 
     roster.review()
-    expect roster.wanted() == structure.parts_to_run(is_sound)
+    expect roster.wanted_parts() == structure.parts_to_run(is_sound)
     var released = List<Size>()
     while roster.take_released() is some(part) { released.push(part) }
     for part in 0..is_sound.size {
       is_called = roster.demand.callers[part] > 0
-      if is_called and not was_called[part] { expect roster.called_parts().has(part) }
+      if is_called and not was_called[part] { expect roster.demand.called_parts.has(part) }
       if was_called[part] and not is_called { expect released.has(part) }
     }
   }

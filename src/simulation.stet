@@ -4,7 +4,7 @@ import ./agenda { Agenda, no_time }
 import ./model { Model, Part }
 import ./outages { Cause, Culprit, can_be_blamed, max_named_parts, sound_without }
 import ./plant { Job, Plant, Reason }
-import ./spans { Span }
+import ./spans { Span, max_span }
 import ./tally { Tally }
 
 type Unit {
@@ -31,7 +31,7 @@ pub type Run {
   overdue: List<Size> = [],
   tally: Tally,
   has_grace: Bool,  // This only saves looking for late maintenance in a model that can't have any.
-  now: Int = 0,
+  now: Int where 0 <= it <= max_span = 0,
   cause: Cause? = none,  // This is what the latest outage is blamed on, while it lasts.
 }
   claim @plant.structure == @model.structure and @plant.crews == @model.crews
@@ -42,6 +42,17 @@ pub type Run {
   claim if @cause is some(blamed) { can_be_blamed(@plant.structure, blamed) }
   claim every part, unit in @units {
     if unit.is_never_maintained { not @model.structure.works(@model.all_but(part)) }
+  }
+
+  // The agendas agree with the parts, and maintenance only leaves its agenda when it's due.
+  claim @wear_outs.times.size == @units.size and @due_dates.times.size == @units.size
+  claim every part, time in @wear_outs.times { @plant.is_running[part] or time == no_time }
+  claim every part in @overdue { part < @units.size }
+  claim every part, unit in @units {
+    @due_dates.times[part] == (unit.maintenance_due else no_time)
+      or (@due_dates.times[part] == no_time
+        and unit.is_due(@now)
+        and (unit.is_never_maintained or @overdue.has(part)))
   }
 
   // Time never passes the end of a life or of a job, and a part that's worn out is never left idle.
@@ -83,13 +94,25 @@ pub fn Run.new(model: Model, limit: Size = max_named_parts) -> Run {
 
 // Goes back to the start of a run, with new parts and new luck.
 fn Run.restart(edit self, edit seeds: Rng) {
-  claim @now == 0 and @cause is none and @plant.jobs.is_empty()
+  claim @now == 0 and @cause is none
+  claim @tally.is_possible(@model, 0)
+    and @tally.outages.count == 0
+    and not @tally.outages.is_ongoing
 
   @now = 0
   @cause = none
   @overdue.clear()
+  @tally = Tally(@units.size, @tally.outages.limit)
   @plant.mend_all()
   for part, edit unit in @units {
+    invariant @wear_outs.times.size == @units.size and @due_dates.times.size == @units.size
+    invariant every other in 0..part {
+      @units[other].life_left >= 1
+        and @due_dates.times[other] == (@units[other].maintenance_due else no_time)
+        and @wear_outs.times[other]
+          == if @plant.is_running[other] { @units[other].life_left } else { no_time }
+    }
+
     unit.rng = random.new(seeds.next())
     unit.renew(@model.parts[part], 0)
     @wear_outs.set(part, if @plant.is_running[part] { unit.life_left } else { no_time })
@@ -113,6 +136,9 @@ spec fn Run.is_nothing_worn(self) -> Bool {
     if is_running { @life_left(part) > 0 }
   }
 }
+
+// Whether all the maintenance that has come due has left its agenda.
+spec fn Run.is_nothing_newly_due(self) -> Bool { @due_dates.times.all(time => time > @now) }
 
 spec fn Run.is_no_job_done(self) -> Bool { @plant.jobs.all(job => job.work_left > 0) }
 
@@ -164,6 +190,14 @@ fn Run.fail_worn_parts(edit self) {
 
   var from: Size = 0
   while @wear_outs.first_due(@now, from) is some(part) {
+    invariant every other, is_sound in @plant.is_sound {
+      has_failed =
+        other < from and (old @plant.is_running)[other] and (old self).life_left(other) == 0
+      is_sound == ((old @plant.is_sound)[other] and not has_failed)
+        and @plant.is_running[other] == ((old @plant.is_running)[other] and not has_failed)
+        and (has_failed or @wear_outs.times[other] == (old @wear_outs.times)[other])
+    }
+
     from = part + 1
     @break_down(part, :failed)
     @tally.parts[part].failures += 1
@@ -177,14 +211,37 @@ fn Run.start_wanted(edit self, except: Size? = none) -> Bool {
   claim @plant.runs_all(old @plant.is_running) and (old @plant.jobs).is_prefix_of(@plant.jobs)
   claim result == (@plant.jobs == old @plant.jobs)
   claim @has_only_broken_down(old self)
-  claim if result { @plant.is_sound == old @plant.is_sound }
+
+  // A part starts with the life that it had left.
+  claim every part, is_sound in @plant.is_sound {
+    not is_sound or @life_left(part) == (old self).life_left(part)
+  }
+
+  claim if result {
+    @plant.is_sound == old @plant.is_sound
+      and @plant.roster.wanted() == (old @plant.roster).wanted()
+      and every part, is_wanted in @plant.roster.wanted() {
+        @plant.is_running[part] or not is_wanted or except == part
+      }
+  }
 
   claim if (old self).is_nothing_worn() { @is_nothing_worn() }
   claim if (old self).is_no_job_done() { @is_no_job_done() }
+  claim if (old self).is_nothing_newly_due() { @is_nothing_newly_due() }
 
   var have_all_started = true
-  for at in 0..@plant.roster.called_parts().size {
-    part = @plant.roster.called_parts()[at]
+  for at in 0..@plant.roster.demand.called_parts.size {
+    invariant @plant.roster.demand.called_parts == old @plant.roster.demand.called_parts
+    invariant @plant.roster.demand.callers == old @plant.roster.demand.callers
+    invariant every other, time in @wear_outs.times { @plant.is_running[other] or time == no_time }
+    invariant every other in @plant.roster.demand.called_parts[..at] {
+      @plant.is_running[other]
+        or not @plant.is_sound[other]
+        or @plant.roster.demand.callers[other] <= 0
+        or except == other
+    }
+
+    part = @plant.roster.demand.called_parts[at]
     if @plant.is_running[part] or not @plant.roster.is_wanted(part) or part == except { continue }
 
     if @units[part].rng.chance(@model.parts[part].start_failure_chance) {
@@ -209,10 +266,14 @@ fn Run.call_standbys(edit self) {
   claim (old @plant.jobs).is_prefix_of(@plant.jobs) and @has_only_broken_down(old self)
   claim if (old self).is_nothing_worn() { @is_nothing_worn() }
   claim if (old self).is_no_job_done() { @is_no_job_done() }
+  claim if (old self).is_nothing_newly_due() { @is_nothing_newly_due() }
 
   loop {
     @plant.review()
-    if @start_wanted() { return }
+    if @start_wanted() {
+      proof @plant.structure.works_with_more(@plant.roster.wanted(), @plant.is_running)
+      return
+    }
   }
 }
 
@@ -234,16 +295,52 @@ spec fn Run.has_given_way(self, earlier: Run) -> Bool {
   }
 }
 
+fn Run.start_maintenance(edit self, part: Size, is_late: Bool) {
+  proved require @plant.has_free_crew(is_late)
+  proved require part < @units.size
+    and @plant.structure.works(@plant.is_running.with_item_at(part, false))
+  claim @plant.structure == old @plant.structure
+  claim @plant.structure.works(@plant.is_running) and @plant.structure.works(@plant.is_sound)
+  claim (old @plant.jobs).is_prefix_of(@plant.jobs)
+    and @plant.jobs.size == (old @plant.jobs).size + 1
+  claim @plant.jobs.last() is some(job)
+    and job.part == part
+    and job.reason is :maintenance
+    and job.work_left > 0
+  claim is_late or @plant.jobs.size <= @plant.crews
+  claim every other, is_sound in @plant.is_sound {
+    if is_sound {
+      (old @plant.is_sound)[other]
+        and @units[other].maintenance_due == (old @units)[other].maintenance_due
+    }
+  }
+
+  claim if (old self).is_nothing_worn() { @is_nothing_worn() }
+  claim if (old self).is_nothing_newly_due() { @is_nothing_newly_due() }
+
+  plan = @model.parts[part].maintenance else panic("only a part with a plan comes due")
+  edit unit = @units[part]
+  unit.maintenance_due = none
+  @wear_outs.set(part, no_time)
+  @due_dates.set(part, no_time)
+  @plant.start_maintenance(part, plan.duration.draw(edit unit.rng), is_late)
+  @tally.parts[part].maintenance_started += 1
+}
+
 // Starts a part's maintenance if it can. Its standbys are started first, and if one fails, the part
 // stays in service while that's seen to.
 fn Run.try_maintenance(edit self, part: Size, is_late: Bool) {
+  proved require part < @units.size
+
   // Not even a standby that fails to start lets maintenance take the system down.
   claim if (old @plant).structure.works((old @plant).is_running) {
     @plant.structure.works(@plant.is_sound) and @plant.structure.works(@plant.is_running)
   }
 
   // Nothing is touched while the system is down.
-  claim if not (old @plant).structure.works((old @plant).is_sound) { @plant == old @plant }
+  claim if not (old @plant).structure.works((old @plant).is_sound) {
+    @plant.is_untouched(old @plant)
+  }
 
   // It's only postponed if it has no crew, or the system can't do without the part.
   claim @plant.has_job(part, :maintenance)
@@ -265,28 +362,35 @@ fn Run.try_maintenance(edit self, part: Size, is_late: Bool) {
 
   claim @plant.structure == old @plant.structure and @plant.jobs.size >= (old @plant.jobs).size
   claim (old @plant.jobs).is_prefix_of(@plant.jobs)
-  claim if @plant.jobs.size == (old @plant.jobs).size { @plant == old @plant }
+  claim if @plant.jobs.size == (old @plant.jobs).size { @plant.is_untouched(old @plant) }
   claim if (old self).is_nothing_worn() { @is_nothing_worn() }
   claim if (old self).is_no_job_done() { @is_no_job_done() }
+  claim if (old self).is_nothing_newly_due() { @is_nothing_newly_due() }
 
-  plan = @model.parts[part].maintenance else panic("only a part with a plan comes due")
   proof @plant.structure.works_with_more(@plant.is_sound.with_item_at(part, false), @plant.is_sound)
   while @plant.has_free_crew(is_late) and @plant.find_cover(part) {
     invariant @has_only_broken_down(old self)
+    invariant if (old @plant).structure.works((old @plant).is_running) {
+      @plant.structure.works(@plant.is_running)
+    }
+
+    invariant if @plant.jobs.size == (old @plant.jobs).size { @plant.is_untouched(old @plant) }
 
     spec before = @plant.is_running
     have_all_started = @start_wanted(except: part)
     proof @plant.structure.works_with_more(before, @plant.is_running)
     if have_all_started {
       // The cover is enough without the part, and all of it is now running.
-      edit unit = @units[part]
-      unit.maintenance_due = none
-      @wear_outs.set(part, no_time)
-      @plant.start_maintenance(part, plan.duration.draw(edit unit.rng), is_late)
-      @tally.parts[part].maintenance_started += 1
+      proof @plant.structure.works_with_more(
+        @plant.roster.wanted().with_item_at(part, false),
+        @plant.is_running.with_item_at(part, false),
+      )
+      @start_maintenance(part, is_late)
       return
     }
   }
+
+  proof @plant.structure.works_with_more(@plant.is_running, @plant.is_sound)
 }
 
 fn Unit.is_due(self, now: Int) -> Bool { @maintenance_due is some(due) and due <= now }
@@ -303,11 +407,18 @@ fn Run.is_late(self, part: Size) -> Bool {
     and @now - due >= grace
 }
 
+spec fn Run.is_overdue_exact(self) -> Bool { @overdue.all(part => @units[part].is_due(@now)) }
+
 // Brings the list of overdue parts up to date, and returns those that have just come due.
 fn Run.note_due_parts(edit self) -> List<Size> {
+  claim @is_overdue_exact() and @is_nothing_newly_due() and result.all(part => part < @units.size)
+
   @overdue.retain(part => @units[part].is_due(@now))
   var parts = List<Size>(), from: Size = 0
   while @due_dates.first_due(@now, from) is some(part) {
+    invariant every other, time in @due_dates.times { other >= from or time > @now }
+    invariant @is_overdue_exact() and parts.all(other => other < @units.size)
+
     from = part + 1
     parts.push(part)
     @due_dates.set(part, no_time)
@@ -320,6 +431,7 @@ fn Run.note_due_parts(edit self) -> List<Size> {
 // The parts whose maintenance is worth trying now: the late ones and then the rest, each with the
 // longest overdue first.
 fn Run.parts_due(self) -> List<Size> {
+  proved require @is_overdue_exact() and @is_nothing_newly_due()
   claim every part in result {
     part < @units.size and @units[part].maintenance_due is some(due) and due <= @now
   }
@@ -357,13 +469,13 @@ const nodes_searched_per_step = 8
 
 // Starts all the maintenance that's due and can start.
 fn Run.maintain_due_parts(edit self) {
-  proved require @plant.is_served()
+  proved require @plant.is_served() and @is_overdue_exact() and @is_nothing_newly_due()
 
   // However many parts are due, and whichever standbys fail to start, an up system stays up.
   claim if (old @plant).structure.works((old @plant).is_sound) {
     @plant.structure.works(@plant.is_sound)
   } else {
-    @plant == old @plant
+    @plant.is_untouched(old @plant)
   }
 
   // No part is passed over: each that was due, and is still in service, lacks a crew or a backup.
@@ -385,6 +497,19 @@ fn Run.maintain_due_parts(edit self) {
   claim (old @plant.jobs).is_prefix_of(@plant.jobs)
   claim if (old self).is_nothing_worn() { @is_nothing_worn() }
   claim if (old self).is_no_job_done() { @is_no_job_done() }
+  claim if (old self).is_nothing_newly_due() { @is_nothing_newly_due() }
+
+  prove every part in 0..@units.size {
+    if @plant.can_maintain(part, is_late: true) or @plant.can_maintain(part, is_late: false) {
+      @plant.structure.works(@plant.is_sound) and not @units[part].is_never_maintained
+    }
+  } by {
+    @plant.structure.works_with_more(@plant.is_sound.with_item_at(part, false), @plant.is_sound)
+    @model.structure.works_with_more(
+      @plant.is_sound.with_item_at(part, false),
+      @model.all_but(part),
+    )
+  }
 
   if @overdue.is_empty() or not @plant.is_up() or not @plant.has_free_crew(@has_grace) { return }
 
@@ -435,6 +560,17 @@ fn Run.maintain_due_parts(edit self) {
 
   spec running = @plant.is_running
   spec after_round = @plant
+  prove every part in due {
+    not @plant.can_maintain(part, (old self).is_past_grace(part))
+  }
+
+  proof @plant.stays_blocked(old @plant)
+  prove every part, unit in old @units {
+    if unit.maintenance_due is some(time) and time <= @now {
+      not @plant.can_maintain(part, (old self).is_past_grace(part))
+    }
+  }
+
   @call_standbys()
   proof @plant.stays_blocked(after_round)
   proof @plant.stays_blocked(old @plant)
@@ -442,7 +578,19 @@ fn Run.maintain_due_parts(edit self) {
 }
 
 fn Run.stop_unwanted(edit self) {
+  proved require @plant.runs_all(@plant.roster.wanted()) and @is_nothing_worn()
+  claim @plant.is_running == (old @plant.roster).wanted() and @is_nothing_worn()
+  claim @plant.jobs == old @plant.jobs and @plant.is_sound == old @plant.is_sound
+  claim @plant.structure == old @plant.structure
+  claim every part, unit in @units { unit.maintenance_due == (old @units)[part].maintenance_due }
+
+  // A part keeps the life that it has left.
+  claim every part in 0..@units.size { @life_left(part) == (old self).life_left(part) }
+
   while @plant.stop_unwanted() is some(part) {
+    invariant @plant.roster.wanted() == (old @plant.roster).wanted()
+      and @plant.runs_all(@plant.roster.wanted())
+
     @units[part].life_left = @wear_outs.times[part] - @now
     @wear_outs.set(part, no_time)
   }
@@ -476,7 +624,7 @@ fn Run.handle_events(edit self) {
   }
 
   // Nothing that's due at this instant is left over.
-  claim @is_nothing_worn() and @is_no_job_done()
+  claim @is_nothing_worn() and @is_no_job_done() and @is_nothing_newly_due()
 
   @finish_jobs()
   @fail_worn_parts()
@@ -524,7 +672,11 @@ spec fn Run.can_wait(self, time: Int) -> Bool {
 fn Run.time_to_next_event(edit self, horizon: Span) -> Int {
   // Time moves on, but not past the end of the run, of a job or of a life, or maintenance coming
   // due.
-  claim if @now < horizon and @is_nothing_worn() and @is_no_job_done() { result > 0 }
+  claim if @now < horizon and @is_nothing_worn() and @is_no_job_done() and @is_nothing_newly_due() {
+    result > 0
+  }
+
+  claim @wear_outs.times == old @wear_outs.times and @due_dates.times == old @due_dates.times
   claim @now + result <= horizon and @can_wait(result)
   claim every unit in @units {
     if unit.maintenance_due is some(due) and due > @now { @now + result <= due }
@@ -768,10 +920,6 @@ fn Run.advance(edit self, elapsed: Int) {
   @now += elapsed
 }
 
-fn Run.take_tally(edit self) -> Tally {
-  replace(edit @tally, Tally(@units.size, @tally.outages.limit))
-}
-
 pub fn Run.simulate(edit self, horizon: Span, edit seeds: Rng) -> Tally {
   claim if succeeds {
     result.is_possible(@model, horizon) and not result.outages.is_ongoing
@@ -809,11 +957,10 @@ pub fn Run.simulate(edit self, horizon: Span, edit seeds: Rng) -> Tally {
   }
 
   // What happens at the run's last instant isn't counted, but it may end an outage just in time.
-  var tally = @take_tally()
+  var tally = replace(edit @tally, Tally(@units.size, @tally.outages.limit))
   if tally.outages.is_ongoing {
     @handle_events()
     if not @plant.is_up() { tally.outages_cut_short += 1 }
-    _ = @take_tally()
   }
 
   tally.outages.close()

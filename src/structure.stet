@@ -117,7 +117,7 @@ pub fn Structure.needed_parts(self, is_sound: [Bool]) -> List<Bool> {
 }
 
 // Whether the members that are called on and work are enough for the group.
-spec fn Group.is_served(self, working: [Bool], is_called: [Bool]) -> Bool {
+pub spec fn Group.is_served(self, working: [Bool], is_called: [Bool]) -> Bool {
   @members.count(member => working.get(member) == true and is_called.get(member) == true) >= @need
 }
 

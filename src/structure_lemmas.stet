@@ -2,7 +2,7 @@
 part of structure
 
 // A node that's called on and works still does when only the parts that are called on count.
-proof fn Structure.called_nodes_work(
+pub proof fn Structure.called_nodes_work(
   self,
   is_sound: [Bool],
   is_called: [Bool],
