@@ -10,7 +10,7 @@ pub type Health {
   // The groups with standbys that had a member start or stop working in the latest change.
   pub readonly touched: List<Size> = [],
   pub readonly steps: Int = 0,  // This is how many counts the latest change altered.
-  groups_naming: List<List<Size>>,  // There's a list for each node.
+  groups_naming: Frozen<List<List<Size>>>,  // There's a list for each node.
   pending: List<Size> = [],  // These groups are yet to start or stop working, during a change.
 }
   claim @working.size == @structure.part_count + @structure.groups.size
@@ -93,7 +93,7 @@ pub fn Health.new(take structure: Frozen<Structure>) -> Health {
   Health {
     working: List.filled(structure.part_count + structure.groups.size, true),
     working_members: structure.groups.map(group => group.members.size),
-    groups_naming: index_groups(structure),
+    groups_naming: Frozen.of(index_groups(structure)),
     structure,
   }
 }
@@ -217,9 +217,11 @@ pub inline fn Health.set(edit self, part: Size, is_sound: Bool) {
   }
 }
 
-// Narrows the parts that are out down to a minimal cut set: one that's enough to take the system
-// down, and that has no part to spare. `suspects` are the parts that are out. Where there's a
-// choice, the earlier ones keep the blame. The result says for each part whether it's cleared.
+// Whether this many steps cost about as much as working out the whole system afresh, which takes
+// far less time for each node.
+pub fn Health.is_costly(self, steps: Int) -> Bool { 8 * steps >= @working.size }
+
+// It gives what `Structure.clear_bystanders` does, but is quicker in a large system.
 pub fn Health.clear_bystanders(self, suspects: [Size]) -> List<Bool> {
   proved require not @structure.works(@sound())
   proved require every part in suspects { part < @structure.part_count }
@@ -235,6 +237,11 @@ pub fn Health.clear_bystanders(self, suspects: [Size]) -> List<Bool> {
   }
 
   if suspects.size == 1 { return @working[..@structure.part_count] }
+
+  // If the latest change reached much of the system, so will each trial.
+  if @is_costly(@steps) {
+    return @structure.clear_bystanders(@working[..@structure.part_count], suspects)
+  }
 
   var trial = copy self
   for at, suspect in reverse suspects {

@@ -1,7 +1,6 @@
 import random
 import ./hourly
 import ./parser
-import ./structure { Group }
 
 test "after any changes, the system is up just if working it out afresh says so" {
   var rng = random.new(each(0..300))
@@ -15,26 +14,20 @@ test "after any changes, the system is up just if working it out afresh says so"
   }
 }
 
-// Parts 1 and 2 are pumps on separate lines, which both draw on part 0.
-fn clear_shared_supply(out: [Size]) -> List<Bool> {
-  var health = Health(Frozen.of(Structure {
-    part_count: 3,
-    groups: [
-      Group { need: 2, members: [0, 1] },
-      Group { need: 2, members: [0, 2] },
-      Group { need: 1, members: [3, 4] },
-    ],
-  }))
-
-  for part in out { health.set(part, false) }
-  health.clear_bystanders(out)
-}
-
-test "a failed part that makes no difference is cleared" {
-  expect clear_shared_supply([1, 0]) == [false, true, true]
-}
-
-test "of two sets that would each do, the one that failed first keeps the blame" {
-  expect clear_shared_supply([1, 2, 0]) == [true, false, false]
-  expect clear_shared_supply([1, 0, 2]) == [false, true, true]
+test "it blames the same set as the plain search, in a small system and in a large one" {
+  var rng = random.new(each(0..300))
+  padding = List.filled_by(each(1, 200), at => "x{at}").join(" ")
+  text = hourly.random_system(edit rng).model_file().replace("system", "group inner")
+  structure = parser.parse(
+    "{text}part {padding}\nlife 1y\nrepair 1h\nsystem needs all of inner {padding}"
+  ).structure
+  var health = Health(Frozen.of(structure)), out = List<Size>()
+  for _ in 0..30 {
+    part = rng.below(min(structure.part_count, 7))
+    health.set(part, out.has(part))
+    if out.has(part) { out.retain(other => other != part) } else { out.push(part) }
+    if health.is_up() { continue }
+    is_sound = List.filled_by(structure.part_count, other => not out.has(other))
+    expect health.clear_bystanders(out) == structure.clear_bystanders(is_sound, out)
+  }
 }

@@ -464,9 +464,6 @@ fn Run.parts_due(self) -> List<Size> {
   parts
 }
 
-// Roughly how many nodes `needed_parts` gets through in the time that a try takes for one.
-const nodes_searched_per_step = 8
-
 // Starts all the maintenance that's due and can start.
 fn Run.maintain_due_parts(edit self) {
   proved require @plant.is_served() and @is_overdue_exact() and @is_nothing_newly_due()
@@ -551,7 +548,7 @@ fn Run.maintain_due_parts(edit self) {
     // as a look at the whole system, the other parts that have none are found together.
     if @plant.is_sound[part] {
       wasted_steps += 1 + @plant.roster.health.steps
-      if wasted_steps * nodes_searched_per_step >= @plant.roster.health.working.size {
+      if @plant.roster.health.is_costly(wasted_steps) {
         is_needed = @plant.structure.needed_parts(@plant.is_sound)
         wasted_steps = 0
       }

@@ -179,3 +179,42 @@ pub fn Structure.parts_to_run(self, is_sound: [Bool]) -> List<Bool> {
   proof @called_nodes_work(is_sound, is_called, running, @groups.size)
   running
 }
+
+// Narrows the parts that are out down to a minimal cut set: one that's enough to take the system
+// down, and that has no part to spare. `suspects` are the parts that are out. Where there's a
+// choice, the earlier ones keep the blame. The result says for each part whether it's cleared.
+pub fn Structure.clear_bystanders(self, is_sound: [Bool], suspects: [Size]) -> List<Bool> {
+  require is_sound.size == @part_count
+  proved require not @works(is_sound)
+  proved require every part in suspects { part < @part_count }
+  proved require every part in 0..@part_count { is_sound[part] or suspects.has(part) }
+  claim result.size == @part_count and not @works(result)
+  claim every part, is_cleared in result {
+    is_cleared or (not is_sound[part] and @works(result.with_item_at(part, true)))
+  }
+
+  var is_cleared = copy is_sound
+  for at, suspect in reverse suspects {
+    invariant is_cleared.size == @part_count and not @works(is_cleared)
+
+    invariant every part in suspects[at..] {
+      is_cleared[part] or @works(is_cleared.with_item_at(part, true))
+    }
+
+    spec before = is_cleared
+    is_cleared[suspect] = true
+    prove every part in 0..@part_count {
+      if @works(before.with_item_at(part, true)) { @works(is_cleared.with_item_at(part, true)) }
+    } by {
+      @repairs_never_hurt(
+        before.with_item_at(part, true),
+        is_cleared.with_item_at(part, true),
+        @groups.size,
+      )
+    }
+
+    if @is_up(is_cleared) { is_cleared[suspect] = false }
+  }
+
+  is_cleared
+}

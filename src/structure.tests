@@ -24,6 +24,16 @@ test "a part in two groups fails in both" (supply: Bool, left: Bool, right: Bool
   expect shared_supply().is_up([supply, left, right]) == (supply and (left or right))
 }
 
+test "a failed part that makes no difference is cleared" {
+  expect shared_supply().clear_bystanders([false, false, true], [1, 0]) == [false, true, true]
+}
+
+test "of two sets that would each do, the one that failed first keeps the blame" {
+  all_out = [false, false, false]
+  expect shared_supply().clear_bystanders(all_out, [1, 2, 0]) == [true, false, false]
+  expect shared_supply().clear_bystanders(all_out, [1, 0, 2]) == [false, true, true]
+}
+
 test "standbys are called on in order, and only as many as it takes" {
   bank = Structure {
     part_count: 4,
