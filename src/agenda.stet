@@ -7,7 +7,7 @@
 pub const no_time = Int.max_value()
 
 const forgotten = Int.min_value()
-const block_size = 32
+const block_size = 16
 
 pub type Agenda {
   pub readonly times: List<Int>,
@@ -39,12 +39,14 @@ pub fn Agenda.new(part_count: Size) -> Agenda {
 pub fn Agenda.set(edit self, part: Size, time: Int) {
   claim @times == (old @times).with_item_at(part, time)
 
+  if @times[part] == time { return }
+
   @times[part] = time
   @block_times[part / block_size] = forgotten
   @earliest_time = forgotten
 }
 
-pub simd fn Agenda.earliest(edit self) -> Int {
+pub fn Agenda.earliest(edit self) -> Int {
   claim @times == old @times
   claim @times.all(time => result <= time) and (result == no_time or @times.has(result))
 

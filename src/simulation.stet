@@ -9,6 +9,7 @@ import ./tally { Tally }
 
 type Unit {
   rng: Rng,  // Each part has its own, so it meets the same luck if the crews are changed.
+  start_failure_chance: F64,
   is_never_maintained: Bool,
   life_left: Int = 1,            // This is as of when the part last started or stopped.
   maintenance_due: Int? = none,  // This is none while the part is out of service.
@@ -71,6 +72,7 @@ spec fn Run.life_left(self, part: Int) -> Int {
 pub fn Run.new(model: Model, limit: Size = max_named_parts) -> Run {
   units = List.filled_by(model.parts.size, part => Unit {
     rng: random.new(0),
+    start_failure_chance: model.parts[part].start_failure_chance,
     is_never_maintained: model.is_never_maintained(part),
   })
 
@@ -244,7 +246,7 @@ fn Run.start_wanted(edit self, except: Size? = none) -> Bool {
     part = @plant.roster.demand.called_parts[at]
     if @plant.is_running[part] or not @plant.roster.is_wanted(part) or part == except { continue }
 
-    if @units[part].rng.chance(@model.parts[part].start_failure_chance) {
+    if @units[part].rng.chance(@units[part].start_failure_chance) {
       @break_down(part, :failed_to_start)
       @tally.parts[part].failed_starts += 1
       have_all_started = false
