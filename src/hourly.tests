@@ -19,10 +19,10 @@ data Group { need: Int, on_duty: List<Int>, standbys: List<Int> }
 pub data System { crews: Int, parts: List<Part>, groups: List<Group>, interrupts: Bool = false }
 
 // Makes up a small, busy system, with many shared members and many ties.
-pub fn random_system(edit rng: Rng) -> System {
-  part_count = rng.between(1, 6)
+pub fn random_system(edit rng: Rng, most_parts: Int = 6, most_groups: Int = 4) -> System {
+  part_count = rng.between(1, most_parts)
   var groups = List<Group>(), unused = List.filled_by(part_count, part => part)
-  group_count = rng.between(1, 4)
+  group_count = rng.between(1, most_groups)
   for at in 0..group_count {
     var members = rng.sample(List.filled_by(part_count + at, node => node), rng.between(1, 4))
     if at == group_count - 1 {

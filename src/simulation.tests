@@ -328,3 +328,28 @@ test "the longest grace after the longest interval doesn't overflow" {
   tally = simulate_run(parser.parse(text), max_span, edit seeds)
   expect tally.parts.map(part => (part.failures, part.maintenance_started)) == [(1, 0), (1, 0)]
 }
+
+// These have parts in several of an agenda's blocks, and changes that reach few of their groups.
+test "larger random systems have the hour-by-hour history too" {
+  var rng = random.new(each(0..100))
+  var system = hourly.random_system(edit rng, most_parts: 50, most_groups: 15)
+  system.crews = rng.between(1, system.parts.size)
+  system.interrupts = rng.chance(0.5)
+  system.add_priorities(edit rng)
+  system.add_graces(edit rng)
+  (_, tally) = run_for(60, [system.model_file()])
+  expect_same_history(tally, system.history(60), hour)
+}
+
+test "nothing of one run is left over for the next" {
+  var rng = random.new(each(0..300))
+  var system = hourly.random_system(edit rng)
+  system.add_graces(edit rng)
+  text = system.model_file().replace("life", "life exponential mean").replace("100%", "50%")
+  model = parser.parse(text)
+  var run = Run(model)
+  for seed in 0..5 {
+    var seeds = random.new(seed), same_seeds = random.new(seed)
+    expect run.simulate(50 * hour, edit seeds) == simulate_run(model, 50 * hour, edit same_seeds)
+  }
+}
