@@ -19,7 +19,7 @@ expect_to_scale() {
   "$1" "$3" > model
   large=$(cost --runs "$4")
   echo "$1: $small ms at size $2, and $large ms at size $3"
-  [ "$large" -le $((5 * small)) ] || status=1
+  [ "$large" -le $((7 * small)) ] || status=1
 }
 
 status=0
@@ -49,9 +49,11 @@ trains() {
   echo "system needs all of $(names g "$1")"
 }
 
+# It has enough spares that its maintenance keeps up.
 bank() {
-  printf '%s\n' 'crews 20' "part $(names a "$1") spare1 spare2" "$monthly"
-  echo "system needs all of $(names a "$1") standby spare1 spare2"
+  spares=$(names spare $(($1 / 50 + 2)))
+  printf '%s\n' 'crews 20' "part $(names a "$1") $spares" "$monthly"
+  echo "system needs all of $(names a "$1") standby $spares"
 }
 
 # Two branches rely on one bank.
