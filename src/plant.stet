@@ -526,9 +526,11 @@ pub fn Plant.work(edit self, elapsed: Int) {
 pub fn Plant.finish_job(edit self) -> Job? {
   claim (result is none) == (old @jobs).all(job => job.work_left > 0)
   claim if result is some(done) {
-    done.work_left <= 0 and @is_sound == (old @is_sound).with_item_at(done.part, true)
+    done.work_left <= 0
+      and @is_sound == (old @is_sound).with_item_at(done.part, true)
+      and @is_running == (old @is_running).with_item_at(done.part, true)
   } else {
-    @is_sound == old @is_sound
+    @is_sound == old @is_sound and @is_running == old @is_running
   }
 
   // The other jobs keep their order, their crews and the work that they have left.

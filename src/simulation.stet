@@ -157,6 +157,16 @@ spec fn Run.has_only_broken_down(self, earlier: Run) -> Bool {
     }
 }
 
+// If a job is done, puts its part back in service, as good as new.
+fn Run.finish_job(edit self) -> Bool {
+  done = @plant.finish_job() else return false
+  edit unit = @units[done.part]
+  unit.renew(@model.parts[done.part], @now)
+  @wear_outs.set(done.part, @now + unit.life_left)
+  @due_dates.set(done.part, unit.maintenance_due else no_time)
+  true
+}
+
 fn Run.finish_jobs(edit self) {
   claim @is_no_job_done()
   claim @plant.structure == old @plant.structure and @plant.runs_all(old @plant.is_running)
@@ -167,15 +177,14 @@ fn Run.finish_jobs(edit self) {
   }
 
   claim every part, was_sound in old @plant.is_sound {
-    if was_sound { @plant.is_sound[part] and @units[part] == (old @units)[part] }
+    if was_sound {
+      @plant.is_sound[part]
+        and identical(@units[part], (old @units)[part])
+        and @life_left(part) == (old self).life_left(part)
+    }
   }
 
-  while @plant.finish_job() is some(done) {
-    edit unit = @units[done.part]
-    unit.renew(@model.parts[done.part], @now)
-    @wear_outs.set(done.part, @now + unit.life_left)
-    @due_dates.set(done.part, unit.maintenance_due else no_time)
-  }
+  while @finish_job() {}
 }
 
 fn Run.fail_worn_parts(edit self) {
