@@ -54,19 +54,13 @@ pub fn Agenda.earliest(edit self) -> Int {
 
   var earliest = no_time
   for block, edit block_time in @block_times {
-    invariant earliest == no_time or @times.has(earliest)
     invariant every part, time in @times {
       @block_times[part / block_size] <= time and (part / block_size >= block or earliest <= time)
-    }
-
-    invariant every other, time in @block_times {
-      time == forgotten or is_in_block(@times, other, time)
     }
 
     if block_time == forgotten {
       var first = no_time
       for part in block * block_size..min((block + 1) * block_size, @times.size) {
-        invariant is_in_block(@times, block, first)
         invariant every other in block * block_size..part { first <= @times[other] }
 
         first = min(first, @times[part])

@@ -85,12 +85,7 @@ pub inline fn Demand.call(edit self, nodes: [Size]) {
     count == (old @callers)[node] + nodes.count(each => each == node)
   }
 
-  for done, node in nodes {
-    invariant @follows(old self)
-    invariant every other, count in @callers {
-      count == (old @callers)[other] + nodes[..done].count(each => each == other)
-    }
-
+  for node in nodes {
     @callers[node] += 1
     if @callers[node] != 1 { continue }
     if node < @part_count { @called_parts.push(node) } else { @mark_stale(node - @part_count) }
@@ -103,12 +98,7 @@ pub inline fn Demand.release(edit self, nodes: [Size]) {
     count == (old @callers)[node] - nodes.count(each => each == node)
   }
 
-  for done, node in nodes {
-    invariant @follows(old self)
-    invariant every other, count in @callers {
-      count == (old @callers)[other] - nodes[..done].count(each => each == other)
-    }
-
+  for node in nodes {
     @callers[node] -= 1
     if @callers[node] != 0 { continue }
     if node < @part_count { @released_parts.push(node) } else { @mark_stale(node - @part_count) }

@@ -57,10 +57,7 @@ fn index_groups(structure: Structure) -> List<List<Size>> {
 
   var groups_naming = List.filled(structure.part_count + structure.groups.size, List<Size>())
   for at, group in structure.groups {
-    invariant is_index(structure, groups_naming, at)
-
     for done, member in group.members {
-      invariant groups_naming.size == structure.part_count + structure.groups.size
       invariant every naming in groups_naming { naming.all(each => each < structure.groups.size) }
 
       invariant every node, naming in groups_naming {
@@ -142,8 +139,6 @@ pub inline fn Health.set(edit self, part: Size, is_sound: Bool) {
         works == (@working_members[node - part_count] >= @structure.groups[node - part_count].need)
       }
 
-    invariant every at in @pending { at < @structure.groups.size }
-    invariant every at in @touched { at < @structure.groups.size }
     invariant every other in 0..part_count {
       @working[other]
         == if other == part and node != part { is_sound } else { (old @working)[other] }

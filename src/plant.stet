@@ -306,8 +306,6 @@ pub fn Plant.serve_urgent(edit self, is_urgent: [Bool]) -> List<Size> {
 
   var interrupted = List<Size>()
   while @find_best(job => is_urgent[job.part] and not job.has_crew) is some(best) {
-    invariant @has_given_by_rank(old @jobs, is_urgent) and @has_taken_by_rank(old @jobs, is_urgent)
-
     if @busy_crews == @crews {
       worst = @find_worst(job => job.has_crew and not is_urgent[job.part]) else break
       @take_crew(worst)
@@ -482,7 +480,6 @@ pub fn Plant.start_maintenance(edit self, part: Size, duration: Int, is_late: Bo
   @is_sound[part] = false
   @roster.set(part, false)
   @is_running[part] = false
-  proof @structure.works_with_more(@is_running, @is_sound)
   @jobs.push(Job { part, reason: :maintenance, work_left: duration, has_crew: true })
   @busy_crews += 1
   @front_size = @jobs.size

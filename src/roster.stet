@@ -51,11 +51,6 @@ pub fn Roster.new(take health: Health) -> Roster {
   var demand = Demand(health.structure.part_count, health.structure.groups.size)
   demand.call([health.working.size - 1])
   calls = List.filled(health.structure.groups.size, Calls {})
-  prove every node in 0..demand.callers.size {
-    calls_on(node, health.structure.groups, calls, calls.size) == 0
-  } by {
-    no_calls(node, health.structure.groups, calls, calls.size)
-  }
 
   Roster { health, demand, calls }
 }
@@ -86,10 +81,6 @@ pub inline fn Roster.set(edit self, part: Size, is_sound: Bool) {
   if is_sound { @demand.note_return(part) }
   spec noted = @demand
   for done, at in @health.touched {
-    invariant @demand.callers == noted.callers
-      and @demand.called_parts == noted.called_parts
-      and @demand.released_parts == noted.released_parts
-      and @demand.part_count == noted.part_count
     invariant every other, is_stale in @demand.is_stale {
       is_stale == (noted.is_stale[other] or @health.touched[..done].has(other))
     }
@@ -172,21 +163,6 @@ pub fn Roster.review(edit self) {
 
   while @demand.take_stale() is some(at) {
     invariant @demand.has_noted_parts(old @demand)
-    invariant @calls.size == @health.structure.groups.size and @demand.is_stale.size == @calls.size
-    invariant every node, count in @demand.callers {
-      count
-        == Int(node == @demand.callers.size - 1)
-          + calls_on(node, @health.structure.groups, @calls, @calls.size)
-    }
-
-    invariant every other, group in @health.structure.groups {
-      @demand.is_stale[other]
-        or @calls[other].are_right(
-          group,
-          @demand.callers[@demand.part_count + other] > 0,
-          @health.working,
-        )
-    }
 
     spec before = @calls
     @calls[at].review(@health, at, edit @demand, edit @spare_list)

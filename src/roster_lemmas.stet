@@ -14,13 +14,6 @@ spec fn calls_on(node: Int, groups: [Group], calls: [Calls], depth: Int) -> Int 
   calls_on(node, groups, calls, depth - 1) + calls[depth - 1].count_on(node, groups[depth - 1])
 }
 
-proof fn no_calls(node: Int, groups: [Group], calls: [Calls], depth: Int) {
-  require calls.all(each => not each.is_in_use and each.standbys.is_empty())
-  claim calls_on(node, groups, calls, depth) == 0
-
-  if depth > 0 { no_calls(node, groups, calls, depth - 1) }
-}
-
 proof fn one_group_changed(
   node: Int,
   groups: [Group],
@@ -77,9 +70,6 @@ proof fn Roster.serves_group(self, at: Int) {
   } by {
     each_call_counts(member, groups, @calls, at, groups.size)
   }
-
-  prove if groups[at].standby_count == 0 { groups[at].on_duty() == groups[at].members }
-  prove is_covered(groups[at], @health.working, @calls[at].standbys)
 }
 
 // Once no group is stale, the parts that are wanted are enough for a system that's up.

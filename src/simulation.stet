@@ -378,14 +378,11 @@ fn Run.try_maintenance(edit self, part: Size, is_late: Bool) {
   claim if (old self).is_no_job_done() { @is_no_job_done() }
   claim if (old self).is_nothing_newly_due() { @is_nothing_newly_due() }
 
-  proof @plant.structure.works_with_more(@plant.is_sound.with_item_at(part, false), @plant.is_sound)
   while @plant.has_free_crew(is_late) and @plant.find_cover(part) {
     invariant @has_only_broken_down(old self)
     invariant if (old @plant).structure.works((old @plant).is_running) {
       @plant.structure.works(@plant.is_running)
     }
-
-    invariant if @plant.jobs.size == (old @plant.jobs).size { @plant.is_untouched(old @plant) }
 
     spec before = @plant.is_running
     have_all_started = @start_wanted(except: part)
@@ -400,8 +397,6 @@ fn Run.try_maintenance(edit self, part: Size, is_late: Bool) {
       return
     }
   }
-
-  proof @plant.structure.works_with_more(@plant.is_running, @plant.is_sound)
 }
 
 fn Unit.is_due(self, now: Int) -> Bool { @maintenance_due is some(due) and due <= now }
@@ -428,7 +423,6 @@ fn Run.note_due_parts(edit self) -> List<Size> {
   var parts = List<Size>(), from: Size = 0
   while @due_dates.first_due(@now, from) is some(part) {
     invariant every other, time in @due_dates.times { other >= from or time > @now }
-    invariant @is_overdue_exact() and parts.all(other => other < @units.size)
 
     from = part + 1
     parts.push(part)
@@ -512,7 +506,6 @@ fn Run.maintain_due_parts(edit self) {
       @plant.structure.works(@plant.is_sound) and not @units[part].is_never_maintained
     }
   } by {
-    @plant.structure.works_with_more(@plant.is_sound.with_item_at(part, false), @plant.is_sound)
     @model.structure.works_with_more(
       @plant.is_sound.with_item_at(part, false),
       @model.all_but(part),
@@ -539,8 +532,6 @@ fn Run.maintain_due_parts(edit self) {
         @units[other].maintenance_due == (old @units)[other].maintenance_due
       }
     }
-
-    invariant @plant.structure.works(@plant.is_running)
 
     // A part that was due may just have failed to start for an earlier one.
     if not @plant.is_sound[part] or is_needed.get(part) == true { continue }
@@ -573,15 +564,9 @@ fn Run.maintain_due_parts(edit self) {
   }
 
   proof @plant.stays_blocked(old @plant)
-  prove every part, unit in old @units {
-    if unit.maintenance_due is some(time) and time <= @now {
-      not @plant.can_maintain(part, (old self).is_past_grace(part))
-    }
-  }
 
   @call_standbys()
   proof @plant.stays_blocked(after_round)
-  proof @plant.stays_blocked(old @plant)
   proof @plant.structure.works_with_more(running, @plant.is_sound)
 }
 
@@ -596,9 +581,6 @@ fn Run.stop_unwanted(edit self) {
   claim every part in 0..@units.size { @life_left(part) == (old self).life_left(part) }
 
   while @plant.stop_unwanted() is some(part) {
-    invariant @plant.roster.wanted() == (old @plant.roster).wanted()
-      and @plant.runs_all(@plant.roster.wanted())
-
     @units[part].life_left = @wear_outs.times[part] - @now
     @wear_outs.set(part, no_time)
   }
