@@ -124,6 +124,9 @@ fn Run.restart(edit self, edit seeds: Rng) {
 
 fn Run.break_down(edit self, part: Size, reason: Reason) {
   proved require reason is not :maintenance
+  claim @plant.is_sound == (old @plant.is_sound).with_item_at(part, false)
+  claim @plant.is_running == (old @plant.is_running).with_item_at(part, false)
+  claim @wear_outs.times == (old @wear_outs.times).with_item_at(part, no_time)
 
   edit unit = @units[part]
   unit.maintenance_due = none
