@@ -216,7 +216,7 @@ pub inline fn Health.set(edit self, part: Size, is_sound: Bool) {
 // far less time for each node.
 pub fn Health.is_costly(self, steps: Int) -> Bool { 8 * steps >= @working.size }
 
-// It gives what `Structure.clear_bystanders` does, but is quicker in a large system.
+// Gives the same answer as `Structure.clear_bystanders`, but is quicker in a large system.
 pub fn Health.clear_bystanders(self, suspects: [Size]) -> List<Bool> {
   proved require not @structure.works(@sound())
   proved require every part in suspects { part < @structure.part_count }

@@ -1,4 +1,4 @@
-// Simulates one history of a system, from new, by jumping from each event to the next.
+// Simulates histories of a system, each from new, by jumping from each event to the next.
 import random { Rng }
 import ./agenda { Agenda, no_time }
 import ./model { Model, Part }
@@ -26,10 +26,9 @@ pub type Run {
   pub readonly model: read Model,
   plant: Plant,
   units: List<Unit>,
-  wear_outs: Agenda,  // This has the time at which each running part will fail.
-  due_dates: Agenda,  // This has the maintenance that isn't due yet.
-  // The longest overdue comes first. It leaves out any that can never start.
-  overdue: List<Size> = [],
+  wear_outs: Agenda,         // This has the time at which each running part will fail.
+  due_dates: Agenda,         // This has the maintenance that isn't due yet.
+  overdue: List<Size> = [],  // The longest overdue is first. One that can never start is left out.
   tally: Tally,
   has_grace: Bool,  // This only saves looking for late maintenance in a model that can't have any.
   now: Int where 0 <= it <= max_span = 0,
@@ -913,6 +912,7 @@ fn Run.advance(edit self, elapsed: Int) {
   @now += elapsed
 }
 
+// Fails if the sets that it blames are too many for its ledger.
 pub fn Run.simulate(edit self, horizon: Span, edit seeds: Rng) -> Tally {
   claim if succeeds {
     result.is_possible(@model, horizon) and not result.outages.is_ongoing

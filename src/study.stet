@@ -87,7 +87,7 @@ pub fn simulate(model: Model, plan: Plan, limit: Size = max_named_parts) -> Stud
   all = cores.fold(
     List.filled_by(plan.batch_count(), batch => batch),
     :in_order,
-    simulate_batch(shared, plan, 0, 0, limit),
+    Batch { model: shared, runs: 0, study: Study { plan, tally: Tally(model.parts.size, limit) } },
     batch => simulate_batch(
       shared,
       plan,
