@@ -25,5 +25,13 @@ expect_refused() {
 grep -qF '(84,935 other sets)' out
 expect_refused --runs 20
 
+# On any number of cores, 17 runs name 19,323,537 parts, and 18 name 20,464,413.
+for STET_CORES in 1 4; do
+  export STET_CORES
+  "$PROGRAM" model --runs 17 > out
+  expect_refused --runs 18
+done
+
 # It's stopped as soon as a ledger is full, even in the middle of a run.
 expect_refused --runs 1 --years 100000000
+expect_refused --runs 10000000
