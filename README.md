@@ -130,13 +130,16 @@ times. Every time must be above zero, once it's rounded to the nearest milliseco
   cut set: parts that are enough to stop the system, with none to spare. If one of them comes back
   and the system stays down, the rest of the downtime goes to the set that's then to blame.
 
-On four cores, the default study takes about a second for 100 parts that each fail yearly, and 80
-seconds for 1,000. It's slower if maintenance backs up in a large group that redundant branches
-share: 200 such parts took 30 seconds. It's also slower when interruptions keep passing the blame on
-in a long backlog: 1,000 parts that one crew couldn't keep up with took 7 times as long as with
-`--first-come`. Memory grows with the number of different sets that are blamed: a group that needed
-80 of 100 unreliable parts took 800 MB, and one that needed 800 of 1,000 took nearly as much for a
-tenth of the runs.
+On four cores, the default study takes about 2 seconds for 1,000 parts that each fail yearly, and 10
+seconds for 200 duty and standby pairs that are serviced monthly. The time grows mostly with the
+number of jobs, and with the backlog. It's slower if maintenance backs up in a large group that
+redundant branches share: 300 such parts took 20 seconds. It's also slower when interruptions keep
+passing the blame on in a long backlog: 400 parts that one crew couldn't keep up with took 3 times as
+long as with `--first-come`.
+
+Memory grows with the number of different sets that are blamed. A group that needs 800 of 1,000
+unreliable parts took 1.4 GB just under the limit, and was refused within 1.5 GB above it. `--json`
+took three times as much as the text report.
 
 ## What's proved, and what's only tested
 
@@ -144,7 +147,7 @@ tenth of the runs.
 
 These hold for every model, whatever times are drawn. A run goes in steps, from one instant at which
 something happens to the next. The proofs begin with a model that has been read, and end with the
-study's totals in milliseconds. They don't say that a study finishes.
+study's totals in milliseconds. They don't say that a study finishes, or that it isn't refused.
 
 The rules below rely on three things that are only tested:
 
@@ -188,31 +191,36 @@ The rules are:
 - **A whole study,** like each run, has no more downtime than the time that it covers, and no more
   work than its crews could do in that time. Every set that it blames is enough to stop the system,
   with no part to spare. That its totals are exactly the sums over its runs is only tested.
+- **The limit on blamed sets.** The sets that are kept for a run, a batch of runs or a study never
+  name more parts than their limit, and only a new set that would pass it is turned away. That the
+  limit is 20,000,000, and that a study is refused just if its sets together pass it, is only tested.
 - **No line's words crash the parser.** That doesn't cover splitting the file into words, or
   building the model from its lines.
 
-The compiler also checks that parsing, simulating, summarizing and laying out the report use no
-clock, file or other outside input.
+The compiler also checks that parsing, simulating the runs, summarizing and laying out the report use
+no clock, file or other outside input.
 
 ### Only tested
 
 Besides what's named above: that a model is read as it was meant, with each name matched to one
-part, the distributions, every figure that's worked out from the totals, the report, `--first-come`,
-and that a seed repeats its report. The crew load and the table of parts are only tested too: it's
-proved that work, crew waits and interruptions are counted as they happen, but not that those counts
-reach the report unchanged.
+part, the distributions, every figure that's worked out from the totals, the report and its
+warnings, `--first-come`, the speed, and that a seed repeats its report. The crew load and the table
+of parts are only tested too: it's proved that work, crew waits and interruptions are counted as they
+happen, but not that those counts reach the report unchanged.
 
 The tests compare:
 
 - whole histories with a separate hour-by-hour simulator's, on 2,000 random systems, on each again
-  with priorities, with and without interruptions, and with graces, and on 500 with milliseconds for
-  hours
+  with priorities, with and without interruptions, and with graces, on 500 with milliseconds for
+  hours, and on 100 of up to 50 parts
 - estimates with the exact answers for Markov chains and renewal processes
 - each figure of the summary with a study that was worked out by hand
+- the cost of a job in a large plant with its cost in a small one, for five shapes of plant
 - the built program's report on one core with its report on all of them.
 
 ### Checked at run time
 
 Indexes, arithmetic and preconditions that aren't proved safe are checked as the program runs. So
 is the shape of the groups that are built from a model: each comes after its members, and needs no
-more of them than it has.
+more of them than it has. The proof about a whole study also relies on a check that the batches
+that were added up are all of that study, and have its number of runs between them.
