@@ -133,7 +133,7 @@ times. Every time must be above zero, once it's rounded to the nearest milliseco
 On four cores, the default study takes about 2 seconds for 1,000 parts that each fail yearly, and 10
 seconds for 200 duty and standby pairs that are serviced monthly. The time grows mostly with the
 number of jobs, and with the backlog. It's slower if maintenance backs up in a large group that
-redundant branches share: 300 such parts took 20 seconds. It's also slower when interruptions keep
+redundant branches share: 300 such parts took 15 seconds. It's also slower when interruptions keep
 passing the blame on in a long backlog: 400 parts that one crew couldn't keep up with took 3 times as
 long as with `--first-come`.
 

@@ -516,7 +516,7 @@ fn Run.maintain_due_parts(edit self) {
 
   if @overdue.is_empty() or not @plant.is_up() or not @plant.has_free_crew(@has_grace) { return }
 
-  var is_needed = List<Bool>(), wasted_steps = 0
+  var is_needed = List<Bool>(), wasted_steps = 0, jobs_at_last_search = -1
   due = @parts_due()
   for at, part in due {
     invariant every tried in due[..at] {
@@ -550,11 +550,11 @@ fn Run.maintain_due_parts(edit self) {
 
     // A long backlog may have no backup. So once the tries that found none have cost about as much
     // as a look at the whole system, the other parts that have none are found together.
-    if @plant.is_sound[part] {
+    if @plant.is_sound[part] and @plant.jobs.size != jobs_at_last_search {
       wasted_steps += 1 + @plant.roster.health.steps
       if @plant.roster.health.is_costly(wasted_steps) {
         is_needed = @plant.structure.needed_parts(@plant.is_sound)
-        wasted_steps = 0
+        (wasted_steps, jobs_at_last_search) = (0, @plant.jobs.size)
       }
     }
   }
