@@ -6,6 +6,9 @@ import ./model { Crews, Maintenance, Mistake, Model, Part, Priority, default_pri
 import ./spans { Span }
 import ./structure { Structure }
 
+// The lines that belong to the `part` line above them, by their first words.
+type Setting = life | repair | start | maintenance | priority
+
 // A `part` line, with the settings that have followed it so far.
 type PartBlock {
   line: Int,
@@ -19,7 +22,7 @@ type PartBlock {
 
 type Draft {
   crews: Crews? = none,
-  interrupt_line: Int? = none,
+  interrupts_for_outages: Bool = false,
   blocks: List<PartBlock> = [],
   groups: List<NamedGroup> = [],
   is_in_block: Bool = false,
@@ -77,7 +80,6 @@ fn check_no_time_is_zero(line: Int, words: [Str]) {
 }
 
 fn parse_distribution(line: Int, words: [Str]) -> Distribution {
-  check_no_time_is_zero(line, words)
   distribution.parse(words) else fail Mistake { line, message: "expected {distribution.forms}" }
 }
 
@@ -107,7 +109,6 @@ fn parse_grace(line: Int, words: [Str]) -> Span? {
 }
 
 fn parse_maintenance(line: Int, words: [Str]) -> Maintenance {
-  check_no_time_is_zero(line, words)
   plan_end = words.find("grace") else words.size
   grace = parse_grace(line, words[plan_end..])
   plan = words[..plan_end]
@@ -126,76 +127,68 @@ fn parse_priority(line: Int, words: [Str]) -> Priority {
   fail Mistake { line, message: "expected a priority from 1 to 9, as in 'priority 2'" }
 }
 
+fn check_not_repeated(line: Int, keyword: Str, was_given: Bool) {
+  if was_given { fail Mistake { line, message: "'{keyword}' is given twice" } }
+}
+
 fn set_once<T>(line: Int, keyword: Str, edit setting: T?, take value: T) {
-  if setting is not none { fail Mistake { line, message: "'{keyword}' is given twice" } }
+  check_not_repeated(line, keyword, setting is not none)
   setting = value
 }
 
-// The block that a part's setting belongs to.
-fn Draft.open_block(self, line: Int, keyword: Str) -> edit PartBlock fails Mistake {
-  if not @is_in_block {
-    fail Mistake { line, message: "'{keyword}' has to follow a 'part' line" }
-  }
+fn PartBlock.add_setting(edit self, line: Int, setting: Setting, words: [Str]) {
+  if setting is :life | :repair | :maintenance { check_no_time_is_zero(line, words) }
 
-  @blocks[@blocks.size - 1]
+  keyword = setting.name
+  match setting {
+    :life => set_once(line, keyword, edit @life, parse_distribution(line, words))
+    :repair => set_once(line, keyword, edit @repair, parse_distribution(line, words))
+    :start => set_once(line, keyword, edit @start_failure_chance, parse_start_failure(line, words))
+    :maintenance => set_once(line, keyword, edit @maintenance, parse_maintenance(line, words))
+    :priority => set_once(line, keyword, edit @priority, parse_priority(line, words))
+  }
 }
 
 fn Draft.add_line(edit self, line: Int, keyword: Str, words: [Str]) {
   // Whatever words a line has, it's read or refused.
   claim never panics
 
-  match keyword {
-    "crews" => {
-      set_once(line, keyword, edit @crews, parse_crews(line, words))
-      @is_in_block = false
+  if Setting.from_name(keyword) is some(setting) {
+    if not @is_in_block {
+      fail Mistake { line, message: "'{keyword}' has to follow a 'part' line" }
     }
+
+    @blocks[@blocks.size - 1].add_setting(line, setting, words)
+    return
+  }
+
+  match keyword {
+    "crews" => set_once(line, keyword, edit @crews, parse_crews(line, words))
     "interrupt" => {
       if words is not ["for", "outages"] {
         fail Mistake { line, message: "expected 'interrupt for outages'" }
       }
 
-      set_once(line, keyword, edit @interrupt_line, line)
-      @is_in_block = false
+      check_not_repeated(line, keyword, @interrupts_for_outages)
+      @interrupts_for_outages = true
     }
     "part" => {
       if words.is_empty() { fail Mistake { line, message: "expected the part's name" } }
       @blocks.push(PartBlock { line, names: words.map(word => checked_name(line, word)) })
-      @is_in_block = true
     }
     "group" => {
       name = words.first() else fail Mistake { line, message: "expected the group's name" }
       @groups.push(parse_group(line, checked_name(line, name), words[1..]))
-      @is_in_block = false
     }
-    "system" => {
-      @groups.push(parse_group(line, system_name, words))
-      @is_in_block = false
-    }
-    "life" => {
-      edit block = @open_block(line, keyword)
-      set_once(line, keyword, edit block.life, parse_distribution(line, words))
-    }
-    "repair" => {
-      edit block = @open_block(line, keyword)
-      set_once(line, keyword, edit block.repair, parse_distribution(line, words))
-    }
-    "start" => {
-      edit block = @open_block(line, keyword)
-      set_once(line, keyword, edit block.start_failure_chance, parse_start_failure(line, words))
-    }
-    "maintenance" => {
-      edit block = @open_block(line, keyword)
-      set_once(line, keyword, edit block.maintenance, parse_maintenance(line, words))
-    }
-    "priority" => {
-      edit block = @open_block(line, keyword)
-      set_once(line, keyword, edit block.priority, parse_priority(line, words))
-    }
+    "system" => @groups.push(parse_group(line, system_name, words))
     else => fail Mistake {
       line,
       message: "expected crews, interrupt, part, life, repair, start, maintenance, priority, group or system, and not '{keyword}'",
     }
   }
+
+  // Any line that isn't a setting ends the block above it.
+  @is_in_block = keyword == "part"
 }
 
 fn PartBlock.part_named(self, name: Str) -> Part {
@@ -241,7 +234,7 @@ fn Draft.finish(self) -> Model {
   crews = @crews else fail Mistake { message: "there's no line such as 'crews 1'" }
   Model {
     crews,
-    interrupts_for_outages: @interrupt_line is not none,
+    interrupts_for_outages: @interrupts_for_outages,
     parts,
     structure,
     shared_standbys: linking.shared_standbys(names, @groups),

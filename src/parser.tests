@@ -81,6 +81,14 @@ test "any other kind of line ends a part's settings" {
   expect mistake("part a\n{other}\nlife 1h") == "3: 'life' has to follow a 'part' line"
 }
 
+test "of a setting's mistakes, its place is named first, then a zero, its form and a repeat" {
+  expect mistake("life 0h 1") == "1: 'life' has to follow a 'part' line"
+  expect mistake("part a\nlife 1h\nlife 0h 1").starts_with("3: the time must be above zero")
+  expect mistake("part a\nlife 1h\nlife 1h 1").starts_with("3: expected a time such as 8h, ")
+  expect mistake("part a\npriority 0h").starts_with("2: expected a priority ")
+  expect mistake("part a\nstart fails 0h").starts_with("2: expected a chance ")
+}
+
 test "the crews are given once" {
   expect mistake_with("crews 2", "") == "0: there's no line such as 'crews 1'"
   expect mistake(sample + "\ncrews 1") == "14: 'crews' is given twice"
