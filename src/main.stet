@@ -65,7 +65,7 @@ fn run(options: Options) {
   text = if options.json {
     json.pretty(json.encode(figures)) + "\n"
   } else {
-    report.render(figures, options.top, warnings.find(model, outcome.tally))
+    report.render(figures, options.top, warnings.find(model, outcome.tally, figures))
   }
 
   io.with_stdout(print => print(text)) catch e {

@@ -4,7 +4,7 @@ import ./model { SharedStandby }
 import ./spans { three_digits }
 import ./study { min_runs_with_outages }
 import ./summary { OutageHours, PartOut, PartSummary, Summary }
-import ./warnings { Warnings }
+import ./warnings { StarvedRepair, Warnings }
 
 fn time(hours: F64) -> Text { spans.format(hours * F64(spans.hour)) }
 fn percent(fraction: F64, places: Int = 1) -> Text { "{(100.0 * fraction).to_fixed(places)}%" }
@@ -49,11 +49,6 @@ fn overview(summary: Summary) -> Text {
     ],
     [],
   )
-}
-
-fn starved_line(part: PartSummary) -> Text {
-  wait = time(part.mean_crew_wait_hours else panic("a starved part has needed a repair"))
-  "Repairs of {part.name} wait {wait} for a crew on average, so these figures may depend on --years.\n"
 }
 
 fn length_table(lengths: OutageHours, cut_short: Int) -> Text {
@@ -122,15 +117,17 @@ fn part_table(parts: [PartSummary]) -> Text {
     rows.push(row)
   }
 
-  var text = "Parts (counts are per year)\n"
+  "Parts (counts are per year)\n"
     + unicode.format_table(rows, [:left, :right, :right, :right, :right, :right, :right])
-  for part in parts {
-    if part.maintenance?.is_impossible == true {
-      text += "{part.name} is never maintained, as the system can't run without it.\n"
-    }
-  }
+}
 
-  text
+fn starved_line(part: StarvedRepair) -> Text {
+  wait = time(part.mean_crew_wait_hours)
+  "Repairs of {part.name} wait {wait} for a crew on average, so these figures may depend on --years.\n"
+}
+
+fn never_maintained_line(name: Text) -> Text {
+  "{name} is never maintained, as the system can't run without it.\n"
 }
 
 fn shared_standby_line(shared: SharedStandby) -> Text {
@@ -139,14 +136,16 @@ fn shared_standby_line(shared: SharedStandby) -> Text {
 }
 
 // `top` is the number of causes to list.
-pub fn render(summary: Summary, top: Size, warnings: Warnings = Warnings {}) -> Text uses nothing {
-  starved = warnings.starved_part.map(part => starved_line(summary.parts[part])) else ""
+pub fn render(summary: Summary, top: Size, warnings: Warnings) -> Text uses nothing {
+  starved = warnings.starved.map(starved_line) else ""
   var sections: List<Text> = [heading(summary), overview(summary) + starved]
   if summary.outage_hours is some(lengths) {
     sections.push(length_table(lengths, summary.outages_cut_short))
     sections.push(cause_table(summary, top))
   }
 
-  sections.push(part_table(summary.parts))
-  sections.join("\n") + warnings.shared_standbys.map(shared_standby_line).join("")
+  closing_lines = warnings.never_maintained.map(never_maintained_line)
+    + warnings.shared_standbys.map(shared_standby_line)
+  sections.push(part_table(summary.parts) + closing_lines.join(""))
+  sections.join("\n")
 }

@@ -71,7 +71,7 @@ fn sample() -> Summary {
 }
 
 test "each figure is printed in its own place" {
-  expect render(sample(), 3) == """
+  expect render(sample(), 3, Warnings {}) == """
     Simulated 2,000 runs of 3 years with 2 crews (seed -4).
 
     Availability  99.087% (95% confidence: 99.012% to 99.162%)
@@ -99,6 +99,25 @@ test "each figure is printed in its own place" {
 }
 
 test "the last row adds up all the sets that aren't listed" {
-  expect render(sample(), 1).contains("\n40.0%       32.0 h    3,300             (2 other sets)\n")
-  expect render(sample(), 0).contains("\n100.0%       80.0 h    4,500             (3 other sets)\n")
+  expect render(sample(), 1, Warnings {})
+    .contains("\n40.0%       32.0 h    3,300             (2 other sets)\n")
+  expect render(sample(), 0, Warnings {})
+    .contains("\n100.0%       80.0 h    4,500             (3 other sets)\n")
+}
+
+test "a starved repair is named under the crew load, and the other warnings come last" {
+  text = render(sample(), 3, Warnings {
+    starved: StarvedRepair { name: "spare", mean_crew_wait_hours: 2400.0 },
+    never_maintained: ["valve", "tank"],
+    shared_standbys: [SharedStandby { name: "diesel", group_count: 3 }],
+  })
+
+  expect text.contains("12.5%\nRepairs of spare wait 100 d for a crew on average, so ")
+  expect text.ends_with("""
+    2.50 h
+    valve is never maintained, as the system can't run without it.
+    tank is never maintained, as the system can't run without it.
+    diesel stands by in 3 groups, and is assumed to cover them all at once.
+
+    """)
 }

@@ -5,6 +5,7 @@ import ./outages { Cause, Cost, Outages }
 import ./plant { Reason }
 import ./spans { hour }
 import ./study { Study }
+import ./tally { PartTally }
 
 pub data Interval { low: F64, high: F64 }
 
@@ -76,14 +77,19 @@ fn summarize_cause(model: Model, study: Study, cause: Cause, cost: Cost) -> Caus
   }
 }
 
+pub fn mean_crew_wait_hours(part: PartTally) -> F64 {
+  proved require part.repairs() > 0
+
+  hours(part.time_waiting) / F64(part.repairs())
+}
+
 fn summarize_part(model: Model, study: Study, part: Size) -> PartSummary {
   tally = study.tally.parts[part]
-  repairs = tally.repairs()
   PartSummary {
     name: model.parts[part].name,
     failures_per_year: per_year(F64(tally.failures), study),
     failed_starts_per_year: per_year(F64(tally.failed_starts), study),
-    mean_crew_wait_hours: if repairs > 0 { hours(tally.time_waiting) / F64(repairs) } else { none },
+    mean_crew_wait_hours: if tally.repairs() > 0 { mean_crew_wait_hours(tally) } else { none },
     maintenance: model.parts[part].maintenance.map(_ => MaintenanceSummary {
       started_per_year: per_year(F64(tally.maintenance_started), study),
       postponed_per_year: per_year(F64(tally.maintenance_postponed), study),
