@@ -4,7 +4,7 @@ import io
 import json
 import system
 import ./model { Crews, Model }
-import ./outages { max_named_parts }
+import ./outages { TooManySets, max_named_parts }
 import ./parser
 import ./report
 import ./spans { max_years }
@@ -54,7 +54,7 @@ fn run(options: Options) {
   if options.first_come { model.serve_first_come() }
 
   plan = Plan { years: options.years, runs: options.runs, seed: options.seed }
-  outcome = study.simulate(model, plan) catch _ {
+  outcome = study.simulate(model, plan, max_named_parts) catch TooManySets(_) {
     fail Failure {
       exit: :too_large,
       message: "the sets that this study blames name over {max_named_parts.with_commas()} parts between them, which is too many to keep; use fewer --runs or --years",

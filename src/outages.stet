@@ -38,7 +38,7 @@ pub const max_named_parts = 20_000_000
 pub data TooManySets {}
 
 pub type Outages {
-  pub readonly limit: Size,  // This is `max_named_parts`, except in tests.
+  pub readonly limit: Size,  // This is how many parts its sets may name between them.
   pub readonly count: Int = 0,
   pub readonly downtime: Int = 0,
   pub readonly costs: Map<Cause, Cost> = Map(),
@@ -60,7 +60,7 @@ pub type Outages {
 
 pub spec fn Cost.is_possible(self) -> Bool { 0 <= @crew_wait <= @downtime and @downtime > 0 }
 
-pub fn Outages.new(limit: Size = max_named_parts) -> Outages { Outages { limit } }
+pub fn Outages.new(limit: Size) -> Outages { Outages { limit } }
 
 fn Outages.charge(edit self, cause: Cause, cost: Cost) {
   proved require cost.is_possible()

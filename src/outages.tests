@@ -1,7 +1,7 @@
 fn failure_of(parts: [Size]) -> Cause { parts.map(part => Culprit { part, reason: :failed }) }
 
 fn two_outages() -> Outages {
-  var outages = Outages()
+  var outages = Outages(max_named_parts)
   outages.record_down(5, failure_of([0]), true)
   outages.record_down(1, failure_of([0]), false)
   outages.record_down(7, failure_of([1, 2]), false)

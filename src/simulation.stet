@@ -2,7 +2,7 @@
 import random { Rng }
 import ./agenda { Agenda, no_time }
 import ./model { Model, Part }
-import ./outages { Cause, Culprit, can_be_blamed, max_named_parts, sound_without }
+import ./outages { Cause, Culprit, can_be_blamed, sound_without }
 import ./plant { Job, Plant, Reason }
 import ./spans { Span, max_span }
 import ./tally { Tally }
@@ -24,12 +24,12 @@ fn Unit.renew(edit self, part: Part, now: Int) {
 // It's set up once for many runs, as that can cost more than a short run does.
 pub type Run {
   pub readonly model: read Model,
+  pub readonly tally: Tally,  // This is for the latest run alone.
   plant: Plant,
   units: List<Unit>,
-  wear_outs: Agenda,         // This has the time at which each running part will fail.
-  due_dates: Agenda,         // This has the maintenance that isn't due yet.
+  wear_outs: Agenda,  // This has the time at which each running part will fail.
+  due_dates: Agenda,  // This has the maintenance that isn't due yet.
   overdue: List<Size> = [],  // The longest overdue is first. One that can never start is left out.
-  tally: Tally,
   has_grace: Bool,  // This only saves looking for late maintenance in a model that can't have any.
   now: Int where 0 <= it <= max_span = 0,
   cause: Cause? = none,  // This is what the latest outage is blamed on, while it lasts.
@@ -67,8 +67,8 @@ spec fn Run.life_left(self, part: Int) -> Int {
   if @plant.is_running[part] { @wear_outs.times[part] - @now } else { @units[part].life_left }
 }
 
-// The parts' lives aren't drawn until it's restarted.
-pub fn Run.new(model: Model, limit: Size = max_named_parts) -> Run {
+// `limit` is for each run's ledger of outages. The parts' lives aren't drawn until it's restarted.
+pub fn Run.new(model: Model, limit: Size) -> Run {
   units = List.filled_by(model.parts.size, part => Unit {
     rng: random.new(0),
     start_failure_chance: model.parts[part].start_failure_chance,
@@ -912,10 +912,25 @@ fn Run.advance(edit self, elapsed: Int) {
   @now += elapsed
 }
 
-// Fails if the sets that it blames are too many for its ledger.
-pub fn Run.simulate(edit self, horizon: Span, edit seeds: Rng) -> Tally {
+// What happens at the run's last instant isn't counted, but it may end an outage just in time.
+fn Run.close_last_outage(edit self) {
+  claim @tally.parts == old @tally.parts and @now == old @now
+
+  if @tally.outages.is_ongoing {
+    counted = copy @tally.parts
+    @handle_events()
+    @tally.parts = counted
+    if not @plant.is_up() { @tally.outages_cut_short += 1 }
+  }
+
+  @tally.outages.close()
+}
+
+// Simulates a run from new, and leaves what happened in `tally`. Fails if the sets that it blames
+// are too many for its ledger.
+pub fn Run.simulate(edit self, horizon: Span, edit seeds: Rng) {
   claim if succeeds {
-    result.is_possible(@model, horizon) and not result.outages.is_ongoing
+    @tally.is_possible(@model, horizon) and not @tally.outages.is_ongoing
   }
 
   @restart(edit seeds)
@@ -949,17 +964,9 @@ pub fn Run.simulate(edit self, horizon: Span, edit seeds: Rng) -> Tally {
     spec was_down = is_down
   }
 
-  // What happens at the run's last instant isn't counted, but it may end an outage just in time.
-  var tally = replace(edit @tally, Tally(@units.size, @tally.outages.limit))
-  if tally.outages.is_ongoing {
-    @handle_events()
-    if not @plant.is_up() { tally.outages_cut_short += 1 }
-  }
+  @close_last_outage()
 
-  tally.outages.close()
-
-  // These steps are the rule itself, and not hints: what's returned is the ledger of the whole run.
+  // These steps are the rule itself, and not hints: the tally has the ledger of the whole run.
   prove @now == horizon
-  prove tally.outages.downtime == time_down and tally.outages.count == times_gone_down
-  tally
+  prove @tally.outages.downtime == time_down and @tally.outages.count == times_gone_down
 }

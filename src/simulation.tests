@@ -1,11 +1,13 @@
 // Histories with fixed times, which were worked out by hand or by the hourly simulator.
 import ./hourly
+import ./outages { max_named_parts }
 import ./parser
 import ./spans { hour, max_span }
 
 fn simulate_run(model: Model, horizon: Span, edit seeds: Rng) -> Tally {
-  var run = Run(model)
+  var run = Run(model, max_named_parts)
   run.simulate(horizon, edit seeds)
+  run.tally
 }
 
 fn run_for(hours: Int, lines: [Str]) -> (Model, Tally) {
@@ -347,9 +349,10 @@ test "nothing of one run is left over for the next" {
   system.add_graces(edit rng)
   text = system.model_file().replace("life", "life exponential mean").replace("100%", "50%")
   model = parser.parse(text)
-  var run = Run(model)
+  var run = Run(model, max_named_parts)
   for seed in 0..5 {
     var seeds = random.new(seed), same_seeds = random.new(seed)
-    expect run.simulate(50 * hour, edit seeds) == simulate_run(model, 50 * hour, edit same_seeds)
+    run.simulate(50 * hour, edit seeds)
+    expect run.tally == simulate_run(model, 50 * hour, edit same_seeds)
   }
 }

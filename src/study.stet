@@ -2,7 +2,6 @@
 import cores
 import random
 import ./model { Model }
-import ./outages { max_named_parts }
 import ./simulation { Run }
 import ./spans { max_years, year }
 import ./tally { Tally }
@@ -69,7 +68,8 @@ fn simulate_batch(model: Frozen<Model>, plan: Plan, first: Int, end: Int, limit:
     invariant study.tally.is_possible(model, (index - first) * plan.years * year)
 
     var seeds = random.stream(plan.seed, index)
-    study.add_run(run.simulate(plan.years * year, edit seeds))
+    run.simulate(plan.years * year, edit seeds)
+    study.add_run(run.tally)
   }
 
   Batch { model, runs: end - first, study }
@@ -77,7 +77,7 @@ fn simulate_batch(model: Frozen<Model>, plan: Plan, first: Int, end: Int, limit:
 
 // Fails if the sets that the study blames name more than `limit` parts. Those of a run or a batch
 // are among them, so it makes no difference to the outcome which ledger is the first to fill.
-pub fn simulate(model: Model, plan: Plan, limit: Size = max_named_parts) -> Study {
+pub fn simulate(model: Model, plan: Plan, limit: Size) -> Study {
   claim if succeeds {
     result.plan == plan and result.tally.is_possible(model, plan.total_time())
   }

@@ -1,16 +1,17 @@
 // These compare the estimates with the exact answers of renewal theory and Markov chains.
 import ./hourly
-import ./outages { Cause, Cost, TooManySets }
+import ./outages { Cause, Cost, TooManySets, max_named_parts }
 import ./parser
 import ./tally { PartTally }
 
 fn simulate_run(model: Model, horizon: spans.Span, edit seeds: random.Rng) -> Tally {
-  var run = Run(model)
+  var run = Run(model, max_named_parts)
   run.simulate(horizon, edit seeds)
+  run.tally
 }
 
 fn study_of(lines: [Str], plan: Plan = Plan { years: 10, runs: 200, seed: 1 }) -> Study {
-  simulate(parser.parse(lines.join("\n").replace(";", "\n")), plan)
+  simulate(parser.parse(lines.join("\n").replace(";", "\n")), plan, max_named_parts)
 }
 
 // Each of these studies has enough outages for a standard error of well under 1%.
@@ -175,7 +176,7 @@ test "a study is the sum of its runs, however they're split into batches" {
     simulate_run(model, year, edit seeds)
   })
 
-  study = simulate(model, plan)
+  study = simulate(model, plan, max_named_parts)
   expect study.runs_with_outages == runs.count(run => run.outages.downtime > 0)
   expect study.squared_downtime
     == runs.sum(run => i128(run.outages.downtime) * run.outages.downtime)

@@ -1,6 +1,6 @@
 // The figures of a made-up study, worked out by hand. No two inputs are alike, so a figure that's
 // taken from the wrong one comes out wrong.
-import ./outages { Culprit }
+import ./outages { Culprit, max_named_parts }
 import ./parser
 import ./spans { year }
 import ./study { Plan }
@@ -34,7 +34,7 @@ fn no_pump() -> Cause {
 // This covers 10 years, or 87,600 hours. Its 100 outages last from 1 to 100 hours, which makes
 // 5,050. The valve is to blame for the first 60, and the last 10 wait for a crew.
 fn sample_study() -> Study {
-  var ledger = Outages()
+  var ledger = Outages(max_named_parts)
   for length in 1..=100 {
     ledger.record_down(
       length * hour,
@@ -137,7 +137,11 @@ test "interruptions are counted by the year, if the model has them" {
 
 // The interval, to six places, for runs of two years that were down for these shares of their time.
 fn interval_for(shares: [F64]) -> Text {
-  var study = Study { plan: Plan { years: 2, runs: shares.size, seed: 1 }, tally: Tally(3) }
+  var study = Study {
+    plan: Plan { years: 2, runs: shares.size, seed: 1 },
+    tally: Tally(3, max_named_parts),
+  }
+
   for share in shares.filter(each => each > 0.0) {
     downtime = (share * F64(2 * year)).round().to_int() else panic("a share is at most 1")
     study.tally.outages.record_down(downtime, valve_failed(), false)
@@ -170,7 +174,7 @@ test "it's the runs with an outage that have to number 30" {
 }
 
 test "a study with no outage has no lengths and no sets" {
-  quiet = Study { plan: Plan { years: 2, runs: 50, seed: 1 }, tally: Tally(3) }
+  quiet = Study { plan: Plan { years: 2, runs: 50, seed: 1 }, tally: Tally(3, max_named_parts) }
   figures = summarize(pumps_and_valve(), quiet)
   expect figures.availability == 1.0 and figures.confidence_interval is none
   expect figures.outage_hours is none and figures.causes.is_empty()

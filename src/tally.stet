@@ -1,6 +1,6 @@
 // What happened in one run or more.
 import ./model { Model }
-import ./outages { Outages, can_be_blamed, max_named_parts }
+import ./outages { Outages, can_be_blamed }
 import ./plant { Plant }
 
 pub data PartTally {
@@ -17,11 +17,11 @@ pub fn PartTally.repairs(self) -> Int { @failures + @failed_starts }
 
 pub data Tally {
   parts: List<PartTally>,
-  outages: Outages = Outages(),
+  outages: Outages,
   outages_cut_short: Int = 0,  // These were still going on when their run ended.
 }
 
-pub fn Tally.new(part_count: Size, limit: Size = max_named_parts) -> Tally {
+pub fn Tally.new(part_count: Size, limit: Size) -> Tally {
   Tally { parts: List.filled(part_count, PartTally {}), outages: Outages(limit) }
 }
 
