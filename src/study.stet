@@ -47,7 +47,7 @@ fn Batch.check_is_of(self, model: Model, plan: Plan) {
   }
 }
 
-fn Batch.merge(edit self, other: Batch) {
+fn Batch.merge(edit self, other: Batch) uses nothing {
   other.check_is_of(@model, @study.plan)
   @runs += other.runs
   @study.merge(other.study)
@@ -77,7 +77,10 @@ fn simulate_batch(model: Frozen<Model>, plan: Plan, first: Int, end: Int, limit:
 
 // Fails if the sets that the study blames name more than `limit` parts. Those of a run or a batch
 // are among them, so it makes no difference to the outcome which ledger is the first to fill.
-pub fn simulate(model: Model, plan: Plan, limit: Size) -> Study {
+//
+// `tasks` is how it reaches the cores. That would also allow sleeping, so the work that the cores
+// are given, in `simulate_batch` and `Batch.merge`, uses nothing at all.
+pub fn simulate(model: Model, plan: Plan, limit: Size) -> Study uses tasks {
   claim if succeeds {
     result.plan == plan and result.tally.is_possible(model, plan.total_time())
   }
