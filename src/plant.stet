@@ -355,6 +355,28 @@ pub fn Plant.assign_crews(edit self) {
   }
 }
 
+// Takes the job's part out of service. Maintenance begins with a crew, and a repair without one.
+inline fn Plant.take_out(edit self, job: Job) {
+  proved require job.part < @is_sound.size and @is_sound[job.part]
+  proved require if job.reason is :maintenance {
+    job.has_crew
+      and @busy_crews < @crews
+      and @structure.works(@is_sound.with_item_at(job.part, false))
+  } else {
+    not job.has_crew and job.work_left > 0
+  }
+
+  @is_sound[job.part] = false
+  @roster.set(job.part, false)
+  @is_running[job.part] = false
+  @jobs.push(job)
+  if job.has_crew {
+    @busy_crews += 1
+    @front_size = @jobs.size
+    proof @structure.works_with_more(@is_sound, not_in_maintenance(@is_sound.size, @jobs))
+  }
+}
+
 // The repair waits until crews are next assigned.
 pub fn Plant.break_down(edit self, part: Size, reason: Reason, repair_time: Int) {
   require part < @is_sound.size and @is_sound[part] and repair_time > 0
@@ -363,10 +385,7 @@ pub fn Plant.break_down(edit self, part: Size, reason: Reason, repair_time: Int)
   claim @roster.demand.callers == old @roster.demand.callers
   claim @roster.demand.called_parts == old @roster.demand.called_parts
 
-  @is_sound[part] = false
-  @roster.set(part, false)
-  @is_running[part] = false
-  @jobs.push(Job { part, reason, work_left: repair_time, has_crew: false })
+  @take_out(Job { part, reason, work_left: repair_time, has_crew: false })
 }
 
 pub fn Plant.start(edit self, part: Size) {
@@ -477,13 +496,11 @@ pub fn Plant.start_maintenance(edit self, part: Size, duration: Int, is_late: Bo
   claim is_late or @jobs.size <= @crews
   claim @is_running == (old @is_running).with_item_at(part, false)
 
-  @is_sound[part] = false
-  @roster.set(part, false)
-  @is_running[part] = false
-  @jobs.push(Job { part, reason: :maintenance, work_left: duration, has_crew: true })
-  @busy_crews += 1
-  @front_size = @jobs.size
-  proof @structure.works_with_more(@is_sound, not_in_maintenance(@is_sound.size, @jobs))
+  proof @structure.works_with_more(
+    @is_running.with_item_at(part, false),
+    @is_sound.with_item_at(part, false),
+  )
+  @take_out(Job { part, reason: :maintenance, work_left: duration, has_crew: true })
 }
 
 // Lets the crews work for a while. Nothing else brings a job nearer to its end.

@@ -33,17 +33,27 @@ spec fn Run.is_nothing_newly_due(self) -> Bool { @due_dates.times.all(time => ti
 
 spec fn Run.is_no_job_done(self) -> Bool { @plant.jobs.all(job => job.work_left > 0) }
 
-// Whether each job that has been added since then is a repair, and the maintenance of the parts
-// that are still in service is due when it was.
-spec fn Run.has_only_broken_down(self, earlier: Run) -> Bool {
-  (every at, job in @plant.jobs {
-    at < earlier.plant.jobs.size or job.reason is not :maintenance
-  })
-    and every part, is_sound in @plant.is_sound {
-      if is_sound {
-        @units[part].maintenance_due == earlier.units.get(part)?.maintenance_due
-      }
+// Whether the maintenance of each part that's still in service is due when it was.
+spec fn Run.has_same_due_dates(self, earlier: Run) -> Bool {
+  @units.size == earlier.units.size and every part, is_sound in @plant.is_sound {
+    if is_sound {
+      @units[part].maintenance_due == earlier.units[part].maintenance_due
     }
+  }
+}
+
+// Whether each job that has been added since then is a repair, and no other part's date has moved.
+spec fn Run.has_only_broken_down(self, earlier: Run) -> Bool {
+  @has_same_due_dates(earlier) and every at, job in @plant.jobs {
+    at < earlier.plant.jobs.size or job.reason is not :maintenance
+  }
+}
+
+// A part that's going out of service can't wear out or come due until it's back.
+inline fn Run.clear_clocks(edit self, part: Size) {
+  @units[part].maintenance_due = none
+  @wear_outs.set(part, no_time)
+  @due_dates.set(part, no_time)
 }
 
 fn Run.break_down(edit self, part: Size, reason: Reason) {
@@ -52,11 +62,8 @@ fn Run.break_down(edit self, part: Size, reason: Reason) {
   claim @plant.is_running == (old @plant.is_running).with_item_at(part, false)
   claim @wear_outs.times == (old @wear_outs.times).with_item_at(part, no_time)
 
-  edit unit = @units[part]
-  unit.maintenance_due = none
-  @wear_outs.set(part, no_time)
-  @due_dates.set(part, no_time)
-  @plant.break_down(part, reason, @model.parts[part].repair.draw(edit unit.rng))
+  @clear_clocks(part)
+  @plant.break_down(part, reason, @model.parts[part].repair.draw(edit @units[part].rng))
 }
 
 // If a job is done, puts its part back in service, as good as new.

@@ -21,11 +21,16 @@ fn Run.is_late(self, part: Size) -> Bool {
     and @now - due >= grace
 }
 
-spec fn Run.is_overdue_exact(self) -> Bool { @overdue.all(part => @units[part].is_due(@now)) }
+// Whether no part is still listed as overdue after it has gone out of service or been renewed.
+spec fn Run.is_all_overdue_still_due(self) -> Bool {
+  @overdue.all(part => @units[part].is_due(@now))
+}
 
 // Brings the list of overdue parts up to date, and returns those that have just come due.
 fn Run.note_due_parts(edit self) -> List<Size> {
-  claim @is_overdue_exact() and @is_nothing_newly_due() and result.all(part => part < @units.size)
+  claim @is_all_overdue_still_due()
+    and @is_nothing_newly_due()
+    and result.all(part => part < @units.size)
 
   @overdue.retain(part => @units[part].is_due(@now))
   var parts = List<Size>(), from: Size = 0
@@ -44,7 +49,7 @@ fn Run.note_due_parts(edit self) -> List<Size> {
 // The parts whose maintenance is worth trying now: the late ones and then the rest, each with the
 // longest overdue first.
 fn Run.parts_due(self) -> List<Size> {
-  proved require @is_overdue_exact() and @is_nothing_newly_due()
+  proved require @is_all_overdue_still_due() and @is_nothing_newly_due()
   claim every part in result {
     part < @units.size and @units[part].maintenance_due is some(due) and due <= @now
   }
@@ -100,22 +105,14 @@ fn Run.start_maintenance(edit self, part: Size, is_late: Bool) {
     and job.reason is :maintenance
     and job.work_left > 0
   claim is_late or @plant.jobs.size <= @plant.crews
-  claim every other, is_sound in @plant.is_sound {
-    if is_sound {
-      (old @plant.is_sound)[other]
-        and @units[other].maintenance_due == (old @units)[other].maintenance_due
-    }
-  }
-
+  claim @plant.is_sound == (old @plant.is_sound).with_item_at(part, false)
+  claim @has_same_due_dates(old self)
   claim if (old self).is_nothing_worn() { @is_nothing_worn() }
   claim if (old self).is_nothing_newly_due() { @is_nothing_newly_due() }
 
   plan = @model.parts[part].maintenance else panic("only a part with a plan comes due")
-  edit unit = @units[part]
-  unit.maintenance_due = none
-  @wear_outs.set(part, no_time)
-  @due_dates.set(part, no_time)
-  @plant.start_maintenance(part, plan.duration.draw(edit unit.rng), is_late)
+  @clear_clocks(part)
+  @plant.start_maintenance(part, plan.duration.draw(edit @units[part].rng), is_late)
   @tally.parts[part].maintenance_started += 1
 }
 
@@ -146,12 +143,7 @@ fn Run.try_maintenance(edit self, part: Size, is_late: Bool) {
     }
   }
 
-  claim every other, is_sound in @plant.is_sound {
-    if is_sound {
-      @units[other].maintenance_due == (old @units)[other].maintenance_due
-    }
-  }
-
+  claim @has_same_due_dates(old self)
   claim @plant.structure == old @plant.structure and @plant.jobs.size >= (old @plant.jobs).size
   claim (old @plant.jobs).is_prefix_of(@plant.jobs)
   claim if @plant.jobs.size == (old @plant.jobs).size { @plant.is_untouched(old @plant) }
@@ -182,7 +174,7 @@ fn Run.try_maintenance(edit self, part: Size, is_late: Bool) {
 
 // Starts all the maintenance that's due and can start.
 fn Run.maintain_due_parts(edit self) {
-  proved require @plant.is_served() and @is_overdue_exact() and @is_nothing_newly_due()
+  proved require @plant.is_served() and @is_all_overdue_still_due() and @is_nothing_newly_due()
 
   // However many parts are due, and whichever standbys fail to start, an up system stays up.
   claim if (old @plant).structure.works((old @plant).is_sound) {
@@ -200,12 +192,8 @@ fn Run.maintain_due_parts(edit self) {
 
   // Until its grace runs out, maintenance never starts with a crew that a waiting job wants.
   claim @has_given_way(old self)
-  claim every part, is_sound in @plant.is_sound {
-    if is_sound {
-      @units[part].maintenance_due == (old @units)[part].maintenance_due
-    }
-  }
 
+  claim @has_same_due_dates(old self)
   claim @plant.structure == old @plant.structure and @plant.is_served()
   claim (old @plant.jobs).is_prefix_of(@plant.jobs)
   claim if (old self).is_nothing_worn() { @is_nothing_worn() }
@@ -238,11 +226,7 @@ fn Run.maintain_due_parts(edit self) {
       }
     }
 
-    invariant @has_given_way(old self) and every other, is_sound in @plant.is_sound {
-      if is_sound {
-        @units[other].maintenance_due == (old @units)[other].maintenance_due
-      }
-    }
+    invariant @has_given_way(old self) and @has_same_due_dates(old self)
 
     // A part that was due may just have failed to start for an earlier one.
     if not @plant.is_sound[part] or is_needed.get(part) == true { continue }
