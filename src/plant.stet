@@ -26,7 +26,7 @@ pub type Plant {
   pub readonly jobs: List<Job>,
   pub readonly is_sound: List<Bool>,
   pub readonly is_running: List<Bool>,
-  pub readonly roster: Roster,
+  roster: Roster,
 
   // These only save searches of the jobs.
   top_priority: Priority,
@@ -132,6 +132,21 @@ pub spec fn Plant.has_job(self, part: Int, reason: Reason) -> Bool {
   @jobs.any(job => job.part == part and job.reason == reason)
 }
 
+// Says for each part whether it should be running, as of the latest review.
+pub spec fn Plant.wanted(self) -> [Bool] { @roster.wanted() }
+
+pub fn Plant.is_wanted(self, part: Size) -> Bool { @roster.is_wanted(part) }
+
+// The parts that have been called on since `forget_called`. After a review they're in the model's
+// order, and include every part that's wanted and idle.
+pub fn Plant.newly_called(self) -> [Size] { @roster.demand.called_parts }
+
+// Whether no part has been called on or let go since then.
+pub spec fn Plant.has_same_calls(self, earlier: Plant) -> Bool {
+  @roster.demand.callers == earlier.roster.demand.callers
+    and @roster.demand.called_parts == earlier.roster.demand.called_parts
+}
+
 pub spec fn Plant.runs_all(self, is_wanted: [Bool]) -> Bool {
   is_wanted.size == @is_running.size and every part, wanted in is_wanted {
     if wanted { @is_running[part] }
@@ -140,8 +155,7 @@ pub spec fn Plant.runs_all(self, is_wanted: [Bool]) -> Bool {
 
 // Whether the parts that are wanted are all running, and are enough for the system if it's up.
 pub spec fn Plant.is_served(self) -> Bool {
-  @runs_all(@roster.wanted())
-    and (@structure.works(@roster.wanted()) or not @structure.works(@is_sound))
+  @runs_all(@wanted()) and (@structure.works(@wanted()) or not @structure.works(@is_sound))
 }
 
 // Whether the parts and the jobs are just as they were.
@@ -382,8 +396,7 @@ pub fn Plant.break_down(edit self, part: Size, reason: Reason, repair_time: Int)
   require part < @is_sound.size and @is_sound[part] and repair_time > 0
   proved require reason is not :maintenance
   claim @jobs == old @jobs + [Job { part, reason, work_left: repair_time, has_crew: false }]
-  claim @roster.demand.callers == old @roster.demand.callers
-  claim @roster.demand.called_parts == old @roster.demand.called_parts
+  claim @has_same_calls(old self)
 
   @take_out(Job { part, reason, work_left: repair_time, has_crew: false })
 }
@@ -397,22 +410,22 @@ pub fn Plant.start(edit self, part: Size) {
 
 // Works out which parts should be running.
 pub fn Plant.review(edit self) {
-  claim if @structure.works(@is_sound) { @structure.works(@roster.wanted()) }
+  claim if @structure.works(@is_sound) { @structure.works(@wanted()) }
 
   @roster.review()
 }
 
 // If a part is running that no group calls on, stops it and returns it.
 pub fn Plant.stop_unwanted(edit self) -> Size? {
-  proved require @runs_all(@roster.wanted())
-  claim @roster.wanted() == (old @roster).wanted()
+  proved require @runs_all(@wanted())
+  claim @wanted() == (old self).wanted()
   claim if result is some(part) {
     part < @is_running.size
       and (old @is_running)[part]
-      and not @roster.wanted()[part]
+      and not @wanted()[part]
       and @is_running == (old @is_running).with_item_at(part, false)
   } else {
-    @is_running == old @is_running and @is_running == @roster.wanted()
+    @is_running == old @is_running and @is_running == @wanted()
   }
 
   while @roster.take_released() is some(part) {
@@ -431,8 +444,14 @@ pub fn Plant.stop_unwanted(edit self) -> Size? {
     }
   }
 
-  @roster.forget_called()
   none
+}
+
+// Empties `newly_called`, once none of its parts is left to start.
+pub fn Plant.forget_called(edit self) {
+  proved require @runs_all(@wanted())
+
+  @roster.forget_called()
 }
 
 // Whether maintenance can have a crew. It needs one that no job has, and unless it's late, that no
@@ -473,16 +492,22 @@ pub proof fn Plant.stays_blocked(self, earlier: Plant) {
 pub fn Plant.find_cover(edit self, part: Size) -> Bool {
   require part < @is_sound.size and @is_sound[part]
   claim result == @structure.works(@is_sound.with_item_at(part, false))
-  claim if result { @structure.works(@roster.wanted().with_item_at(part, false)) }
+  claim if result { @structure.works(@wanted().with_item_at(part, false)) }
 
   @roster.set(part, false)
   has_cover = @roster.health.is_up()
   if has_cover { @roster.review() }
-  spec cover = @roster.wanted()
+  spec cover = @wanted()
   @roster.set(part, true)
-  prove @roster.wanted().with_item_at(part, false) == cover
+  prove @wanted().with_item_at(part, false) == cover
   has_cover
 }
+
+// What it cost to follow the latest part out or back, in the steps that `is_costly` takes.
+pub fn Plant.latest_steps(self) -> Int { @roster.health.steps }
+
+// Whether this many steps cost about as much as a look at the whole system.
+pub fn Plant.is_costly(self, steps: Int) -> Bool { @roster.health.is_costly(steps) }
 
 // This is the only way into maintenance. It's not enough for a standby to be sound, since it may
 // fail to start: the system has to work on the other parts that are already running.

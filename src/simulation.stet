@@ -166,6 +166,7 @@ fn Run.handle_events(edit self) {
 
   // Parts are stopped last, once it's known that their replacements have started.
   @stop_unwanted()
+  @plant.forget_called()
 
   // Only sound parts run, so if the running ones are enough, the system counts as up.
   proof @plant.structure.works_with_more(@plant.is_running, @plant.is_sound)

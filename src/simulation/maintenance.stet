@@ -163,7 +163,7 @@ fn Run.try_maintenance(edit self, part: Size, is_late: Bool) {
     if have_all_started {
       // The cover is enough without the part, and all of it is now running.
       proof @plant.structure.works_with_more(
-        @plant.roster.wanted().with_item_at(part, false),
+        @plant.wanted().with_item_at(part, false),
         @plant.is_running.with_item_at(part, false),
       )
       @start_maintenance(part, is_late)
@@ -244,8 +244,8 @@ fn Run.maintain_due_parts(edit self) {
     // A long backlog may have no backup. So once the tries that found none have cost about as much
     // as a look at the whole system, the other parts that have none are found together.
     if @plant.is_sound[part] and @plant.jobs.size != jobs_at_last_search {
-      wasted_steps += 1 + @plant.roster.health.steps
-      if @plant.roster.health.is_costly(wasted_steps) {
+      wasted_steps += 1 + @plant.latest_steps()
+      if @plant.is_costly(wasted_steps) {
         is_needed = @plant.structure.needed_parts(@plant.is_sound)
         (wasted_steps, jobs_at_last_search) = (0, @plant.jobs.size)
       }

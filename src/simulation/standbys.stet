@@ -16,8 +16,8 @@ fn Run.start_wanted(edit self, except: Size? = none) -> Bool {
 
   claim if result {
     @plant.is_sound == old @plant.is_sound
-      and @plant.roster.wanted() == (old @plant.roster).wanted()
-      and every part, is_wanted in @plant.roster.wanted() {
+      and @plant.wanted() == (old @plant).wanted()
+      and every part, is_wanted in @plant.wanted() {
         @plant.is_running[part] or not is_wanted or except == part
       }
   }
@@ -27,19 +27,15 @@ fn Run.start_wanted(edit self, except: Size? = none) -> Bool {
   claim if (old self).is_nothing_newly_due() { @is_nothing_newly_due() }
 
   var have_all_started = true
-  for at in 0..@plant.roster.demand.called_parts.size {
-    invariant @plant.roster.demand.called_parts == old @plant.roster.demand.called_parts
-    invariant @plant.roster.demand.callers == old @plant.roster.demand.callers
+  for at in 0..@plant.newly_called().size {
+    invariant @plant.has_same_calls(old @plant)
     invariant every other, time in @wear_outs.times { @plant.is_running[other] or time == no_time }
-    invariant every other in @plant.roster.demand.called_parts[..at] {
-      @plant.is_running[other]
-        or not @plant.is_sound[other]
-        or @plant.roster.demand.callers[other] <= 0
-        or except == other
+    invariant every other in @plant.newly_called()[..at] {
+      @plant.is_running[other] or not @plant.wanted()[other] or except == other
     }
 
-    part = @plant.roster.demand.called_parts[at]
-    if @plant.is_running[part] or not @plant.roster.is_wanted(part) or part == except { continue }
+    part = @plant.newly_called()[at]
+    if @plant.is_running[part] or not @plant.is_wanted(part) or part == except { continue }
 
     if @units[part].rng.chance(@units[part].start_failure_chance) {
       @break_down(part, :failed_to_start)
@@ -68,15 +64,15 @@ fn Run.call_standbys(edit self) {
   loop {
     @plant.review()
     if @start_wanted() {
-      proof @plant.structure.works_with_more(@plant.roster.wanted(), @plant.is_running)
+      proof @plant.structure.works_with_more(@plant.wanted(), @plant.is_running)
       return
     }
   }
 }
 
 fn Run.stop_unwanted(edit self) {
-  proved require @plant.runs_all(@plant.roster.wanted()) and @is_nothing_worn()
-  claim @plant.is_running == (old @plant.roster).wanted() and @is_nothing_worn()
+  proved require @plant.runs_all(@plant.wanted()) and @is_nothing_worn()
+  claim @plant.is_running == (old @plant).wanted() and @is_nothing_worn()
   claim @plant.jobs == old @plant.jobs and @plant.is_sound == old @plant.is_sound
   claim @plant.structure == old @plant.structure
   claim every part, unit in @units { unit.maintenance_due == (old @units)[part].maintenance_due }
