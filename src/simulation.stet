@@ -5,6 +5,7 @@ part simulation/blame, simulation/crews, simulation/bookkeeping
 import random { Rng }
 import ./agenda { Agenda, no_time }
 import ./model { Model, Part }
+import ./needed { NeededParts }
 import ./outages { Cause, Culprit, can_be_blamed, sound_without }
 import ./plant { Job, Plant, Reason }
 import ./spans { Span, max_span }

@@ -46,6 +46,20 @@ fn Run.note_due_parts(edit self) -> List<Size> {
   parts
 }
 
+// So nothing is lost by leaving these parts out of the overdue list.
+proof fn Run.never_maintained_stay_blocked(self) {
+  claim every part, unit in @units {
+    if unit.is_never_maintained {
+      not @plant.can_maintain(part, is_late: true) and not @plant.can_maintain(part, is_late: false)
+    }
+  } by {
+    @model.structure.works_with_more(
+      @plant.is_sound.with_item_at(part, false),
+      @model.all_but(part),
+    )
+  }
+}
+
 // The parts whose maintenance is worth trying now: the late ones and then the rest, each with the
 // longest overdue first.
 fn Run.parts_due(self) -> List<Size> {
@@ -68,15 +82,7 @@ fn Run.parts_due(self) -> List<Size> {
     }
   }
 
-  prove every part, unit in @units {
-    if unit.is_never_maintained { not @plant.can_maintain(part, @is_past_grace(part)) }
-  } by {
-    @model.structure.works_with_more(
-      @plant.is_sound.with_item_at(part, false),
-      @model.all_but(part),
-    )
-  }
-
+  proof @never_maintained_stay_blocked()
   var parts = copy @overdue
   if @has_grace { parts.sort_by(part => not @is_late(part)) }
   parts
@@ -172,7 +178,26 @@ fn Run.try_maintenance(edit self, part: Size, is_late: Bool) {
   }
 }
 
-// Starts all the maintenance that's due and can start.
+// Rules out most instants without looking at any part.
+fn Run.might_start_maintenance(self) -> Bool {
+  proved require @is_nothing_newly_due()
+  claim result or every part, unit in @units {
+    if unit.is_due(@now) { not @plant.can_maintain(part, @is_past_grace(part)) }
+  }
+
+  proof @never_maintained_stay_blocked()
+  prove every part in 0..@units.size {
+    if @plant.can_maintain(part, @is_past_grace(part)) { @plant.structure.works(@plant.is_sound) }
+  } by {
+    @plant.structure.works_with_more(@plant.is_sound.with_item_at(part, false), @plant.is_sound)
+  }
+
+  // Late maintenance can have any crew that other maintenance can, and more. So if the model has a
+  // grace, ask as if a part were late: if that one would get no crew, none would.
+  not @overdue.is_empty() and @plant.is_up() and @plant.has_free_crew(is_late: @has_grace)
+}
+
+// Tries each part that's due in its turn, until the crews run out.
 fn Run.maintain_due_parts(edit self) {
   proved require @plant.is_served() and @is_all_overdue_still_due() and @is_nothing_newly_due()
 
@@ -193,43 +218,27 @@ fn Run.maintain_due_parts(edit self) {
   // Until its grace runs out, maintenance never starts with a crew that a waiting job wants.
   claim @has_given_way(old self)
 
-  claim @has_same_due_dates(old self)
   claim @plant.structure == old @plant.structure and @plant.is_served()
-  claim (old @plant.jobs).is_prefix_of(@plant.jobs)
+  claim (old @plant.jobs).is_prefix_of(@plant.jobs) and @has_same_due_dates(old self)
   claim if (old self).is_nothing_worn() { @is_nothing_worn() }
   claim if (old self).is_no_job_done() { @is_no_job_done() }
   claim if (old self).is_nothing_newly_due() { @is_nothing_newly_due() }
 
-  prove every part in 0..@units.size {
-    if @plant.can_maintain(part, is_late: true) or @plant.can_maintain(part, is_late: false) {
-      @plant.structure.works(@plant.is_sound) and not @units[part].is_never_maintained
-    }
-  } by {
-    @model.structure.works_with_more(
-      @plant.is_sound.with_item_at(part, false),
-      @model.all_but(part),
-    )
-  }
+  if not @might_start_maintenance() { return }
 
-  if @overdue.is_empty() or not @plant.is_up() or not @plant.has_free_crew(@has_grace) { return }
-
-  var is_needed = List<Bool>(), wasted_steps = 0, jobs_at_last_search = -1
+  var needed = NeededParts()
   due = @parts_due()
   for at, part in due {
     invariant every tried in due[..at] {
       not @plant.can_maintain(tried, (old self).is_past_grace(tried))
     }
 
-    invariant every other, needed in is_needed {
-      if needed {
-        not @plant.can_maintain(other, (old self).is_past_grace(other))
-      }
-    }
-
-    invariant @has_given_way(old self) and @has_same_due_dates(old self)
+    invariant needed.is_true_of(@plant)
+      and @has_given_way(old self)
+      and @has_same_due_dates(old self)
 
     // A part that was due may just have failed to start for an earlier one.
-    if not @plant.is_sound[part] or is_needed.get(part) == true { continue }
+    if not @plant.is_sound[part] or needed.has(part) { continue }
 
     // The late parts come first, so if there's no crew for this one, there's none for the rest.
     is_late = @is_late(part)
@@ -240,16 +249,7 @@ fn Run.maintain_due_parts(edit self) {
     @try_maintenance(part, is_late)
     proof @plant.stays_blocked(before)
     prove not @plant.can_maintain(part, is_late)
-
-    // A long backlog may have no backup. So once the tries that found none have cost about as much
-    // as a look at the whole system, the other parts that have none are found together.
-    if @plant.is_sound[part] and @plant.jobs.size != jobs_at_last_search {
-      wasted_steps += 1 + @plant.latest_steps()
-      if @plant.is_costly(wasted_steps) {
-        is_needed = @plant.structure.needed_parts(@plant.is_sound)
-        (wasted_steps, jobs_at_last_search) = (0, @plant.jobs.size)
-      }
-    }
+    if @plant.is_sound[part] { needed.note_wasted_try(@plant) }
   }
 
   spec running = @plant.is_running
@@ -260,6 +260,7 @@ fn Run.maintain_due_parts(edit self) {
 
   proof @plant.stays_blocked(old @plant)
 
+  // The last try may have called on cover that wasn't used, so the calls are reviewed again.
   @call_standbys()
   proof @plant.stays_blocked(after_round)
   proof @plant.structure.works_with_more(running, @plant.is_sound)

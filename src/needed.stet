@@ -1,0 +1,42 @@
+// A shortcut through a long backlog of maintenance that has no backup. It only saves time.
+//
+// Trying a part is quick, but trying thousands in vain isn't. So once the wasted tries have cost
+// about as much as a look at the whole system, the parts that it can't run without are found
+// together, and needn't be tried.
+import ./plant { Plant }
+
+// It lasts for one round of maintenance, in which parts go out and none comes back.
+pub type NeededParts {
+  is_needed: List<Bool> = [],  // This is empty until the first search.
+  wasted_steps: Int = 0,
+  jobs_at_last_search: Size? = none,
+}
+
+pub fn NeededParts.new() -> NeededParts { NeededParts {} }
+
+// Whether the part is known to have no backup.
+pub fn NeededParts.has(self, part: Size) -> Bool { @is_needed.get(part) == true }
+
+// Whether the parts that it has really can't be maintained, even late.
+pub spec fn NeededParts.is_true_of(self, plant: Plant) -> Bool {
+  every part, is_needed in @is_needed {
+    if is_needed {
+      not plant.can_maintain(part, true) and not plant.can_maintain(part, false)
+    }
+  }
+}
+
+// Counts the try that has just left a part in service, and searches if that's now worth it.
+pub inline fn NeededParts.note_wasted_try(edit self, plant: Plant) {
+  claim if (old self).is_true_of(plant) { @is_true_of(plant) }
+
+  // Until another part has gone out, a search would only find the same parts again.
+  if @jobs_at_last_search == plant.jobs.size { return }
+
+  @wasted_steps += 1 + plant.latest_steps()
+  if plant.is_costly(@wasted_steps) {
+    @is_needed = plant.structure.needed_parts(plant.is_sound)
+    @wasted_steps = 0
+    @jobs_at_last_search = plant.jobs.size
+  }
+}
