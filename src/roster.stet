@@ -1,5 +1,6 @@
 // Which parts the system calls on, kept up to date as parts go out and come back. It gives the same
 // answers as `Structure.parts_to_run`, but only looks at the groups that a change reaches.
+// The top of simulation.stet says what "called", "in use", "wanted" and "served" mean.
 part roster_lemmas
 
 import ./demand { Demand }

@@ -1,4 +1,29 @@
 // Simulates histories of a system, each from new, by jumping from each event to the next.
+//
+// Six types keep track of a history. Each holds the ones that are indented below it:
+//
+//   Run              Time and luck: when each part fails or comes due, the blame and the tally.
+//     Plant          What's really so: which parts are running or out, and which jobs have crews.
+//       Roster       What should be running: it chooses each group's standbys.
+//         Demand     How many groups call on each node, and which nodes that has changed for.
+//         Health     Which nodes work, given the parts that are sound.
+//           Structure  The groups and their members, which never change.
+//
+// A Run only talks to its Plant, which keeps the rest in step. These words mean one thing in all
+// six:
+//
+//   node     It's a part or a group.
+//   sound    The part is in service: it has no repair or maintenance on it.
+//   works    The part is sound, or the group has as many working members as it needs.
+//   called   The node is the system, or a group that's in use has it on duty or has chosen it as a
+//            standby. One on duty is called even if it doesn't work.
+//   in use   The group was called when it was last reviewed, so it calls on members of its own.
+//   wanted   The part is called and sound, so it should be running.
+//   running  The part really is running, and wearing. A wanted part may have yet to start.
+//   served   A group is served if its members that are called and work are enough for it. The plant
+//            is served if every wanted part is running, and they're enough for a system that's up.
+//
+// This file has a run's state and the order of its steps, and the steps are in simulation/.
 part simulation/clocks, simulation/standbys, simulation/maintenance
 part simulation/blame, simulation/crews, simulation/bookkeeping
 

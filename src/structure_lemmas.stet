@@ -1,31 +1,6 @@
-// Facts that the proofs in structure.stet rely on.
+// Facts for the structure module's own proofs. Those that other modules rely on, as the roster
+// does, are in structure.stet.
 part of structure
-
-// A node that's called on and works still does when only the parts that are called on count.
-pub proof fn Structure.called_nodes_work(
-  self,
-  is_sound: [Bool],
-  is_called: [Bool],
-  running: [Bool],
-  depth: Int,
-) {
-  spec working = @working(is_sound, @groups.size)
-
-  require is_sound.size == @part_count and running.size == @part_count
-  require is_called.size == working.size and 0 <= depth <= @groups.size
-  require every part, is_running in running { is_running == (is_sound[part] and is_called[part]) }
-  require every at, group in @groups {
-    if is_called[@part_count + at] and working[@part_count + at] {
-      group.is_served(working, is_called)
-    }
-  }
-
-  claim every node in 0..@part_count + depth {
-    if is_called[node] and working[node] { @working(running, depth)[node] }
-  }
-
-  if depth > 0 { @called_nodes_work(is_sound, is_called, running, depth - 1) }
-}
 
 // Having more sound parts never stops a node from working.
 proof fn Structure.repairs_never_hurt(self, fewer: [Bool], more: [Bool], depth: Int) {
