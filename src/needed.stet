@@ -17,18 +17,14 @@ pub fn NeededParts.new() -> NeededParts { NeededParts {} }
 // Whether the part is known to have no backup.
 pub fn NeededParts.has(self, part: Size) -> Bool { @is_needed.get(part) == true }
 
-// Whether the parts that it has really can't be maintained, even late.
-pub spec fn NeededParts.is_true_of(self, plant: Plant) -> Bool {
-  every part, is_needed in @is_needed {
-    if is_needed {
-      not plant.can_maintain(part, true) and not plant.can_maintain(part, false)
-    }
-  }
-}
-
 // Counts the try that has just left a part in service, and searches if that's now worth it.
 pub inline fn NeededParts.note_wasted_try(edit self, plant: Plant) {
-  claim if (old self).is_true_of(plant) { @is_true_of(plant) }
+  // It never rules out a part that has a backup.
+  claim every part in 0..plant.is_sound.size {
+    if @has(part) and not (old self).has(part) {
+      not plant.structure.works(plant.is_sound.with_item_at(part, false))
+    }
+  }
 
   // Until another part has gone out, a search would only find the same parts again.
   if @jobs_at_last_search == plant.jobs.size { return }

@@ -467,6 +467,13 @@ pub spec fn Plant.can_maintain(self, part: Int, is_late: Bool) -> Bool {
     and @structure.works(@is_sound.with_item_at(part, false))
 }
 
+// If there's no crew for late maintenance, there's none for any.
+pub proof fn Plant.is_blocked_without_crew(self, is_late: Bool) {
+  require not @has_free_crew(is_late)
+  claim every part: Int { not @can_maintain(part, is_late: false) }
+  claim every part: Int { not is_late or not @can_maintain(part, is_late: true) }
+}
+
 // Taking more parts out never makes room for another part's maintenance.
 pub proof fn Plant.stays_blocked(self, earlier: Plant) {
   require @structure == earlier.structure and @crews == earlier.crews

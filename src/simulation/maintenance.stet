@@ -141,6 +141,7 @@ fn Run.try_maintenance(edit self, part: Size, is_late: Bool) {
   claim @plant.has_job(part, :maintenance)
     or not @plant.has_free_crew(is_late)
     or not @plant.structure.works(@plant.is_sound.with_item_at(part, false))
+  claim not @plant.can_maintain(part, is_late)
 
   // Unless it's late, it leaves a crew for every other job.
   claim every at, job in @plant.jobs {
@@ -233,9 +234,13 @@ fn Run.maintain_due_parts(edit self) {
       not @plant.can_maintain(tried, (old self).is_past_grace(tried))
     }
 
-    invariant needed.is_true_of(@plant)
-      and @has_given_way(old self)
-      and @has_same_due_dates(old self)
+    invariant every other in 0..@units.size {
+      if needed.has(other) {
+        not @plant.can_maintain(other, (old self).is_past_grace(other))
+      }
+    }
+
+    invariant @has_given_way(old self) and @has_same_due_dates(old self)
 
     // A part that was due may just have failed to start for an earlier one.
     if not @plant.is_sound[part] or needed.has(part) { continue }
@@ -243,12 +248,14 @@ fn Run.maintain_due_parts(edit self) {
     // The late parts come first, so if there's no crew for this one, there's none for the rest.
     is_late = @is_late(part)
     prove is_late == (old self).is_past_grace(part)
-    if not @plant.has_free_crew(is_late) { break }
+    if not @plant.has_free_crew(is_late) {
+      proof @plant.is_blocked_without_crew(is_late)
+      break
+    }
 
     spec before = @plant
     @try_maintenance(part, is_late)
     proof @plant.stays_blocked(before)
-    prove not @plant.can_maintain(part, is_late)
     if @plant.is_sound[part] { needed.note_wasted_try(@plant) }
   }
 
