@@ -1,8 +1,7 @@
 import random
 
-test "the earliest time, and the parts that are due, are those that a search would find" {
+fn expect_same_as_search(size: Size) {
   var rng = random.new(1)
-  size = each(1, 2, 31, 32, 33, 64, 100)
   var times = List.filled(size, no_time), agenda = Agenda(size)
   for _ in 0..2000 {
     part = rng.below(size)
@@ -14,4 +13,12 @@ test "the earliest time, and the parts that are due, are those that a search wou
     expect agenda.first_due(now, from)
       == times[from..].find_where(time => time <= now).map(at => from + at)
   }
+}
+
+test "the earliest time, and the parts that are due, are those that a search would find" {
+  expect_same_as_search(each(1, 2, 4 * block_size, 100))
+}
+
+test "they are too if the last block is full, is one part short, or has just one part" {
+  expect_same_as_search(each(1, 2) * block_size + each(0, -1, 1))
 }

@@ -72,17 +72,28 @@ pub fn System.add_graces(edit self, edit rng: Rng) {
 
 fn names(nodes: [Int]) -> Text { nodes.map(node => "n{node}").join(" ") }
 
-// `unit` follows the number in each time.
-pub fn System.model_file(self, unit: Str = "h") -> Text {
+// How long each of a system's hours is in its model file.
+pub type Step = millisecond | hour | week | ten_days
+
+fn Step.times(self, count: Int) -> Text {
+  match self {
+    :millisecond => "{F64(count) / 1000.0}s"
+    :hour => "{count}h"
+    :week => "{count}w"
+    :ten_days => "{10 * count}d"
+  }
+}
+
+pub fn System.model_file(self, step: Step = :hour) -> Text {
   var text = "crews {@crews}\n"
   if @interrupts { text += "interrupt for outages\n" }
   for node, part in @parts {
-    text += "part n{node}\nlife {part.life}{unit}\nrepair {part.repair}{unit}\n"
+    text += "part n{node}\nlife {step.times(part.life)}\nrepair {step.times(part.repair)}\n"
     if part.never_starts { text += "start fails 100%\n" }
     if part.priority is some(priority) { text += "priority {priority}\n" }
     if part.interval is some(hours) {
-      text += "maintenance every {hours}{unit} takes {part.maintenance}{unit}"
-      text += if part.grace is some(grace) { " grace {grace}{unit}\n" } else { "\n" }
+      text += "maintenance every {step.times(hours)} takes {step.times(part.maintenance)}"
+      text += if part.grace is some(grace) { " grace {step.times(grace)}\n" } else { "\n" }
     }
   }
 
@@ -93,6 +104,12 @@ pub fn System.model_file(self, unit: Str = "h") -> Text {
   }
 
   text
+}
+
+// The same system with random lives, and standbys that start half the time instead of never. This
+// simulator has no history for it.
+pub fn System.model_file_with_luck(self, step: Step = :hour) -> Text {
+  @model_file(step).replace("life", "life exponential mean").replace("100%", "50%")
 }
 
 fn System.top(self) -> Int { @parts.size + @groups.size - 1 }

@@ -1024,7 +1024,8 @@ test "a report ends by naming just the standbys that are shared, however the mod
   with_tool(() => {
     var rng = random.new(1), warnings = 0
     for _ in 0..400 {
-      text = hourly.random_system(edit rng).model_file()
+      // The times are in weeks, so that there's little to simulate.
+      text = hourly.random_system(edit rng).model_file(step: :week)
       var blocks = List<Text>()
       for line in text.lines() {
         if line.cut(' ').0 is "crews" | "part" | "group" | "system" { blocks.push("") }
@@ -1042,8 +1043,7 @@ test "a report ends by naming just the standbys that are shared, however the mod
         warnings += 1
       }
 
-      // The times are made longer, so that there's little to simulate.
-      scenarios.write_file("shuffled", blocks.join("").replace("h\n", "w\n").replace("h ", "w "))
+      scenarios.write_file("shuffled", blocks.join(""))
       report = output_of("shuffled --years 1 --runs 1")
       expect report.ends_with(ending) and report.count("stands by") == ending.count("stands by")
       expect not output_of("shuffled --years 1 --runs 1 --json").contains("stand")
@@ -1215,7 +1215,9 @@ test "in any model, the longest mean crew wait is named just if it's over 90 day
       var system = hourly.random_system(edit rng)
       system.add_priorities(edit rng)
       system.add_graces(edit rng)
-      scenarios.write_file("busy", system.model_file(unit: "0d"))
+
+      // With jobs of 10 to 80 days, some mean waits are over 90 days and some aren't.
+      scenarios.write_file("busy", system.model_file(step: :ten_days))
       figures = json.parse(output_of("busy --years 4 --runs 1 --json"))
       var longest = 90.0 * 24.0, starved: Text? = none
       for part in figures.at("parts").items() {

@@ -1,6 +1,9 @@
 import ./spans { hour }
 import ./structure { Group }
 
+// Other modules' tests write a model on a few lines, with ; for a line break.
+pub fn parse_lines(lines: [Str]) -> Model { parse(lines.join("\n").replace(";", "\n")) }
+
 const sample = """
   # Two pumps behind one valve
   crews 2

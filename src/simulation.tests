@@ -4,14 +4,14 @@ import ./outages { max_named_parts }
 import ./parser
 import ./spans { hour, max_span }
 
-fn simulate_run(model: Model, horizon: Span, edit seeds: Rng) -> Tally {
+pub fn simulate_run(model: Model, horizon: Span, edit seeds: Rng) -> Tally {
   var run = Run(model, max_named_parts)
   run.simulate(horizon, edit seeds)
   run.tally
 }
 
 fn run_for(hours: Int, lines: [Str]) -> (Model, Tally) {
-  model = parser.parse(lines.join("\n").replace(";", "\n"))
+  model = parser.parse_lines(lines)
   var seeds = random.new(1)
   tally = simulate_run(model, hours * hour, edit seeds)
   (model, tally)
@@ -190,15 +190,14 @@ test "random systems have the same history as when they're simulated hour by hou
 test "they have that history too when their events are only milliseconds apart" {
   var rng = random.new(each(0..500))
   system = hourly.random_system(edit rng)
-  tally = simulate_run(parser.parse(system.model_file(unit: "e-3s")), 150, edit rng)
+  tally = simulate_run(parser.parse(system.model_file(step: :millisecond)), 150, edit rng)
   expect_same_history(tally, system.history(150), 1)
 }
 
 test "with random times and starts, no outage is down to maintenance alone" {
   var rng = random.new(each(0..500))
   system = hourly.random_system(edit rng)
-  text = system.model_file().replace("life", "life exponential mean").replace("100%", "50%")
-  (_, tally) = run_for(1000, [text])
+  (_, tally) = run_for(1000, [system.model_file_with_luck()])
   for cause, _ in tally.outages.costs { expect cause.any(each => each.reason is not :maintenance) }
   expect tally.parts.sum(part => part.time_with_crew) <= system.crews * 1000 * hour
 }
@@ -347,8 +346,7 @@ test "nothing of one run is left over for the next" {
   var rng = random.new(each(0..300))
   var system = hourly.random_system(edit rng)
   system.add_graces(edit rng)
-  text = system.model_file().replace("life", "life exponential mean").replace("100%", "50%")
-  model = parser.parse(text)
+  model = parser.parse(system.model_file_with_luck())
   var run = Run(model, max_named_parts)
   for seed in 0..5 {
     var seeds = random.new(seed), same_seeds = random.new(seed)

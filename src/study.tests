@@ -2,16 +2,11 @@
 import ./hourly
 import ./outages { Cause, Cost, TooManySets, max_named_parts }
 import ./parser
+import ./simulation { simulate_run }
 import ./tally { PartTally }
 
-fn simulate_run(model: Model, horizon: spans.Span, edit seeds: random.Rng) -> Tally {
-  var run = Run(model, max_named_parts)
-  run.simulate(horizon, edit seeds)
-  run.tally
-}
-
 fn study_of(lines: [Str], plan: Plan = Plan { years: 10, runs: 200, seed: 1 }) -> Study {
-  simulate(parser.parse(lines.join("\n").replace(";", "\n")), plan, max_named_parts)
+  simulate(parser.parse_lines(lines), plan, max_named_parts)
 }
 
 // Each of these studies has enough outages for a standard error of well under 1%.
@@ -201,8 +196,7 @@ test "a study is the sum of its runs, however they're split into batches" {
 
 test "a study is refused just if its different sets name more parts than the limit" {
   var rng = random.new(each(0..100))
-  text = hourly.random_system(edit rng).model_file(unit: "w")
-  model = parser.parse(text.replace("life", "life exponential mean").replace("100%", "50%"))
+  model = parser.parse(hourly.random_system(edit rng).model_file_with_luck(step: :week))
   plan = Plan { years: 1, runs: each(1, 3, 130), seed: 5 }
   var sets = Set<Cause>()
   for index in 0..plan.runs {
