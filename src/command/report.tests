@@ -77,3 +77,16 @@ test "the example gives the availability that README.md shows" with scenarios {
     expect output_of("cooling").contains("Availability  99.9673% ")
   })
 }
+
+const readme: [u8] = embed "../../README.md"
+const first_example: [u8] = embed "../../examples/pumps.uptime"
+const full_example: [u8] = embed "../../examples/plant.uptime"
+
+test "README.md shows its models as they are, and the first one's whole report" with scenarios {
+  with_tool(() => {
+    scenarios.write_file("first", first_example)
+    scenarios.write_file("full", full_example)
+    expect readme.contains(first_example) and readme.contains(output_of("first"))
+    expect readme.contains(full_example) and output_of("full --runs 1").contains("Interrupted")
+  })
+}
