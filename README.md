@@ -131,10 +131,10 @@ times. Every time must be above zero, once it's rounded to the nearest milliseco
   the worst-ranked job that isn't urgent, whatever its priority. That job keeps its rank and the work
   done so far, and any crew may resume it. Resumed maintenance counts neither as a new start nor as
   postponed. When the outage ends, the crews stay with the jobs that they have.
-- **Maintenance** comes due a fixed calendar time after the part was last as good as new. Whatever its
-  priority, it needs a crew that no waiting job wants, unless its grace has run out. It always waits
-  until the system is up and can run without the part. The standbys that cover for it are started first. A part
-  with no backup is never maintained, and the report says so.
+- **Maintenance** comes due a fixed calendar time after the part was last as good as new. Whatever
+  its priority, it needs a crew that no waiting job wants, unless its grace has run out. It always
+  waits until the system is up and can run without the part. The standbys that cover for it are
+  started first. A part with no backup is never maintained, and the report says so.
 - **Grace** counts from when the maintenance came due. From the instant that it runs out, the
   maintenance takes the next free crew, ahead of every waiting job and of other maintenance, but never
   takes a crew off a job. Of several such parts, the one that came due first goes first. Once begun,
@@ -217,9 +217,9 @@ are only tested. These commands run the proofs and the tests:
 
 ### Proved
 
-These rules hold for every model, whatever times are drawn. A run goes in steps, from one instant at which
-something happens to the next. The proofs begin with a model that has been read, and end with the
-study's totals in milliseconds. They don't say that a study finishes, or that it isn't refused.
+These rules hold for every model, whatever times are drawn. A run goes in steps, from one instant at
+which something happens to the next. The proofs begin with a model that has been read, and end with
+the study's totals in milliseconds. They don't say that a study finishes, or that it isn't refused.
 
 The rules rely on three things that are only tested. Lives and jobs have to start out with the
 model's times. Maintenance has to come due at the right time, which is also when its grace begins.

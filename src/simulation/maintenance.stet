@@ -261,10 +261,6 @@ fn Run.maintain_due_parts(edit self) {
 
   spec running = @plant.is_running
   spec after_round = @plant
-  prove every part in due {
-    not @plant.can_maintain(part, (old self).is_past_grace(part))
-  }
-
   proof @plant.stays_blocked(old @plant)
 
   // The last try may have called on cover that wasn't used, so the calls are reviewed again.

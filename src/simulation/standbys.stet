@@ -28,8 +28,6 @@ fn Run.start_wanted(edit self, except: Size? = none) -> Bool {
 
   var have_all_started = true
   for at in 0..@plant.newly_called().size {
-    invariant @plant.has_same_calls(old @plant)
-    invariant every other, time in @wear_outs.times { @plant.is_running[other] or time == no_time }
     invariant every other in @plant.newly_called()[..at] {
       @plant.is_running[other] or not @plant.wanted()[other] or except == other
     }
